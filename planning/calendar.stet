@@ -1,0 +1,106 @@
+// Periods of days, and the grains that totals are kept by. How grains nest comes from the calendar
+// and can't be declared, so nobody can say that weeks nest in months.
+
+import time { Date, DayNumber }
+
+// A run of one or more days, which includes both of its ends.
+pub type Period { pub readonly first_day: DayNumber, pub readonly last_day: DayNumber }
+  where first_day <= last_day
+
+pub Period is Equal
+
+pub Period is Shown {
+  fn text(self) -> Text { "{@first()} to {@last()}" }
+}
+
+pub type BadPeriod = not_a_date(Text) | backward(first: Date, last: Date)
+
+pub BadPeriod is Shown {
+  fn text(self) -> Text {
+    match self {
+      :not_a_date(text) => "\"{text}\" isn't a date in the form YYYY-MM-DD"
+      :backward(first, last) => "the period from {first} to {last} ends before it starts"
+    }
+  }
+}
+
+pub fn Period.of(first: Date, last: Date) -> Period fails BadPeriod {
+  if last.day_number() < first.day_number() { fail :backward(first, last) }
+  between(first.day_number(), last.day_number())
+}
+
+// Reads two dates in the form YYYY-MM-DD.
+pub fn Period.parse(first: Str, last: Str) -> Period fails BadPeriod {
+  Period.of(parse_date(first), parse_date(last))
+}
+
+fn parse_date(text: Str) -> Date fails BadPeriod { Date.parse(text) else fail :not_a_date(text) }
+
+pub fn Period.first(self) -> Date { Date.from_day_number(@first_day) }
+
+pub fn Period.last(self) -> Date { Date.from_day_number(@last_day) }
+
+pub fn between(first_day: DayNumber, last_day: DayNumber) -> Period {
+  require first_day <= last_day
+
+  Period { first_day, last_day }
+}
+
+pub type Weekday = monday | tuesday | wednesday | thursday | friday | saturday | sunday
+
+// How time is divided into totals.
+pub type Grain =
+  | day
+  | week  // Starts on Monday.
+  | month
+  | quarter
+  | year
+  | week_from(Weekday)
+  | quarter_from(time.Month)  // Fiscal quarters, one of which starts in this month, from 1 to 12.
+  | year_from(time.Month)
+  | whole  // One total for the whole period.
+
+// A grain in the form that arithmetic needs. An offset is how long after Monday or January a period
+// starts.
+type Cycle = days | weeks(offset: u8) | months(length: Months, offset: u8) | endless
+type Months = Int where 1 <= it <= 12
+
+fn cycle(grain: Grain) -> Cycle {
+  match grain {
+    :day => :days
+    :week => :weeks(0)
+    :month => :months(1, 0)
+    :quarter => :months(3, 0)
+    :year => :months(12, 0)
+    :week_from(weekday) => :weeks(u8(Int(weekday)))
+    :quarter_from(month) => :months(3, u8((month - 1) % 3))
+    :year_from(month) => :months(12, u8(month - 1))
+    :whole => :endless
+  }
+}
+
+// Whether each period of `fine` always lies inside one period of `coarse`.
+pub fn nests_in(fine: Grain, coarse: Grain) -> Bool {
+  match (cycle(fine), cycle(coarse)) {
+    (:days, _) | (_, :endless) => true
+    (:weeks(offset), :weeks(other)) => offset == other
+    (:months(length, offset), :months(longer, other)) =>
+      longer % length == 0 and other % length == offset
+    else => false
+  }
+}
+
+// Numbers a grain's periods in order, and returns the number of the one that this day is in.
+pub fn ordinal(grain: Grain, day: DayNumber) -> Int {
+  match cycle(grain) {
+    :days => day
+    :weeks(offset) => (day + 3 - offset).floor_div(7)  // Day 0 is three days after a Monday.
+    :months(length, offset) => (month_number(day) - offset).floor_div(length)
+    :endless => 0
+  }
+}
+
+fn month_number(day: DayNumber) -> Int {
+  date = Date.from_day_number(day)
+  date.year * 12 + date.month - 1
+}
