@@ -3,8 +3,13 @@
 pub module
 
 import ./planning/calendar
+import ./planning/invalid
+import ./planning/levels
 
 pub type Period = calendar.Period
 pub type BadPeriod = calendar.BadPeriod
 pub type Grain = calendar.Grain
 pub type Weekday = calendar.Weekday
+pub type Dimension = levels.Dimension
+pub type Nesting = levels.Nesting
+pub type Invalid = invalid.Invalid

@@ -1,0 +1,70 @@
+// The levels of every dimension but time, and how they nest.
+
+import graph
+import ./invalid { Invalid }
+
+// The name of the one dimension that is built in.
+pub const time_dimension = "time"
+
+// Something that totals are broken down by, such as place. No two levels may have the same name,
+// even in different dimensions. Two levels nest only if a chain of nestings says so.
+pub data Dimension { name: Text, levels: List<Text>, nestings: List<Nesting> = [] }
+
+// Says that each member of `level` lies in exactly one member of `parent`.
+pub data Nesting { level: Text, parent: Text }
+
+// `enclosing` has the level itself and every level that it nests in.
+type Level { dimension: Text, enclosing: Set<Text> }
+
+pub type Levels { dimensions: Set<Text>, by_name: Map<Text, Level> }
+
+pub fn Levels.new(dimensions: [Dimension]) -> Levels fails Invalid {
+  var levels = Levels { dimensions: Set(), by_name: Map() }
+  levels.dimensions.add(time_dimension)
+  for dimension in dimensions { levels.add(dimension) }
+  levels
+}
+
+fn Levels.add(edit self, dimension: Dimension) fails Invalid {
+  if @dimensions.has(dimension.name) { fail :duplicate_dimension(dimension.name) }
+  @dimensions.add(dimension.name)
+  check_nestings(dimension)
+
+  for name in dimension.levels {
+    if @by_name.has(name) { fail :duplicate_level(name) }
+    enclosing = graph.reachable([name], level => parents(dimension, level))
+    @by_name[name] = Level { dimension: dimension.name, enclosing }
+  }
+}
+
+fn check_nestings(dimension: Dimension) fails Invalid {
+  for nesting in dimension.nestings {
+    for level in [nesting.level, nesting.parent] {
+      if not dimension.levels.has(level) { fail :foreign_level(level, dimension.name) }
+    }
+  }
+
+  edges = dimension.nestings.map(nesting => (nesting.level, nesting.parent))
+  if graph.dependency_order(dimension.levels, edges) is :cycle(levels) {
+    fail :circular_levels(levels)
+  }
+}
+
+fn parents(dimension: Dimension, level: Str) -> List<Text> {
+  dimension.nestings.filter(nesting => nesting.level == level).map(nesting => nesting.parent)
+}
+
+pub fn Levels.has_dimension(self, name: Str) -> Bool { @dimensions.has(name) }
+
+pub fn Levels.check(self, level: Str) fails Invalid {
+  if not @by_name.has(level) { fail :unknown_level(level) }
+}
+
+pub fn Levels.dimension_of(self, level: Str) -> Text {
+  @by_name.get(level)?.dimension else panic("levels are checked as they come in")
+}
+
+// Whether each member of `fine` lies in one member of `coarse`. A level nests in itself.
+pub fn Levels.nests_in(self, fine: Str, coarse: Str) -> Bool {
+  @by_name.get(fine) is some(level) and level.enclosing.has(coarse)
+}
