@@ -6,6 +6,9 @@ pub type Invalid =
   | unknown_level(Text)
   | foreign_level(level: Text, dimension: Text)
   | circular_levels(List<Text>)
+  | empty_group(Text)
+  | two_parents(member: Text, first: Text, second: Text)
+  | duplicate_group(Text)
 
 pub Invalid is Shown {
   fn text(self) -> Text {
@@ -15,6 +18,9 @@ pub Invalid is Shown {
       :unknown_level(name) => "there is no level named {name}"
       :foreign_level(level, dimension) => "{level} isn't a level of {dimension}"
       :circular_levels(levels) => "these levels nest in a circle: {levels.join(", ")}"
+      :empty_group(name) => "the group {name} has no members"
+      :two_parents(member, first, second) => "{member} can't be in both {first} and {second}"
+      :duplicate_group(name) => "the members of {name} are listed twice for one level"
     }
   }
 }

@@ -10,8 +10,13 @@ pub const time_dimension = "time"
 // even in different dimensions. Two levels nest only if a chain of nestings says so.
 pub data Dimension { name: Text, levels: List<Text>, nestings: List<Nesting> = [] }
 
-// Says that each member of `level` lies in exactly one member of `parent`.
-pub data Nesting { level: Text, parent: Text }
+// Says that each member of `level` lies in exactly one member of `parent`. The groups are
+// optional. They let a filter on one level be compared with a filter on another.
+pub data Nesting { level: Text, parent: Text, groups: List<Group> = [] }
+
+// A member of the parent level, and ALL of the members that make it up. If one is left out, a
+// summary that lacks it will be taken to cover the whole group.
+pub data Group { name: Text, members: List<Text> }
 
 // `enclosing` has the level itself and every level that it nests in.
 type Level { dimension: Text, enclosing: Set<Text> }

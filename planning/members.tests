@@ -1,0 +1,71 @@
+fn nesting(level: Str, parent: Str, groups: [(Str, Str)]) -> Nesting {
+  Nesting {
+    level,
+    parent,
+    groups: groups.map(((name, members)) => Group { name, members: only(level, members).members }),
+  }
+}
+
+fn only(level: Str, members: Str) -> Filter {
+  Filter { level, members: members.words().map(word => "{word}") }
+}
+
+fn members_of(take nestings: List<Nesting>) -> Members {
+  Members([Dimension { name: "place", levels: ["store", "city", "region", "district"], nestings }])
+}
+
+// Nothing says which stores Rome has.
+fn europe() -> Members {
+  members_of([
+    nesting("store", "city", [("Oslo", "s1 s2"), ("Bergen", "s3")]),
+    nesting("city", "region", [("North", "Oslo Bergen"), ("South", "Rome")]),
+    nesting("store", "district", [("Coast", "s2 s3"), ("Mixed", "s1 s4")]),
+  ])
+}
+
+test "filters on one level are compared by their members, in any order" {
+  expect europe().includes(only("city", "Lima Oslo"), only("city", "Oslo Lima Oslo"))
+  expect not europe().includes(only("city", "Oslo"), only("city", "Oslo Bergen"))
+}
+
+test "a group includes what lies in it, at any depth" {
+  expect europe().includes(only("region", "North"), only("store", "s1 s3"))
+  expect not europe().includes(only("region", "North"), only("city", "Oslo Rome"))
+}
+
+test "all of a group's members include the group, and some of them don't" {
+  expect europe().includes(only("store", "s1 s2 s3"), only("region", "North"))
+  expect not europe().includes(only("store", "s1 s2"), only("region", "North"))
+}
+
+test "levels on different branches are compared through the level below them" {
+  expect europe().includes(only("region", "North"), only("district", "Coast"))
+  expect not europe().includes(only("region", "North South"), only("district", "Mixed"))
+}
+
+test "nothing is assumed about what isn't listed" {
+  expect not europe().includes(only("region", "North South"), only("city", "Lima"))
+  expect not europe().includes(only("store", "s1 s2 s3 s4"), only("city", "Rome"))
+}
+
+test "members of different levels are different, even with the same name" {
+  expect not europe().includes(only("region", "Oslo"), only("city", "Oslo"))
+}
+
+test "a member can't have two parents, by any route" {
+  expect members_of([
+    nesting("store", "city", [("Oslo", "s1"), ("Rome", "s1")]),
+  ]) fails :two_parents("s1", "Oslo", "Rome")
+  expect members_of([
+    nesting("store", "city", [("Oslo", "s1")]),
+    nesting("city", "region", [("North", "Oslo")]),
+    nesting("store", "region", [("South", "s1")]),
+  ]) fails :two_parents("s1", "South", "North")
+}
+
+test "a group is listed once, with some members" {
+  expect members_of([nesting("store", "city", [("Oslo", "")])]) fails :empty_group("Oslo")
+  expect members_of([
+    nesting("store", "city", [("Oslo", "s1"), ("Oslo", "s2")]),
+  ]) fails :duplicate_group("Oslo")
+}
