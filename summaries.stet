@@ -6,6 +6,7 @@ import ./planning/calendar
 import ./planning/invalid
 import ./planning/levels
 import ./planning/members
+import ./planning/schema { Schema }
 
 pub type Period = calendar.Period
 pub type BadPeriod = calendar.BadPeriod
@@ -15,4 +16,29 @@ pub type Dimension = levels.Dimension
 pub type Nesting = levels.Nesting
 pub type Group = levels.Group
 pub type Filter = members.Filter
+pub type Measure = schema.Measure
+pub type Operation = schema.Operation
+pub type Cost = schema.Cost
+pub type Summary = schema.Summary
+pub type Request = schema.Request
 pub type Invalid = invalid.Invalid
+
+// The stored summaries, and the dimensions and measures that they share.
+pub type Catalog { schema: Schema, pub readonly summaries: List<Summary> }
+
+// Checks the description. Time is built in, so it isn't one of the dimensions to give here.
+pub fn Catalog.new(
+  dimensions: [Dimension],
+  measures: [Measure],
+  take summaries: List<Summary>,
+) -> Catalog fails Invalid {
+  catalog = Catalog { schema: Schema(dimensions, measures), summaries }
+  var names = Set<Text>()
+  for summary in catalog.summaries {
+    if names.has(summary.name) { fail :duplicate_summary(summary.name) }
+    names.add(summary.name)
+    catalog.schema.check_names(summary.measures, summary.levels, summary.filters)
+  }
+
+  catalog
+}

@@ -9,6 +9,11 @@ pub type Invalid =
   | empty_group(Text)
   | two_parents(member: Text, first: Text, second: Text)
   | duplicate_group(Text)
+  | duplicate_measure(Text)
+  | duplicate_summary(Text)
+  | unknown_dimension(Text)
+  | unknown_measure(Text)
+  | empty_filter(level: Text)
 
 pub Invalid is Shown {
   fn text(self) -> Text {
@@ -21,6 +26,11 @@ pub Invalid is Shown {
       :empty_group(name) => "the group {name} has no members"
       :two_parents(member, first, second) => "{member} can't be in both {first} and {second}"
       :duplicate_group(name) => "the members of {name} are listed twice for one level"
+      :duplicate_measure(name) => "there is already a measure named {name}"
+      :duplicate_summary(name) => "there is already a summary named {name}"
+      :unknown_dimension(name) => "there is no dimension named {name}"
+      :unknown_measure(name) => "there is no measure named {name}"
+      :empty_filter(level) => "the filter on {level} has no members"
     }
   }
 }

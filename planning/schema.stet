@@ -1,0 +1,85 @@
+// Measures, summaries and requests, and the names that they may use.
+
+import ./calendar { Grain, Period }
+import ./invalid { Invalid }
+import ./levels { Dimension, Levels }
+import ./members { Filter, Members }
+
+// A measure has one operation, since two don't commute: the sum of each store's best day isn't the
+// best day's sum.
+pub type Operation = sum | min | max
+
+// Something that is totaled. Two of its totals may be combined only along the dimensions that are
+// named in `along`, which may include "time". A stock level can be summed along place but not time,
+// and a count of distinct customers along nothing.
+pub data Measure { name: Text, along: List<Text>, operation: Operation = :sum }
+
+// In any unit, such as rows or bytes, as long as all of a catalog's summaries use the same one.
+pub type Cost = Int where 0 <= it
+
+// A stored table of totals.
+pub data Summary {
+  name: Text,
+  measures: List<Text>,
+  grain: Grain,
+  // The levels that it's broken down by. Any dimension that has none here is totaled over.
+  levels: List<Text> = [],
+  // The days that it holds. If they end in the middle of a month, say, then the last monthly total
+  // is for the month so far.
+  period: Period,
+  // It holds only the data that passes all of these.
+  filters: List<Filter> = [],
+  // The cost of reading one period of its grain, such as one month of a monthly summary.
+  cost: Cost,
+  // Added once for each part of a plan that reads it.
+  overhead: Cost = 0,
+}
+
+// Asks for totals over a period, by `grain` and `levels`, of the data that passes all the filters.
+pub data Request {
+  measures: List<Text>,
+  period: Period,
+  grain: Grain = :whole,
+  levels: List<Text> = [],
+  filters: List<Filter> = [],
+}
+
+pub type Schema {
+  pub readonly levels: Levels,
+  pub readonly members: Members,
+  pub readonly measures: Map<Text, Measure>,
+}
+
+pub fn Schema.new(dimensions: [Dimension], measures: [Measure]) -> Schema fails Invalid {
+  var schema = Schema { levels: Levels(dimensions), members: Members(dimensions), measures: Map() }
+  for measure in measures {
+    if schema.measures.has(measure.name) { fail :duplicate_measure(measure.name) }
+    for dimension in measure.along {
+      if not schema.levels.has_dimension(dimension) { fail :unknown_dimension(dimension) }
+    }
+
+    schema.measures[measure.name] = measure
+  }
+
+  schema
+}
+
+// Checks the names that a summary or a request uses.
+pub fn Schema.check_names(self, measures: [Text], level_names: [Text], filters: [Filter])
+    fails Invalid {
+  for measure in measures {
+    if not @measures.has(measure) { fail :unknown_measure(measure) }
+  }
+
+  for level in level_names { @levels.check(level) }
+  for filter in filters {
+    @levels.check(filter.level)
+
+    // Some callers would mean "nothing" by this, and others "everything".
+    if filter.members.is_empty() { fail :empty_filter(filter.level) }
+  }
+}
+
+pub fn Schema.may_combine(self, measure: Str, dimension: Str) -> Bool {
+  @measures.get(measure) is some(known) and known.along.has(dimension)
+}
