@@ -1,0 +1,118 @@
+// Whether a summary has what a request needs, leaving aside which days it holds, and what remains
+// to be done to its rows.
+
+import ./calendar { Grain }
+import ./members { Filter }
+import ./schema { Request, Schema, Summary }
+
+// Why a summary can't answer a request by itself.
+pub type Reason =
+  | lacks_measure(Text)
+  // None of the summary's levels nests in this one, which the request groups by.
+  | lacks_level(Text)
+  | grain_does_not_nest(stored: Grain, wanted: Grain)
+  // This filter of the summary's may have left out data that the request wants.
+  | too_narrow(Filter)
+  // This filter of the request's can't be applied, since no stored level nests in its level.
+  | cannot_filter(Filter)
+  | cannot_combine(measure: Text, dimension: Text)
+
+// Something to do to rows of totals. A row's `stored` member is one that the summary has.
+pub type Step =
+  // Keep only the rows whose `stored` member is, or lies in, one of the filter's.
+  | keep(filter: Filter, stored: Text)
+  // Give each row the member of `level` that its `stored` member lies in.
+  | look_up(level: Text, stored: Text)
+  // Drop this dimension's levels, apart from the requested ones, and merge the rows that are then
+  // alike, by each measure's operation.
+  | combine(dimension: Text)
+
+// Returns the reasons why no part of this summary is of any use for the request.
+pub fn obstacles(schema: Schema, summary: Summary, request: Request) -> List<Reason> {
+  var reasons = List<Reason>()
+  for measure in request.measures {
+    if not summary.measures.has(measure) { reasons.push(:lacks_measure(measure)) }
+  }
+
+  if not calendar.nests_in(summary.grain, request.grain) {
+    reasons.push(:grain_does_not_nest(summary.grain, request.grain))
+  }
+
+  for level in request.levels {
+    if source_of(schema, summary, level) is none { reasons.push(:lacks_level(level)) }
+  }
+
+  for filter in summary.filters {
+    if not is_implied(schema, filter, request.filters) { reasons.push(:too_narrow(filter)) }
+  }
+
+  for filter in filters_to_apply(schema, summary, request) {
+    if source_of(schema, summary, filter.level) is none { reasons.push(:cannot_filter(filter)) }
+  }
+
+  for dimension in combined_dimensions(schema, summary, request) {
+    reasons.append(refusals(schema, request, dimension))
+  }
+
+  reasons
+}
+
+// Returns a reason for each requested measure that can't be combined along this dimension.
+pub fn refusals(schema: Schema, request: Request, dimension: Str) -> List<Reason> {
+  request.measures
+    .filter(measure => not schema.may_combine(measure, dimension))
+    .map(measure => Reason.cannot_combine(measure, dimension))
+}
+
+// The summary must have no obstacles.
+pub fn steps(schema: Schema, summary: Summary, request: Request) -> List<Step> {
+  var found = List<Step>()
+  for filter in filters_to_apply(schema, summary, request) {
+    stored = source_of(schema, summary, filter.level) else panic("the summary has no obstacles")
+    found.push(:keep(filter, stored))
+  }
+
+  for level in request.levels {
+    stored = source_of(schema, summary, level) else panic("the summary has no obstacles")
+    if stored != level { found.push(:look_up(level, stored)) }
+  }
+
+  for dimension in combined_dimensions(schema, summary, request) { found.push(:combine(dimension)) }
+  found
+}
+
+// Returns a stored level that tells which member of `level` a row belongs to.
+fn source_of(schema: Schema, summary: Summary, level: Text) -> Text? {
+  if summary.levels.has(level) { return level }
+  summary.levels.first_where(stored => schema.levels.nests_in(stored, level))
+}
+
+// Whether all data that passes the `others` is known to pass this filter too.
+fn is_implied(schema: Schema, filter: Filter, others: [Filter]) -> Bool {
+  others.any(other => schema.members.includes(filter, other))
+}
+
+fn filters_to_apply(schema: Schema, summary: Summary, request: Request) -> List<Filter> {
+  request.filters.filter(filter => not is_implied(schema, filter, summary.filters))
+}
+
+// Returns the dimensions along which several stored rows could fall into one row of the answer.
+fn combined_dimensions(schema: Schema, summary: Summary, request: Request) -> List<Text> {
+  var dimensions = List<Text>()
+  for level in summary.levels {
+    if not is_fixed(schema, request, level) {
+      dimensions.push_unique(schema.levels.dimension_of(level))
+    }
+  }
+
+  dimensions
+}
+
+// Whether all the data in one row of the answer belongs to a single member of this level.
+fn is_fixed(schema: Schema, request: Request, level: Str) -> Bool {
+  request.levels.any(wanted => schema.levels.nests_in(wanted, level))
+    or request.filters.any(filter => {
+      schema.levels.nests_in(filter.level, level)
+        and filter.members.all(member => member == filter.members[0])
+    })
+}
