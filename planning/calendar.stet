@@ -104,3 +104,21 @@ fn month_number(day: DayNumber) -> Int {
   date = Date.from_day_number(day)
   date.year * 12 + date.month - 1
 }
+
+// How many of a grain's periods this period touches.
+pub fn count(grain: Grain, period: Period) -> Int {
+  ordinal(grain, period.last_day) - ordinal(grain, period.first_day) + 1
+}
+
+// Whether a total starts on this day, when `period` is divided by `grain`. The first and last
+// totals may be short.
+pub fn starts_total(period: Period, grain: Grain, day: DayNumber) -> Bool {
+  day == period.first_day or (period.first_day < day <= period.last_day and turns(grain, day - 1))
+}
+
+pub fn ends_total(period: Period, grain: Grain, day: DayNumber) -> Bool {
+  day == period.last_day or (period.first_day <= day < period.last_day and turns(grain, day))
+}
+
+// Whether the next day is in a new period.
+fn turns(grain: Grain, day: DayNumber) -> Bool { ordinal(grain, day) != ordinal(grain, day + 1) }

@@ -57,3 +57,13 @@ test "a grain nests in another exactly when it starts a period whenever the othe
     }
   }
 }
+
+test "a period that starts and ends in mid-month has a short total at each end" {
+  period = Period.parse("2024-01-15", "2024-03-10")
+  around = List.filled_by(120, i => Date.from_day_number(day("2023-12-20") + i))
+  starts = around.filter(date => starts_total(period, :month, date.day_number()))
+  ends = around.filter(date => ends_total(period, :month, date.day_number()))
+  expect "{starts}" == "[2024-01-15, 2024-02-01, 2024-03-01]"
+  expect "{ends}" == "[2024-01-31, 2024-02-29, 2024-03-10]"
+  expect count(:month, period) == 3
+}
