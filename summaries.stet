@@ -3,9 +3,11 @@
 pub module
 
 import ./planning/calendar
+import ./planning/fit
 import ./planning/invalid
 import ./planning/levels
 import ./planning/members
+import ./planning/planner
 import ./planning/schema { Schema }
 
 pub type Period = calendar.Period
@@ -21,6 +23,10 @@ pub type Operation = schema.Operation
 pub type Cost = schema.Cost
 pub type Summary = schema.Summary
 pub type Request = schema.Request
+pub type Plan = planner.Plan
+pub type Part = planner.Part
+pub type Step = fit.Step
+pub type NoAnswer = planner.NoAnswer
 pub type Invalid = invalid.Invalid
 
 // The stored summaries, and the dimensions and measures that they share.
@@ -41,4 +47,11 @@ pub fn Catalog.new(
   }
 
   catalog
+}
+
+// Returns the cheapest way to answer the request, from one summary or from several that cover
+// separate periods.
+pub fn Catalog.plan(self, request: Request) -> Plan fails Invalid | NoAnswer {
+  @schema.check_names(request.measures, request.levels, request.filters)
+  planner.plan(@schema, @summaries, request)
 }

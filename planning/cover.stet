@@ -29,6 +29,15 @@ pub fn needs_combining(summary: Summary, goal: Goal, day: DayNumber) -> Bool {
     and not starts_total(goal.period, goal.grain, day)
 }
 
+// Whether reading these days of a summary means combining some of its totals along time.
+pub fn combines_within(summary: Summary, goal: Goal, period: Period) -> Bool {
+  for day in period.first_day + 1..period.last_day + 1 {
+    if needs_combining(summary, goal, day) { return true }
+  }
+
+  false
+}
+
 // Lower is better. The number of reads breaks a tie.
 type Score { cost: i128, reads: Int }
 

@@ -23,8 +23,10 @@ pub type Step =
   | keep(filter: Filter, stored: Text)
   // Give each row the member of `level` that its `stored` member lies in.
   | look_up(level: Text, stored: Text)
-  // Drop this dimension's levels, apart from the requested ones, and merge the rows that are then
-  // alike, by each measure's operation.
+  // Give each row the period of this grain that its stored period lies in.
+  | look_up_period(Grain)
+  // Drop this dimension's columns, apart from the requested ones, and merge the rows that are then
+  // alike, by each measure's operation. The dimension may be "time".
   | combine(dimension: Text)
 
 // Returns the reasons why no part of this summary is of any use for the request.

@@ -80,6 +80,10 @@ pub fn Schema.check_names(self, measures: [Text], level_names: [Text], filters: 
   }
 }
 
+pub fn Schema.measure(self, name: Str) -> Measure {
+  @measures.get(name) else panic("measures are checked as they come in")
+}
+
 pub fn Schema.may_combine(self, measure: Str, dimension: Str) -> Bool {
   @measures.get(measure) is some(known) and known.along.has(dimension)
 }

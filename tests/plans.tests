@@ -1,0 +1,75 @@
+import summaries { NoAnswer, Plan, Request, Summary }
+import ./shop { catalog, days, only, summary, year_2026 }
+
+fn reads(plan: Plan) -> List<Text> { plan.parts.map(it => "{it.summary.name} {it.period}") }
+
+fn yearly(measure: Str, grain: summaries.Grain) -> Request {
+  Request { measures: [measure], period: year_2026(), grain }
+}
+
+test "the cheapest suitable summary is chosen, with the steps that remain" {
+  shop = catalog([
+    Summary { ..summary("daily by store", :day, 4), levels: ["store"] },
+    Summary { ..summary("monthly by city", :month, 3), levels: ["city"] },
+    summary("monthly", :month, 1),
+  ])
+
+  north = only("region", ["North"])
+  plan = shop.plan(Request { ..yearly("sales", :quarter), levels: ["region"], filters: [north] })
+  expect reads(plan) == ["monthly by city 2026-01-01 to 2026-12-31"]
+  expect plan.cost == 36 and plan.final_steps == [] and plan.measures[0].operation == :sum
+  expect plan.parts[0].steps == [
+    :keep(north, "city"),
+    :look_up("region", "city"),
+    :combine("place"),
+    :look_up_period(:quarter),
+    :combine("time"),
+  ]
+}
+
+test "weeks aren't used for months, even for a month of exactly four weeks" {
+  february = days("2027-02-01", "2027-02-28")
+  shop = catalog([Summary { ..summary("weekly", :week, 1), period: february }])
+  request = Request { measures: ["sales"], period: february }
+  expect shop.plan(Request { ..request, grain: :month }) fails NoAnswer { .. }
+  expect shop.plan(request).cost == 4
+}
+
+test "parts are combined at the end only if they share a requested total" {
+  shop = catalog([summary("daily", :day, 1), summary("monthly", :month, 1)])
+  request = Request { measures: ["sales"], period: days("2026-01-01", "2026-02-10") }
+  plan = shop.plan(request)
+  expect reads(plan) == ["monthly 2026-01-01 to 2026-01-31", "daily 2026-02-01 to 2026-02-10"]
+  expect plan.cost == 11 and plan.final_steps == [:combine("time")]
+  expect plan.parts.map(it => it.steps.size) == [0, 1]
+  expect shop.plan(Request { ..request, grain: :month }).final_steps == []
+}
+
+test "stock isn't combined along time, within a summary or between two" {
+  first_half = Summary { ..summary("first", :year, 1), period: days("2026-01-01", "2026-06-30") }
+  second_half = Summary { ..summary("second", :year, 1), period: days("2026-07-01", "2026-12-31") }
+  shop = catalog([first_half, second_half, summary("monthly", :month, 1)])
+  expect shop.plan(yearly("sales", :year)).cost == 2
+  expect shop.plan(yearly("stock", :year)) fails NoAnswer { .. }
+  expect shop.plan(yearly("stock", :month)).cost == 12
+
+  both = Request { ..yearly("sales", :year), measures: ["sales", "stock"] }
+  expect shop.plan(both) fails NoAnswer { .. }
+}
+
+test "a summary of one total is used whole or not at all" {
+  shop = catalog([summary("total", :whole, 1)])
+  expect shop.plan(yearly("customers", :whole)).parts[0].steps == []
+  expect shop.plan(Request {
+    measures: ["sales"],
+    period: days("2026-01-01", "2026-12-30"),
+  }) fails NoAnswer { .. }
+}
+
+test "a request uses only known names" {
+  shop = catalog([summary("daily", :day, 1)])
+  request = yearly("sales", :day)
+  expect shop.plan(yearly("sale", :day)) fails :unknown_measure("sale")
+  expect shop.plan(Request { ..request, levels: ["month"] }) fails :unknown_level("month")
+  expect shop.plan(Request { ..request, filters: [only("city", [])] }) fails :empty_filter("city")
+}
