@@ -26,6 +26,8 @@ pub type Request = schema.Request
 pub type Plan = planner.Plan
 pub type Part = planner.Part
 pub type Step = fit.Step
+pub type Rejection = planner.Rejection
+pub type Reason = fit.Reason
 pub type NoAnswer = planner.NoAnswer
 pub type Invalid = invalid.Invalid
 

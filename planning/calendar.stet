@@ -40,6 +40,8 @@ pub fn Period.first(self) -> Date { Date.from_day_number(@first_day) }
 
 pub fn Period.last(self) -> Date { Date.from_day_number(@last_day) }
 
+pub fn Period.has_day(self, day: DayNumber) -> Bool { @first_day <= day <= @last_day }
+
 pub fn between(first_day: DayNumber, last_day: DayNumber) -> Period {
   require first_day <= last_day
 

@@ -1,7 +1,8 @@
 // Whether a summary has what a request needs, leaving aside which days it holds, and what remains
 // to be done to its rows.
 
-import ./calendar { Grain }
+import time { Date }
+import ./calendar { Grain, Period }
 import ./members { Filter }
 import ./schema { Request, Schema, Summary }
 
@@ -16,6 +17,11 @@ pub type Reason =
   // This filter of the request's can't be applied, since no stored level nests in its level.
   | cannot_filter(Filter)
   | cannot_combine(measure: Text, dimension: Text)
+  // The request has days outside the summary's period.
+  | lacks_days(held: Period)
+  // The request starts, or ends, in the middle of a stored total.
+  | cannot_start_on(Date)
+  | cannot_end_on(Date)
 
 // Something to do to rows of totals. A row's `stored` member is one that the summary has.
 pub type Step =

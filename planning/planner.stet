@@ -1,9 +1,9 @@
 // Puts a plan together: which summaries to read, for which days, and what to do with their rows.
 
 import time { Date }
-import ./calendar { Period }
+import ./calendar { Period, ends_total, starts_total }
 import ./cover { Goal }
-import ./fit { Step }
+import ./fit { Reason, Step }
 import ./levels { time_dimension }
 import ./schema { Measure, Request, Schema, Summary }
 
@@ -18,11 +18,20 @@ pub data Plan {
   // The requested measures, which say what operation to combine with.
   measures: List<Measure>,
   cost: i128,
+  // Each unused summary that would have cost less than this plan, cheapest first.
+  rejected: List<Rejection>,
 }
+
+// `cost` is what the summary would cost if it could be read for the whole requested period. The
+// reasons say why it can't. If they're only about its days, it was also tried as one of several
+// parts, and that led to no better plan.
+pub data Rejection { summary: Text, cost: i128, reasons: List<Reason> }
 
 pub data NoAnswer {
   // The summaries can cover the request up to the day before this, and no further.
   stuck_on: Date,
+  // Every summary, cheapest first.
+  rejected: List<Rejection>,
 }
 
 // The request's names have to have been checked.
@@ -31,18 +40,25 @@ pub fn plan(schema: Schema, summaries: [Summary], request: Request) -> Plan fail
   goal = Goal { period: request.period, grain: request.grain, may_combine }
   usable = summaries.filter(summary => fit.obstacles(schema, summary, request).is_empty())
   reads = cover.cheapest(usable, goal) catch e {
-    fail NoAnswer { stuck_on: Date.from_day_number(e.day) }
+    rejected = reject(schema, summaries, request, goal)
+    fail NoAnswer { stuck_on: Date.from_day_number(e.day), rejected }
   }
 
   parts = reads.map(it => plan_part(schema, usable[it.source], request, goal, it.period))
-  shares_a_total =
-    parts.any(it => not calendar.starts_total(goal.period, goal.grain, it.period.first_day))
+  shares_a_total = parts.any(it => not starts_total(goal.period, goal.grain, it.period.first_day))
+
+  cost = parts.sum(it => it.cost)
+  used = Set.of(parts.map(it => it.summary.name))
+  cheaper = summaries.filter(summary => {
+    cover.cost_of(summary, goal.period) < cost and not used.has(summary.name)
+  })
 
   Plan {
     parts,
     final_steps: if shares_a_total { [:combine(time_dimension)] } else { [] },
     measures: request.measures.map(name => schema.measure(name)),
-    cost: parts.sum(it => it.cost),
+    cost,
+    rejected: reject(schema, cheaper, request, goal),
   }
 }
 
@@ -60,4 +76,48 @@ fn plan_part(
 
   if cover.combines_within(summary, goal, period) { steps.push(:combine(time_dimension)) }
   Part { summary, period, steps, cost: cover.cost_of(summary, period) }
+}
+
+// None of these summaries can answer the request by itself.
+fn reject(schema: Schema, summaries: [Summary], request: Request, goal: Goal) -> List<Rejection> {
+  var rejected = List<Rejection>()
+  for summary in summaries {
+    reasons =
+      fit.obstacles(schema, summary, request) + time_obstacles(schema, summary, request, goal)
+    if reasons.is_empty() {
+      panic("the search would have chosen a summary that has no obstacles")
+    }
+
+    rejected.push(Rejection {
+      summary: summary.name,
+      cost: cover.cost_of(summary, goal.period),
+      reasons,
+    })
+  }
+
+  rejected.sorted_by(rejection => rejection.cost)
+}
+
+// Returns the reasons why this summary can't be read for the whole of the requested period.
+fn time_obstacles(schema: Schema, summary: Summary, request: Request, goal: Goal) -> List<Reason> {
+  held = summary.period
+  wanted = goal.period
+  var reasons = List<Reason>()
+  if not held.has_day(wanted.first_day) or not held.has_day(wanted.last_day) {
+    reasons.push(:lacks_days(held))
+  }
+
+  if held.has_day(wanted.first_day) and not starts_total(held, summary.grain, wanted.first_day) {
+    reasons.push(:cannot_start_on(wanted.first()))
+  }
+
+  if held.has_day(wanted.last_day) and not ends_total(held, summary.grain, wanted.last_day) {
+    reasons.push(:cannot_end_on(wanted.last()))
+  }
+
+  if not goal.may_combine and cover.combines_within(summary, goal, wanted) {
+    reasons.append(fit.refusals(schema, request, time_dimension))
+  }
+
+  reasons
 }

@@ -1,0 +1,61 @@
+import summaries { NoAnswer, Reason, Rejection, Request, Summary }
+import ./shop { catalog, days, summary, year_2026 }
+
+fn no_answer(take stored: List<Summary>, request: Request) -> NoAnswer {
+  _ = catalog(stored).plan(request) catch NoAnswer(e) { return e }
+  panic("the request has a plan")
+}
+
+test "cheaper summaries are explained, cheapest first, and the others aren't mentioned" {
+  shop = catalog([
+    summary("weekly", :week, 1),
+    summary("yearly", :year, 1),
+    Summary { ..summary("as dear", :month, 10), measures: [] },
+    summary("monthly", :month, 10),
+    summary("daily", :day, 1),
+  ])
+
+  plan = shop.plan(Request { measures: ["sales"], period: year_2026(), grain: :month })
+  expect plan.cost == 120
+  expect plan.rejected == [
+    Rejection { summary: "yearly", cost: 1, reasons: [:grain_does_not_nest(:year, :month)] },
+    Rejection { summary: "weekly", cost: 53, reasons: [:grain_does_not_nest(:week, :month)] },
+  ]
+}
+
+test "a summary that answers a part isn't rejected, and one that holds other days is" {
+  archive = Summary { ..summary("archive", :month, 1), period: days("2025-01-01", "2025-12-31") }
+  shop = catalog([archive, summary("monthly", :month, 1), summary("daily", :day, 1)])
+  plan = shop.plan(Request { measures: ["sales"], period: days("2026-01-01", "2026-02-10") })
+  expect plan.rejected
+    == [Rejection { summary: "archive", cost: 2, reasons: [:lacks_days(archive.period)] }]
+}
+
+test "a stored total isn't split at either end" {
+  period = days("2026-01-02", "2026-03-30")
+  failure = no_answer([summary("monthly", :month, 1)], Request { measures: ["sales"], period })
+  expect failure.stuck_on == period.first()
+  expect failure.rejected[0].reasons
+    == [:cannot_start_on(period.first()), :cannot_end_on(period.last())]
+}
+
+test "the measure that forbids combining is named" {
+  request = Request { measures: ["sales", "stock"], period: year_2026(), grain: :quarter }
+  failure = no_answer([summary("monthly", :month, 1)], request)
+  expect failure.rejected[0].reasons == [Reason.cannot_combine("stock", "time")]
+}
+
+test "when there is a gap, its first day is given, and every summary is explained" {
+  before = Summary { ..summary("before", :day, 2), period: days("2026-01-01", "2026-05-31") }
+  after = Summary { ..summary("after", :day, 1), period: days("2026-07-01", "2026-12-31") }
+  failure = no_answer([before, after], Request { measures: ["sales"], period: year_2026() })
+  expect "{failure.stuck_on}" == "2026-06-01"
+  expect failure.rejected == [
+    Rejection { summary: "after", cost: 365, reasons: [:lacks_days(after.period)] },
+    Rejection { summary: "before", cost: 730, reasons: [:lacks_days(before.period)] },
+  ]
+}
+
+test "an empty catalog answers nothing" {
+  expect no_answer([], Request { measures: ["sales"], period: year_2026() }).rejected == []
+}
