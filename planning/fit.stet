@@ -29,8 +29,10 @@ pub type Step =
   | keep(filter: Filter, stored: Text)
   // Give each row the member of `level` that its `stored` member lies in.
   | look_up(level: Text, stored: Text)
-  // Give each row the period of this grain that its stored period lies in.
+  // Replace each row's period with the period of this grain that it lies in.
   | look_up_period(Grain)
+  // Drop this stored level's column. It's redundant, so no rows become alike.
+  | drop(level: Text)
   // Drop this dimension's columns, apart from the requested ones, and merge the rows that are then
   // alike, by each measure's operation. The dimension may be "time".
   | combine(dimension: Text)
@@ -83,6 +85,13 @@ pub fn steps(schema: Schema, summary: Summary, request: Request) -> List<Step> {
   for level in request.levels {
     stored = source_of(schema, summary, level) else panic("the summary has no obstacles")
     if stored != level { found.push(:look_up(level, stored)) }
+  }
+
+  // Every part has to end with the same columns, or the rows of two parts wouldn't line up.
+  for level in summary.levels {
+    if is_fixed(schema, request, level) and not request.levels.has(level) {
+      found.push(:drop(level))
+    }
   }
 
   for dimension in combined_dimensions(schema, summary, request) { found.push(:combine(dimension)) }

@@ -19,9 +19,9 @@ fn expect_obstacles(summary: Summary, request: Request, expected: [Reason]) {
   expect obstacles(shop_schema(), summary, request) == expected
 }
 
-test "a summary at the requested levels needs no steps, whatever the measure" {
+test "a summary at the requested levels combines nothing, whatever the measure" {
   expect_steps(stored(["city", "item"]), ask("customers", ["item", "city"]), [])
-  expect_steps(stored(["region", "city"]), ask("customers", ["city"]), [])
+  expect_steps(stored(["region", "city"]), ask("customers", ["city"]), [:drop("region")])
 }
 
 test "finer levels are rolled up" {
@@ -46,7 +46,7 @@ test "a measure is combined only along the dimensions that it names" {
 
 test "picking one member combines nothing, but picking two does" {
   oslo = only("city", ["Oslo", "Oslo"])
-  expect_steps(stored(["city"]), ask("customers", [], [oslo]), [:keep(oslo, "city")])
+  expect_steps(stored(["city"]), ask("customers", [], [oslo]), [:keep(oslo, "city"), :drop("city")])
 
   refused: List<Reason> = [:cannot_combine("customers", "place")]
   expect_obstacles(stored(["store"]), ask("customers", [], [oslo]), refused)

@@ -7,7 +7,8 @@ import ./fit { Reason, Step }
 import ./levels { time_dimension }
 import ./schema { Measure, Request, Schema, Summary }
 
-// Read the summary's rows for this period, and take the steps in order.
+// Read the summary's rows for this period, and take the steps in order. They leave the rows with
+// just the requested grain and levels.
 pub data Part { summary: Summary, period: Period, steps: List<Step>, cost: i128 }
 
 pub data Plan {
@@ -70,9 +71,7 @@ fn plan_part(
   period: Period,
 ) -> Part {
   var steps = fit.steps(schema, summary, request)
-  if goal.grain != :whole and not calendar.nests_in(goal.grain, summary.grain) {
-    steps.push(:look_up_period(goal.grain))
-  }
+  if not calendar.nests_in(goal.grain, summary.grain) { steps.push(:look_up_period(goal.grain)) }
 
   if cover.combines_within(summary, goal, period) { steps.push(:combine(time_dimension)) }
   Part { summary, period, steps, cost: cover.cost_of(summary, period) }

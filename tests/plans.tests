@@ -41,7 +41,7 @@ test "parts are combined at the end only if they share a requested total" {
   plan = shop.plan(request)
   expect reads(plan) == ["monthly 2026-01-01 to 2026-01-31", "daily 2026-02-01 to 2026-02-10"]
   expect plan.cost == 11 and plan.final_steps == [:combine("time")]
-  expect plan.parts.map(it => it.steps.size) == [0, 1]
+  expect plan.parts.map(it => it.steps.has(:combine("time"))) == [false, true]
   expect shop.plan(Request { ..request, grain: :month }).final_steps == []
 }
 
@@ -72,4 +72,17 @@ test "a request uses only known names" {
   expect shop.plan(yearly("sale", :day)) fails :unknown_measure("sale")
   expect shop.plan(Request { ..request, levels: ["month"] }) fails :unknown_level("month")
   expect shop.plan(Request { ..request, filters: [only("city", [])] }) fails :empty_filter("city")
+}
+
+test "parts with different stored levels end with the same columns" {
+  january = Summary { ..summary("january", :month, 1), period: days("2026-01-01", "2026-01-31") }
+  shop = catalog([
+    Summary { ..january, levels: ["city", "region"] },
+    Summary { ..summary("monthly", :month, 2), levels: ["city"] },
+  ])
+
+  plan = shop.plan(Request { ..yearly("sales", :year), levels: ["city"] })
+  expect plan.parts[0].steps == [:drop("region"), :look_up_period(:year)]
+  expect plan.parts[1].steps == [:look_up_period(:year), :combine("time")]
+  expect plan.final_steps == [:combine("time")]
 }

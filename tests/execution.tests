@@ -1,0 +1,121 @@
+// Carries plans out on stored rows, and compares the answer with one worked out from the raw facts.
+// A row lists the facts that it totals, so a fact that's lost, misplaced or counted twice shows.
+
+import summaries { Filter, Grain, NoAnswer, Period, Plan, Request, Step }
+import time { Date }
+import ./shop
+import ./world { dimension_of, items, owners, period_name, stores }
+
+// `columns` has the row's member for each level, and its period under "time".
+type Row { columns: Map<Text, Text>, first: Date, last: Date, facts: List<Text> }
+
+// Totals the raw facts, of which there is one for each day, store and item.
+fn total(period: Period, grain: Grain, levels: [Text], filters: [Filter]) -> List<Row> {
+  var rows = List<Row>()
+  for date in period.first().through(period.last()) {
+    for store in stores {
+      for item in items {
+        if not filters.all(it => it.members.has(member(it.level, store, item))) { continue }
+        var columns = Map.of(levels, level => (level, member(level, store, item)))
+        columns["time"] = period_name(grain, date)
+        rows.push(Row { columns, first: date, last: date, facts: ["{date} {store} {item}"] })
+      }
+    }
+  }
+
+  merge_alike(rows)
+}
+
+fn member(level: Str, store: Text, item: Text) -> Text {
+  if level == "item" { item } else { translate(store, "store", level) }
+}
+
+fn translate(name: Text, from: Str, to: Str) -> Text {
+  if from == to { return name }
+  owners(to)[owners(from).find(name) else panic("{name} isn't a {from}")]
+}
+
+fn column(row: Row, name: Str) -> Text { row.columns.get(name) else panic("no column {name}") }
+
+fn label(row: Row) -> Text {
+  row.columns.map((name, value) => "{name}={value}").sorted().join(" ")
+}
+
+fn merge_alike(take rows: List<Row>) -> List<Row> {
+  var merged = Map<Text, Row>()
+  for row in take rows {
+    key = label(row)
+    if edit merged.get(key) is some(other) {
+      other.first = min(other.first, row.first)
+      other.last = max(other.last, row.last)
+      other.facts.extend(row.facts)
+    } else {
+      merged[key] = row
+    }
+  }
+
+  merged.values()
+}
+
+fn take_step(edit rows: List<Row>, request: Request, step: Step) {
+  match step {
+    :keep(filter, stored) =>
+      rows.retain(row => filter.members.has(translate(column(row, stored), stored, filter.level)))
+    :look_up(level, stored) => {
+      for edit row in rows {
+        row.columns[level] = translate(column(row, stored), stored, level)
+      }
+    }
+    :look_up_period(grain) => {
+      for edit row in rows { row.columns["time"] = period_name(grain, row.first) }
+    }
+    :drop(level) => {
+      for edit row in rows { _ = row.columns.swap_remove(level) }
+    }
+    :combine(dimension) => {
+      expect world.allows(request, dimension)
+      for edit row in rows {
+        row.columns.retain((name, _) => {
+          name == "time" or request.levels.has(name) or dimension_of(name) != dimension
+        })
+      }
+
+      rows = merge_alike(rows)
+    }
+  }
+}
+
+fn carry_out(plan: Plan, request: Request) -> List<Row> {
+  var answer = List<Row>()
+  for it in plan.parts {
+    stored = it.summary
+    expect request.measures.all(measure => stored.measures.has(measure))
+    var rows = total(stored.period, stored.grain, stored.levels, stored.filters)
+    rows.retain(row => it.period.first() <= row.first and row.last <= it.period.last())
+    for step in it.steps { take_step(edit rows, request, step) }
+    answer.append(rows)
+  }
+
+  for step in plan.final_steps { take_step(edit answer, request, step) }
+  answer
+}
+
+fn contents(rows: [Row]) -> List<Text> {
+  rows.map(row => "{label(row)}: {row.facts.sorted()}").sorted()
+}
+
+test "carrying out a plan gives the same totals as the raw facts" {
+  set_time_limit(120s)
+  var answered = 0, split = 0
+  for seed in 0..3_000 {
+    case = world.make_case(u64(seed))
+    request = case.request
+    plan = shop.catalog(case.stored).plan(request) catch NoAnswer(_) { continue }
+    expected = total(request.period, request.grain, request.levels, request.filters)
+    expect contents(carry_out(plan, request)) == contents(expected)
+    answered += 1
+    if plan.parts.size > 1 { split += 1 }
+  }
+
+  expect answered > 200 and split > 40
+}
