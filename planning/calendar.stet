@@ -62,6 +62,22 @@ pub type Grain =
   | year_from(time.Month)
   | whole  // One total for the whole period.
 
+pub Grain is Shown {
+  fn text(self) -> Text {
+    match self {
+      :day => "days"
+      :week => "weeks"
+      :month => "months"
+      :quarter => "quarters"
+      :year => "years"
+      :week_from(weekday) => "weeks from {weekday.name[..1].upper_ascii()}{weekday.name[1..]}"
+      :quarter_from(month) => "quarters from {time.month_names[month - 1]}"
+      :year_from(month) => "years from {time.month_names[month - 1]}"
+      :whole => "whole periods"
+    }
+  }
+}
+
 // A grain in the form that arithmetic needs. An offset is how long after Monday or January a period
 // starts.
 type Cycle = days | weeks(offset: u8) | months(length: Months, offset: u8) | endless

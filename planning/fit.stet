@@ -23,6 +23,22 @@ pub type Reason =
   | cannot_start_on(Date)
   | cannot_end_on(Date)
 
+pub Reason is Shown {
+  fn text(self) -> Text {
+    match self {
+      :lacks_measure(measure) => "it doesn't hold {measure}"
+      :lacks_level(level) => "it has no level that nests in {level}"
+      :grain_does_not_nest(stored, wanted) => "{stored} don't nest in {wanted}"
+      :too_narrow(filter) => "it only covers {filter}"
+      :cannot_filter(filter) => "it can't be narrowed to {filter}"
+      :cannot_combine(measure, dimension) => "{measure} can't be combined along {dimension}"
+      :lacks_days(held) => "it only covers {held}"
+      :cannot_start_on(date) => "none of its totals starts on {date}"
+      :cannot_end_on(date) => "none of its totals ends on {date}"
+    }
+  }
+}
+
 // Something to do to rows of totals. A row's `stored` member is one that the summary has.
 pub type Step =
   // Keep only the rows whose `stored` member is, or lies in, one of the filter's.
@@ -36,6 +52,20 @@ pub type Step =
   // Drop this dimension's columns, apart from the requested ones, and merge the rows that are then
   // alike, by each measure's operation. The dimension may be "time".
   | combine(dimension: Text)
+
+pub Step is Shown {
+  fn text(self) -> Text {
+    match self {
+      :keep(filter, stored) if stored == filter.level => "keep {filter}"
+      :keep(filter, stored) => "keep {filter}, going by {stored}"
+      :look_up(level, stored) => "look up {level} from {stored}"
+      :look_up_period(:whole) => "drop the dates"
+      :look_up_period(grain) => "turn the dates into {grain}"
+      :drop(level) => "drop {level}"
+      :combine(dimension) => "combine along {dimension}"
+    }
+  }
+}
 
 // Returns the reasons why no part of this summary is of any use for the request.
 pub fn obstacles(schema: Schema, summary: Summary, request: Request) -> List<Reason> {

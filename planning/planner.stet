@@ -35,6 +35,35 @@ pub data NoAnswer {
   rejected: List<Rejection>,
 }
 
+pub Plan is Shown {
+  fn text(self) -> Text {
+    var lines = List<Text>()
+    for it in @parts {
+      lines.push("read {it.summary.name} for {it.period} (cost {it.cost})")
+      for step in it.steps { lines.push("  {step}") }
+    }
+
+    for step in @final_steps { lines.push("then {step}") }
+    lines.push("total cost {@cost}")
+    for rejection in @rejected { lines.push("{rejection}") }
+    lines.join("\n")
+  }
+}
+
+pub Rejection is Shown {
+  fn text(self) -> Text {
+    "rejected {@summary} (cost {@cost}): {@reasons.map(reason => "{reason}").join("; ")}"
+  }
+}
+
+pub NoAnswer is Shown {
+  fn text(self) -> Text {
+    var lines: List<Text> = ["no summaries can answer the request from {@stuck_on} on"]
+    for rejection in @rejected { lines.push("{rejection}") }
+    lines.join("\n")
+  }
+}
+
 // The request's names have to have been checked.
 pub fn plan(schema: Schema, summaries: [Summary], request: Request) -> Plan fails NoAnswer {
   may_combine = request.measures.all(measure => schema.may_combine(measure, time_dimension))
