@@ -38,6 +38,12 @@ pub fn combines_within(summary: Summary, goal: Goal, period: Period) -> Bool {
   false
 }
 
+// Unless totals may be combined, a read that stops inside a requested total leads nowhere.
+fn can_end(summary: Summary, goal: Goal, day: DayNumber) -> Bool {
+  ends_total(summary.period, summary.grain, day)
+    and (goal.may_combine or ends_total(goal.period, goal.grain, day))
+}
+
 // Lower is better. The number of reads breaks a tie.
 type Score { cost: i128, reads: Int }
 
@@ -81,7 +87,7 @@ fn cover_day(
   for source, summary in summaries {
     starts[source] = best_start(summary, goal, day, before, starts[source])
     start = starts[source] else continue
-    if not ends_total(summary.period, summary.grain, day) { continue }
+    if not can_end(summary, goal, day) { continue }
 
     cost = start.score.cost + i128(summary.cost) * (ordinal(summary.grain, day) + 1)
     score = Score { cost, reads: start.score.reads }

@@ -58,7 +58,7 @@ test "a month so far can be finished with days, unless time can't be combined" {
   goal = Goal { period: days("2026-01-01", "2026-02-21"), grain: :month, may_combine: true }
   expect reads(summaries, goal)
     == ["monthly 2026-01-01 to 2026-02-20", "daily 2026-02-21 to 2026-02-21"]
-  expect reads(summaries, Goal { ..goal, may_combine: false }) == ["stuck on 2026-02-21"]
+  expect reads(summaries, Goal { ..goal, may_combine: false }) == ["stuck on 2026-02-01"]
 }
 
 test "without combining, a day can stand for a month only if the request has just that day of it" {

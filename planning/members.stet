@@ -73,6 +73,7 @@ pub fn Members.includes(self, outer: Filter, inner: Filter) -> Bool {
 // The answers are kept because several routes through the levels can lead to one group.
 type Search { level: Text, names: Set<Text>, answers: Map<Member, Bool> }
 
+// allow(may-not-terminate): each call goes down a level, and levels can't nest in a circle.
 fn Search.lets_through_all(edit self, members: Members, filter: Filter) -> Bool {
   filter.members.all(name => @lets_through(members, Member { level: filter.level, name }))
 }

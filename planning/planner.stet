@@ -58,7 +58,7 @@ pub Rejection is Shown {
 
 pub NoAnswer is Shown {
   fn text(self) -> Text {
-    var lines: List<Text> = ["no summaries can answer the request from {@stuck_on} on"]
+    var lines: List<Text> = ["no plan covers the request, and none gets as far as {@stuck_on}"]
     for rejection in @rejected { lines.push("{rejection}") }
     lines.join("\n")
   }

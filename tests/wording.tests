@@ -45,7 +45,7 @@ test "a refusal gives every reason" {
     ]
 
     expect "{e}".lines() == [
-      "no summaries can answer the request from 2026-01-02 on",
+      "no plan covers the request, and none gets as far as 2026-01-02",
       "rejected poor (cost 1): {reasons.join("; ")}",
     ]
 
