@@ -99,6 +99,8 @@ fn cycle(grain: Grain) -> Cycle {
 
 // Whether each period of `fine` always lies inside one period of `coarse`.
 pub fn nests_in(fine: Grain, coarse: Grain) -> Bool {
+  claim if is_weekly(fine) and is_made_of_months(coarse) { not result }
+
   match (cycle(fine), cycle(coarse)) {
     (:days, _) | (_, :endless) => true
     (:weeks(offset), :weeks(other)) => offset == other
@@ -140,3 +142,16 @@ pub fn ends_total(period: Period, grain: Grain, day: DayNumber) -> Bool {
 
 // Whether the next day is in a new period.
 fn turns(grain: Grain, day: DayNumber) -> Bool { ordinal(grain, day) != ordinal(grain, day + 1) }
+
+pub spec fn is_weekly(grain: Grain) -> Bool { grain is :week | :week_from(_) }
+
+pub spec fn is_made_of_months(grain: Grain) -> Bool {
+  grain is :month | :quarter | :year | :quarter_from(_) | :year_from(_)
+}
+
+// If one grain is said to nest in another, no period of the first straddles two of the second.
+pub proof fn nesting_never_straddles(fine: Grain, coarse: Grain, a: DayNumber, b: DayNumber) {
+  require nests_in(fine, coarse), ordinal(fine, a) == ordinal(fine, b)
+
+  claim ordinal(coarse, a) == ordinal(coarse, b)
+}
