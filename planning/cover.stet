@@ -4,6 +4,8 @@
 // before that day, and for each summary it remembers the best day to have started reading it. The
 // time taken is the number of days times the number of summaries.
 
+part proofs/cover
+
 import time { DayNumber }
 import ./calendar { Grain, Period, ends_total, ordinal, starts_total }
 import ./schema { Summary }
@@ -19,6 +21,8 @@ pub data Stuck { day: DayNumber }
 
 // Costs are added up in an i128, where even the largest for every day of the calendar will fit.
 pub fn cost_of(summary: Summary, period: Period) -> i128 {
+  claim result == price(summary, period.first_day, period.last_day)
+
   summary.overhead + i128(summary.cost) * calendar.count(summary.grain, period)
 }
 
@@ -60,6 +64,13 @@ type Start { score: Score, day: DayNumber }
 
 // Returns the reads in order of time. Each summary's grain has to nest in the goal's.
 pub fn cheapest(summaries: [Summary], goal: Goal) -> List<Read> fails Stuck {
+  claim if succeeds { is_cover(summaries, goal, result) }
+  claim every other: [Read] {
+    if is_cover(summaries, goal, other) {
+      succeeds and total_price(summaries, result) <= total_price(summaries, other)
+    }
+  }
+
   // routes[n] covers the first n days. The empty route's source and day are never read.
   first_day = goal.period.first_day
   var routes: List<Route?> = [
@@ -67,25 +78,66 @@ pub fn cheapest(summaries: [Summary], goal: Goal) -> List<Read> fails Stuck {
   ]
   var starts = List<Start?>.filled(summaries.size, none)
   for day in first_day..goal.period.last_day + 1 {
-    routes.push(cover_day(summaries, goal, day, routes[day - first_day], edit starts))
+    invariant routes.size == day - first_day + 1 and starts.size == summaries.size
+    invariant are_real(summaries, goal, routes)
+    invariant are_best(summaries, goal, routes)
+    invariant every i in 0..summaries.size {
+      is_best_start(summaries[i], goal, routes, day, starts[i])
+    }
+
+    routes.push(cover_day(summaries, goal, day, routes, edit starts))
+  }
+
+  prove every other: [Read] {
+    if is_cover(summaries, goal, other) {
+      routes[routes.size - 1] is some(route) and route.score.cost <= total_price(summaries, other)
+    }
+  } by {
+    no_reads_beat_routes(summaries, goal, routes, other)
   }
 
   covered = routes.find_last_where(route => route is not none) else panic("routes[0] is there")
   if covered < routes.size - 1 { fail Stuck { day: first_day + covered } }
-  trace_back(routes, goal.period)
+  trace_back(summaries, goal, routes)
 }
 
-// Returns the best route that ends with this day, given the best that ends just before it.
+// Returns the best route that ends with this day, given the best that end before it.
 fn cover_day(
   summaries: [Summary],
   goal: Goal,
   day: DayNumber,
-  before: Route?,
+  routes: [Route?],
   edit starts: List<Start?>,
 ) -> Route? {
+  proved require goal.period.has_day(day) and routes.size == day - goal.period.first_day + 1
+  proved require starts.size == summaries.size
+  proved require every i in 0..summaries.size {
+    is_best_start(summaries[i], goal, routes, day, starts[i])
+  }
+
+  claim starts.size == summaries.size
+  claim every i in 0..summaries.size {
+    is_best_start(summaries[i], goal, routes, day + 1, starts[i])
+  }
+
+  claim if result is some(route) { is_real(summaries, goal, routes, day, route) }
+  claim every i in 0..summaries.size { is_unbeaten(summaries[i], goal, routes, day, result) }
+
   var best: Route? = none
   for source, summary in summaries {
-    starts[source] = best_start(summary, goal, day, before, starts[source])
+    invariant starts.size == summaries.size
+    invariant every i in 0..source {
+      is_best_start(summaries[i], goal, routes, day + 1, starts[i])
+    }
+
+    invariant every i in source..summaries.size {
+      is_best_start(summaries[i], goal, routes, day, starts[i])
+    }
+
+    invariant if best is some(route) { is_real(summaries, goal, routes, day, route) }
+    invariant every i in 0..source { is_unbeaten(summaries[i], goal, routes, day, best) }
+
+    starts[source] = best_start(summary, goal, day, routes, starts[source])
     start = starts[source] else continue
     if not can_end(summary, goal, day) { continue }
 
@@ -103,25 +155,102 @@ fn best_start(
   summary: Summary,
   goal: Goal,
   day: DayNumber,
-  before: Route?,
+  routes: [Route?],
   so_far: Start?,
 ) -> Start? {
+  proved require goal.period.has_day(day) and routes.size == day - goal.period.first_day + 1
+  proved require is_best_start(summary, goal, routes, day, so_far)
+
+  claim is_best_start(summary, goal, routes, day + 1, result)
+
   if not starts_total(summary.period, summary.grain, day) { return so_far }
   if not goal.may_combine and needs_combining(summary, goal, day) { return none }
 
-  route = before else return so_far
+  route = routes[day - goal.period.first_day] else return so_far
   cost = route.score.cost + summary.overhead - i128(summary.cost) * ordinal(summary.grain, day)
   score = Score { cost, reads: route.score.reads + 1 }
   if so_far is some(other) and not score.beats(other.score) { so_far } else { Start { score, day } }
 }
 
-fn trace_back(routes: [Route?], period: Period) -> List<Read> {
-  var reads = List<Read>(), end = period.last_day + 1
-  while end > period.first_day {
-    route = routes[end - period.first_day] else panic("a read starts where a route ends")
+fn trace_back(summaries: [Summary], goal: Goal, routes: [Route?]) -> List<Read> {
+  proved require routes.size == goal.period.last_day - goal.period.first_day + 2
+  proved require are_real(summaries, goal, routes) and routes[routes.size - 1] is not none
+
+  claim is_cover(summaries, goal, result)
+  claim routes[routes.size - 1] is some(whole)
+    and total_price(summaries, result) == whole.score.cost
+
+  first_day = goal.period.first_day
+  var reads = List<Read>(), end = goal.period.last_day + 1
+  while end > first_day {
+    invariant first_day <= end <= goal.period.last_day + 1
+    invariant are_readable(summaries, goal, reads)
+    invariant every i in 1..reads.size {
+      reads[i].period.last_day + 1 == reads[i - 1].period.first_day
+    }
+
+    invariant if reads.is_empty() {
+      end == goal.period.last_day + 1
+    } else {
+      reads[0].period.last_day == goal.period.last_day
+        and reads[reads.size - 1].period.first_day == end
+    }
+
+    invariant total_price(summaries, reads) + cost_at(routes, end - first_day)
+      == cost_at(routes, routes.size - 1)
+
+    route = routes[end - first_day] else panic("a read starts where a route ends")
     reads.push(Read { source: route.source, period: calendar.between(route.from, end - 1) })
     end = route.from
   }
 
   reads.reversed()
+}
+
+// The claims above are written in these terms.
+
+// The reads follow one another with no gap or overlap, from the goal's first day to its last.
+pub spec fn is_cover(summaries: [Summary], goal: Goal, reads: [Read]) -> Bool {
+  is_chain(summaries, goal, reads) and reads[reads.size - 1].period.last_day == goal.period.last_day
+}
+
+spec fn is_chain(summaries: [Summary], goal: Goal, reads: [Read]) -> Bool {
+  reads.size > 0
+    and reads[0].period.first_day == goal.period.first_day
+    and (every i in 1..reads.size {
+      reads[i - 1].period.last_day + 1 == reads[i].period.first_day
+    })
+    and are_readable(summaries, goal, reads)
+}
+
+spec fn are_readable(summaries: [Summary], goal: Goal, reads: [Read]) -> Bool {
+  every it in reads {
+    it.source < summaries.size
+      and can_read(summaries[it.source], goal, it.period.first_day, it.period.last_day)
+  }
+}
+
+// These days are whole totals of the summary, and need no combining unless that's allowed.
+pub spec fn can_read(summary: Summary, goal: Goal, first: DayNumber, last: DayNumber) -> Bool {
+  can_read_until(summary, goal, first, last + 1) and can_end(summary, goal, last)
+}
+
+spec fn can_read_until(summary: Summary, goal: Goal, first: DayNumber, end: Int) -> Bool {
+  starts_total(summary.period, summary.grain, first)
+    and (goal.may_combine or every day: DayNumber {
+      if first <= day < end { not needs_combining(summary, goal, day) }
+    })
+}
+
+pub spec fn price(summary: Summary, first: DayNumber, last: DayNumber) -> Int {
+  summary.overhead
+    + summary.cost * (ordinal(summary.grain, last) - ordinal(summary.grain, first) + 1)
+}
+
+pub spec fn total_price(summaries: [Summary], reads: [Read]) -> Int {
+  reads.sum(it => if it.source < summaries.size {
+    price(summaries[it.source], it.period.first_day, it.period.last_day)
+  } else {
+    0
+  })
 }

@@ -1,0 +1,116 @@
+// What the search's loops keep true, and why that makes its answer the cheapest.
+
+part of cover
+
+spec fn cost_at(routes: [Route?], at: Int) -> Int {
+  if 0 <= at < routes.size and routes[at] is some(route) { route.score.cost } else { 0 }
+}
+
+// Whether some route covers all the days before this one.
+spec fn is_reached(goal: Goal, routes: [Route?], day: Int) -> Bool {
+  0 <= day - goal.period.first_day < routes.size and routes[day - goal.period.first_day] is not none
+}
+
+spec fn cost_before(goal: Goal, routes: [Route?], day: Int) -> Int {
+  cost_at(routes, day - goal.period.first_day)
+}
+
+// The route, which ends on `last`, is an earlier route and one more read.
+spec fn is_real(
+  summaries: [Summary],
+  goal: Goal,
+  routes: [Route?],
+  last: DayNumber,
+  route: Route,
+) -> Bool {
+  route.source < summaries.size
+    and route.from <= last
+    and is_reached(goal, routes, route.from)
+    and can_read(summaries[route.source], goal, route.from, last)
+    and route.score.cost
+      == cost_before(goal, routes, route.from) + price(summaries[route.source], route.from, last)
+}
+
+spec fn are_real(summaries: [Summary], goal: Goal, routes: [Route?]) -> Bool {
+  routes.size > 0 and routes[0] is some(empty) and empty.score.cost == 0 and every last: DayNumber {
+    at = last - goal.period.first_day + 1
+    if 0 < at < routes.size and routes[at] is some(route) {
+      is_real(summaries, goal, routes, last, route)
+    }
+  }
+}
+
+// No read of this summary that ends on `last` makes a cheaper route than `best`.
+spec fn is_unbeaten(
+  summary: Summary,
+  goal: Goal,
+  routes: [Route?],
+  last: DayNumber,
+  best: Route?,
+) -> Bool {
+  every first: DayNumber {
+    if first <= last and is_reached(goal, routes, first) and can_read(summary, goal, first, last) {
+      best is some(route)
+        and route.score.cost <= cost_before(goal, routes, first) + price(summary, first, last)
+    }
+  }
+}
+
+spec fn are_best(summaries: [Summary], goal: Goal, routes: [Route?]) -> Bool {
+  every last: DayNumber {
+    at = last - goal.period.first_day + 1
+    if 0 < at < routes.size {
+      every i in 0..summaries.size { is_unbeaten(summaries[i], goal, routes, last, routes[at]) }
+    }
+  }
+}
+
+spec fn can_start(
+  summary: Summary,
+  goal: Goal,
+  routes: [Route?],
+  first: DayNumber,
+  end: Int,
+) -> Bool {
+  first < end and is_reached(goal, routes, first) and can_read_until(summary, goal, first, end)
+}
+
+spec fn start_cost(summary: Summary, goal: Goal, routes: [Route?], first: DayNumber) -> Int {
+  cost_before(goal, routes, first) + summary.overhead - summary.cost * ordinal(summary.grain, first)
+}
+
+// Of the reads of this summary that can go on until `end`, this is the one that started best.
+spec fn is_best_start(
+  summary: Summary,
+  goal: Goal,
+  routes: [Route?],
+  end: Int,
+  best: Start?,
+) -> Bool {
+  (if best is some(start) {
+    can_start(summary, goal, routes, start.day, end)
+      and start.score.cost == start_cost(summary, goal, routes, start.day)
+  } else {
+    true
+  })
+    and every first: DayNumber {
+      if can_start(summary, goal, routes, first, end) {
+        best is some(start) and start.score.cost <= start_cost(summary, goal, routes, first)
+      }
+    }
+}
+
+// By induction on the reads: the route to where each one ends is no dearer than the reads so far.
+proof fn no_reads_beat_routes(summaries: [Summary], goal: Goal, routes: [Route?], reads: [Read]) {
+  require are_real(summaries, goal, routes), are_best(summaries, goal, routes)
+  require is_chain(summaries, goal, reads)
+  require reads[reads.size - 1].period.last_day + 1 - goal.period.first_day < routes.size
+
+  claim is_reached(goal, routes, reads[reads.size - 1].period.last_day + 1)
+  claim cost_before(goal, routes, reads[reads.size - 1].period.last_day + 1)
+    <= total_price(summaries, reads)
+
+  if reads.size > 1 {
+    no_reads_beat_routes(summaries, goal, routes, reads[..reads.size - 1])
+  }
+}
