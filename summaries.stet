@@ -8,6 +8,7 @@ import ./planning/invalid
 import ./planning/levels
 import ./planning/members
 import ./planning/planner
+import ./planning/rules
 import ./planning/schema { Schema }
 
 pub type Period = calendar.Period
@@ -54,6 +55,14 @@ pub fn Catalog.new(
 // Returns the cheapest way to answer the request, from one summary or from several that cover
 // separate periods.
 pub fn Catalog.plan(self, request: Request) -> Plan fails Invalid | NoAnswer {
+  claim if succeeds { rules.covers_exactly(result.parts, request.period) }
+  claim if succeeds { rules.combines_only_as_allowed(@schema, request, result) }
+  claim if succeeds {
+    every it in result.parts {
+      @summaries.has(it.summary) and rules.splits_no_total(it, request)
+    }
+  }
+
   @schema.check_names(request.measures, request.levels, request.filters)
   planner.plan(@schema, @summaries, request)
 }

@@ -35,6 +35,10 @@ pub fn needs_combining(summary: Summary, goal: Goal, day: DayNumber) -> Bool {
 
 // Whether reading these days of a summary means combining some of its totals along time.
 pub fn combines_within(summary: Summary, goal: Goal, period: Period) -> Bool {
+  claim result == any day: DayNumber {
+    period.first_day < day <= period.last_day and needs_combining(summary, goal, day)
+  }
+
   for day in period.first_day + 1..period.last_day + 1 {
     if needs_combining(summary, goal, day) { return true }
   }

@@ -4,6 +4,7 @@
 import time { Date }
 import ./calendar { Grain, Period }
 import ./members { Filter }
+import ./rules
 import ./schema { Request, Schema, Summary }
 
 // Why a summary can't answer a request by itself.
@@ -69,6 +70,13 @@ pub Step is Shown {
 
 // Returns the reasons why no part of this summary is of any use for the request.
 pub fn obstacles(schema: Schema, summary: Summary, request: Request) -> List<Reason> {
+  claim if result.is_empty() { calendar.nests_in(summary.grain, request.grain) }
+  claim if result.is_empty() {
+    every measure in request.measures { summary.measures.has(measure) }
+  }
+
+  claim if result.is_empty() { rules.merges_only_as_allowed(schema, summary, request) }
+
   var reasons = List<Reason>()
   for measure in request.measures {
     if not summary.measures.has(measure) { reasons.push(:lacks_measure(measure)) }
@@ -90,7 +98,14 @@ pub fn obstacles(schema: Schema, summary: Summary, request: Request) -> List<Rea
     if source_of(schema, summary, filter.level) is none { reasons.push(:cannot_filter(filter)) }
   }
 
-  for dimension in combined_dimensions(schema, summary, request) {
+  combined = combined_dimensions(schema, summary, request)
+  spec earlier = reasons.size
+  for at, dimension in combined {
+    invariant reasons.size >= earlier
+    invariant if reasons.is_empty() {
+      every i in 0..at { rules.allows(schema, request, combined[i]) }
+    }
+
     reasons.append(refusals(schema, request, dimension))
   }
 
@@ -98,7 +113,9 @@ pub fn obstacles(schema: Schema, summary: Summary, request: Request) -> List<Rea
 }
 
 // Returns a reason for each requested measure that can't be combined along this dimension.
-pub fn refusals(schema: Schema, request: Request, dimension: Str) -> List<Reason> {
+pub fn refusals(schema: Schema, request: Request, dimension: Text) -> List<Reason> {
+  claim result.is_empty() == rules.allows(schema, request, dimension)
+
   request.measures
     .filter(measure => not schema.may_combine(measure, dimension))
     .map(measure => Reason.cannot_combine(measure, dimension))
@@ -106,6 +123,10 @@ pub fn refusals(schema: Schema, request: Request, dimension: Str) -> List<Reason
 
 // The summary must have no obstacles.
 pub fn steps(schema: Schema, summary: Summary, request: Request) -> List<Step> {
+  claim every step in result {
+    if step is :combine(dimension) { rules.is_merged(schema, summary, request, dimension) }
+  }
+
   var found = List<Step>()
   for filter in filters_to_apply(schema, summary, request) {
     stored = source_of(schema, summary, filter.level) else panic("the summary has no obstacles")
@@ -145,6 +166,10 @@ fn filters_to_apply(schema: Schema, summary: Summary, request: Request) -> List<
 
 // Returns the dimensions along which several stored rows could fall into one row of the answer.
 fn combined_dimensions(schema: Schema, summary: Summary, request: Request) -> List<Text> {
+  claim every dimension: Text {
+    result.has(dimension) == rules.is_merged(schema, summary, request, dimension)
+  }
+
   var dimensions = List<Text>()
   for level in summary.levels {
     if not is_fixed(schema, request, level) {
@@ -156,7 +181,9 @@ fn combined_dimensions(schema: Schema, summary: Summary, request: Request) -> Li
 }
 
 // Whether all the data in one row of the answer belongs to a single member of this level.
-fn is_fixed(schema: Schema, request: Request, level: Str) -> Bool {
+fn is_fixed(schema: Schema, request: Request, level: Text) -> Bool {
+  claim result == rules.is_fixed(schema, request, level)
+
   request.levels.any(wanted => schema.levels.nests_in(wanted, level))
     or request.filters.any(filter => {
       schema.levels.nests_in(filter.level, level)

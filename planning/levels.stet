@@ -73,3 +73,7 @@ pub fn Levels.dimension_of(self, level: Str) -> Text {
 pub fn Levels.nests_in(self, fine: Str, coarse: Str) -> Bool {
   @by_name.get(fine) is some(level) and level.enclosing.has(coarse)
 }
+
+pub spec fn Levels.is_in(self, level: Text, dimension: Text) -> Bool {
+  @by_name.get(level) is some(known) and known.dimension == dimension
+}

@@ -5,6 +5,7 @@ import ./calendar { Period, ends_total, starts_total }
 import ./cover { Goal }
 import ./fit { Reason, Step }
 import ./levels { time_dimension }
+import ./rules
 import ./schema { Measure, Request, Schema, Summary }
 
 // Read the summary's rows for this period, and take the steps in order. They leave the rows with
@@ -66,6 +67,14 @@ pub NoAnswer is Shown {
 
 // The request's names have to have been checked.
 pub fn plan(schema: Schema, summaries: [Summary], request: Request) -> Plan fails NoAnswer {
+  claim if succeeds { rules.covers_exactly(result.parts, request.period) }
+  claim if succeeds { rules.combines_only_as_allowed(schema, request, result) }
+  claim if succeeds {
+    every it in result.parts {
+      summaries.has(it.summary) and rules.splits_no_total(it, request)
+    }
+  }
+
   may_combine = request.measures.all(measure => schema.may_combine(measure, time_dimension))
   goal = Goal { period: request.period, grain: request.grain, may_combine }
   usable = summaries.filter(summary => fit.obstacles(schema, summary, request).is_empty())
@@ -99,6 +108,15 @@ fn plan_part(
   goal: Goal,
   period: Period,
 ) -> Part {
+  proved require rules.is_goal_of(schema, request, goal)
+  proved require rules.merges_only_as_allowed(schema, summary, request)
+  proved require cover.can_read(summary, goal, period.first_day, period.last_day)
+
+  claim result.summary == summary and result.period == period
+  claim result.cost == cover.price(summary, period.first_day, period.last_day)
+  claim rules.are_allowed(schema, request, result.steps)
+  claim goal.may_combine or rules.needs_no_time_combined(result, request)
+
   var steps = fit.steps(schema, summary, request)
   if not calendar.nests_in(goal.grain, summary.grain) { steps.push(:look_up_period(goal.grain)) }
 

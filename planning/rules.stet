@@ -1,0 +1,115 @@
+// What a plan promises, in the terms that the claims on planning use. None of this is ever run.
+
+import time { DayNumber }
+import ./calendar { Period, ends_total, ordinal, starts_total }
+import ./cover { Goal }
+import ./fit { Step }
+import ./levels { time_dimension }
+import ./planner { Part, Plan }
+import ./schema { Request, Schema, Summary }
+
+// The parts are in order, and each begins on the day after the last one ended.
+pub spec fn covers_exactly(parts: [Part], period: Period) -> Bool {
+  parts.size > 0
+    and parts[0].period.first_day == period.first_day
+    and parts[parts.size - 1].period.last_day == period.last_day
+    and every i in 1..parts.size {
+      parts[i - 1].period.last_day + 1 == parts[i].period.first_day
+    }
+}
+
+// The same thing, as its user would feel it: no day is lost, added or counted twice.
+pub proof fn each_day_is_read_once(parts: [Part], period: Period, day: DayNumber) {
+  require covers_exactly(parts, period)
+
+  claim parts.count(it => it.period.first_day <= day <= it.period.last_day)
+    == if period.first_day <= day <= period.last_day { 1 } else { 0 }
+
+  chain_reads_each_day_once(parts, day)
+}
+
+proof fn chain_reads_each_day_once(parts: [Part], day: DayNumber) {
+  require parts.size > 0
+  require every i in 1..parts.size {
+    parts[i - 1].period.last_day + 1 == parts[i].period.first_day
+  }
+
+  spec first = parts[0].period.first_day
+  spec last = parts[parts.size - 1].period.last_day
+
+  claim first <= last
+  claim parts.count(it => it.period.first_day <= day <= it.period.last_day)
+    == if first <= day <= last { 1 } else { 0 }
+
+  if parts.size > 1 { chain_reads_each_day_once(parts[..parts.size - 1], day) }
+}
+
+// The part reads whole totals that its summary holds, each of which lies in one requested total.
+pub spec fn splits_no_total(it: Part, request: Request) -> Bool {
+  stored = it.summary
+  starts_total(stored.period, stored.grain, it.period.first_day)
+    and ends_total(stored.period, stored.grain, it.period.last_day)
+    and calendar.nests_in(stored.grain, request.grain)
+    and not (calendar.is_weekly(stored.grain) and calendar.is_made_of_months(request.grain))
+}
+
+pub spec fn allows(schema: Schema, request: Request, dimension: Text) -> Bool {
+  opaque
+
+  every name in request.measures {
+    schema.measures.get(name) is some(measure) and measure.along.has(dimension)
+  }
+}
+
+pub spec fn are_allowed(schema: Schema, request: Request, steps: [Step]) -> Bool {
+  every step in steps {
+    if step is :combine(dimension) { allows(schema, request, dimension) }
+  }
+}
+
+// The request groups by this level or a finer one, or picks a single member of one of those.
+pub spec fn is_fixed(schema: Schema, request: Request, level: Text) -> Bool {
+  (any wanted in request.levels { schema.levels.nests_in(wanted, level) })
+    or any filter in request.filters {
+      schema.levels.nests_in(filter.level, level)
+        and every member in filter.members { member == filter.members[0] }
+    }
+}
+
+// Two stored rows that differ along this dimension could belong to one row of the answer.
+pub spec fn is_merged(schema: Schema, summary: Summary, request: Request, dimension: Text) -> Bool {
+  any level in summary.levels {
+    schema.levels.is_in(level, dimension) and not is_fixed(schema, request, level)
+  }
+}
+
+pub spec fn merges_only_as_allowed(schema: Schema, summary: Summary, request: Request) -> Bool {
+  every dimension: Text {
+    if is_merged(schema, summary, request, dimension) { allows(schema, request, dimension) }
+  }
+}
+
+// Whatever the steps say, a day that continues a requested total also continues a stored one, in
+// the same part. So each requested total is a single stored total.
+pub spec fn needs_no_time_combined(it: Part, request: Request) -> Bool {
+  every day: DayNumber {
+    if it.period.has_day(day) and not starts_total(request.period, request.grain, day) {
+      day > it.period.first_day
+        and ordinal(it.summary.grain, day - 1) == ordinal(it.summary.grain, day)
+    }
+  }
+}
+
+pub spec fn combines_only_as_allowed(schema: Schema, request: Request, plan: Plan) -> Bool {
+  are_allowed(schema, request, plan.final_steps) and every it in plan.parts {
+    are_allowed(schema, request, it.steps)
+      and merges_only_as_allowed(schema, it.summary, request)
+      and (allows(schema, request, time_dimension) or needs_no_time_combined(it, request))
+  }
+}
+
+pub spec fn is_goal_of(schema: Schema, request: Request, goal: Goal) -> Bool {
+  goal.period == request.period
+    and goal.grain == request.grain
+    and goal.may_combine == allows(schema, request, time_dimension)
+}
