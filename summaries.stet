@@ -3,6 +3,7 @@
 pub module
 
 import ./planning/calendar
+import ./planning/cover
 import ./planning/fit
 import ./planning/invalid
 import ./planning/levels
@@ -60,6 +61,17 @@ pub fn Catalog.plan(self, request: Request) -> Plan fails Invalid | NoAnswer {
   claim if succeeds {
     every it in result.parts {
       @summaries.has(it.summary) and rules.splits_no_total(it, request)
+    }
+  }
+
+  // No other way to cover the period with suitable summaries is cheaper, and if there is any way at
+  // all, a valid request gets a plan.
+  claim if succeeds { result.cost == rules.total_price(result.parts) }
+  claim if planner.suitable(@schema, @summaries, request) returns usable {
+    every other: [cover.Read] {
+      if cover.is_cover(usable, planner.goal_of(@schema, request), other) {
+        fails Invalid or (succeeds and result.cost <= cover.total_price(usable, other))
+      }
     }
   }
 

@@ -70,12 +70,10 @@ pub Step is Shown {
 
 // Returns the reasons why no part of this summary is of any use for the request.
 pub fn obstacles(schema: Schema, summary: Summary, request: Request) -> List<Reason> {
-  claim if result.is_empty() { calendar.nests_in(summary.grain, request.grain) }
+  claim if result.is_empty() { rules.suits(schema, summary, request) }
   claim if result.is_empty() {
     every measure in request.measures { summary.measures.has(measure) }
   }
-
-  claim if result.is_empty() { rules.merges_only_as_allowed(schema, summary, request) }
 
   var reasons = List<Reason>()
   for measure in request.measures {

@@ -2,7 +2,7 @@
 
 import time { Date }
 import ./calendar { Period, ends_total, starts_total }
-import ./cover { Goal }
+import ./cover { Goal, Read }
 import ./fit { Reason, Step }
 import ./levels { time_dimension }
 import ./rules
@@ -75,30 +75,76 @@ pub fn plan(schema: Schema, summaries: [Summary], request: Request) -> Plan fail
     }
   }
 
-  may_combine = request.measures.all(measure => schema.may_combine(measure, time_dimension))
-  goal = Goal { period: request.period, grain: request.grain, may_combine }
-  usable = summaries.filter(summary => fit.obstacles(schema, summary, request).is_empty())
+  claim if succeeds { result.cost == rules.total_price(result.parts) }
+  claim if suitable(schema, summaries, request) returns usable {
+    every other: [Read] {
+      if cover.is_cover(usable, goal_of(schema, request), other) {
+        succeeds and result.cost <= cover.total_price(usable, other)
+      }
+    }
+  }
+
+  goal = goal_of(schema, request)
+  usable = suitable(schema, summaries, request)
   reads = cover.cheapest(usable, goal) catch e {
     rejected = reject(schema, summaries, request, goal)
     fail NoAnswer { stuck_on: Date.from_day_number(e.day), rejected }
   }
 
-  parts = reads.map(it => plan_part(schema, usable[it.source], request, goal, it.period))
-  shares_a_total = parts.any(it => not starts_total(goal.period, goal.grain, it.period.first_day))
-
+  parts = plan_parts(schema, usable, request, goal, reads)
   cost = parts.sum(it => it.cost)
-  used = Set.of(parts.map(it => it.summary.name))
-  cheaper = summaries.filter(summary => {
-    cover.cost_of(summary, goal.period) < cost and not used.has(summary.name)
-  })
+  prove cost == rules.total_price(parts)
 
   Plan {
     parts,
-    final_steps: if shares_a_total { [:combine(time_dimension)] } else { [] },
+    final_steps: final_steps(goal, parts),
     measures: request.measures.map(name => schema.measure(name)),
     cost,
-    rejected: reject(schema, cheaper, request, goal),
+    rejected: reject(schema, passed_over(summaries, goal, parts, cost), request, goal),
   }
+}
+
+pub fn goal_of(schema: Schema, request: Request) -> Goal {
+  claim rules.is_goal_of(schema, request, result)
+
+  may_combine = request.measures.all(measure => schema.may_combine(measure, time_dimension))
+  Goal { period: request.period, grain: request.grain, may_combine }
+}
+
+// Returns the summaries that could answer the request for some days.
+pub fn suitable(schema: Schema, summaries: [Summary], request: Request) -> List<Summary> {
+  claim every summary in result {
+    summaries.has(summary) and rules.suits(schema, summary, request)
+  }
+
+  summaries.filter(summary => fit.obstacles(schema, summary, request).is_empty())
+}
+
+fn plan_parts(
+  schema: Schema,
+  usable: [Summary],
+  request: Request,
+  goal: Goal,
+  reads: [Read],
+) -> List<Part> {
+  proved require rules.is_goal_of(schema, request, goal) and cover.is_cover(usable, goal, reads)
+  proved require every summary in usable { rules.suits(schema, summary, request) }
+
+  claim rules.covers_exactly(result, request.period)
+  claim every it in result {
+    usable.has(it.summary) and rules.splits_no_total(it, request)
+  }
+
+  claim every it in result { rules.part_combines_only_as_allowed(schema, request, it) }
+  claim every it in result {
+    it.cost == cover.price(it.summary, it.period.first_day, it.period.last_day)
+  }
+
+  claim goal.may_combine
+    or every it in result { starts_total(goal.period, goal.grain, it.period.first_day) }
+  claim rules.total_price(result) == cover.total_price(usable, reads)
+
+  reads.map(it => plan_part(schema, usable[it.source], request, goal, it.period))
 }
 
 fn plan_part(
@@ -114,14 +160,27 @@ fn plan_part(
 
   claim result.summary == summary and result.period == period
   claim result.cost == cover.price(summary, period.first_day, period.last_day)
-  claim rules.are_allowed(schema, request, result.steps)
-  claim goal.may_combine or rules.needs_no_time_combined(result, request)
+  claim rules.part_combines_only_as_allowed(schema, request, result)
 
   var steps = fit.steps(schema, summary, request)
   if not calendar.nests_in(goal.grain, summary.grain) { steps.push(:look_up_period(goal.grain)) }
 
   if cover.combines_within(summary, goal, period) { steps.push(:combine(time_dimension)) }
   Part { summary, period, steps, cost: cover.cost_of(summary, period) }
+}
+
+// The parts' rows have to be combined if some requested total is shared between two parts.
+fn final_steps(goal: Goal, parts: [Part]) -> List<Step> {
+  are_apart = parts.all(it => starts_total(goal.period, goal.grain, it.period.first_day))
+  if are_apart { [] } else { [:combine(time_dimension)] }
+}
+
+// Returns the unused summaries that look cheaper than the plan.
+fn passed_over(summaries: [Summary], goal: Goal, parts: [Part], cost: i128) -> List<Summary> {
+  used = Set.of(parts.map(it => it.summary.name))
+  summaries.filter(summary => {
+    cover.cost_of(summary, goal.period) < cost and not used.has(summary.name)
+  })
 }
 
 // None of these summaries can answer the request by itself.

@@ -100,16 +100,31 @@ pub spec fn needs_no_time_combined(it: Part, request: Request) -> Bool {
   }
 }
 
+pub spec fn part_combines_only_as_allowed(schema: Schema, request: Request, it: Part) -> Bool {
+  opaque
+
+  are_allowed(schema, request, it.steps)
+    and merges_only_as_allowed(schema, it.summary, request)
+    and (allows(schema, request, time_dimension) or needs_no_time_combined(it, request))
+}
+
 pub spec fn combines_only_as_allowed(schema: Schema, request: Request, plan: Plan) -> Bool {
-  are_allowed(schema, request, plan.final_steps) and every it in plan.parts {
-    are_allowed(schema, request, it.steps)
-      and merges_only_as_allowed(schema, it.summary, request)
-      and (allows(schema, request, time_dimension) or needs_no_time_combined(it, request))
-  }
+  are_allowed(schema, request, plan.final_steps)
+    and every it in plan.parts { part_combines_only_as_allowed(schema, request, it) }
+}
+
+// What a summary with no obstacles is proved to have. Its levels and filters have to fit too.
+pub spec fn suits(schema: Schema, summary: Summary, request: Request) -> Bool {
+  calendar.nests_in(summary.grain, request.grain)
+    and merges_only_as_allowed(schema, summary, request)
 }
 
 pub spec fn is_goal_of(schema: Schema, request: Request, goal: Goal) -> Bool {
   goal.period == request.period
     and goal.grain == request.grain
     and goal.may_combine == allows(schema, request, time_dimension)
+}
+
+pub spec fn total_price(parts: [Part]) -> Int {
+  parts.sum(it => cover.price(it.summary, it.period.first_day, it.period.last_day))
 }
