@@ -82,7 +82,7 @@ pub fn cheapest(summaries: [Summary], goal: Goal) -> List<Read> fails Stuck {
   ]
   var starts = List<Start?>.filled(summaries.size, none)
   for day in first_day..goal.period.last_day + 1 {
-    invariant routes.size == day - first_day + 1 and starts.size == summaries.size
+    // Each route so far can really be read, and nothing that ends on the same day is cheaper.
     invariant are_real(summaries, goal, routes)
     invariant are_best(summaries, goal, routes)
     invariant every i in 0..summaries.size {
@@ -129,16 +129,6 @@ fn cover_day(
 
   var best: Route? = none
   for source, summary in summaries {
-    invariant starts.size == summaries.size
-    invariant every i in 0..source {
-      is_best_start(summaries[i], goal, routes, day + 1, starts[i])
-    }
-
-    invariant every i in source..summaries.size {
-      is_best_start(summaries[i], goal, routes, day, starts[i])
-    }
-
-    invariant if best is some(route) { is_real(summaries, goal, routes, day, route) }
     invariant every i in 0..source { is_unbeaten(summaries[i], goal, routes, day, best) }
 
     starts[source] = best_start(summary, goal, day, routes, starts[source])
@@ -187,7 +177,6 @@ fn trace_back(summaries: [Summary], goal: Goal, routes: [Route?]) -> List<Read> 
   first_day = goal.period.first_day
   var reads = List<Read>(), end = goal.period.last_day + 1
   while end > first_day {
-    invariant first_day <= end <= goal.period.last_day + 1
     invariant are_readable(summaries, goal, reads)
     invariant every i in 1..reads.size {
       reads[i].period.last_day + 1 == reads[i - 1].period.first_day

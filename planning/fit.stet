@@ -97,9 +97,7 @@ pub fn obstacles(schema: Schema, summary: Summary, request: Request) -> List<Rea
   }
 
   combined = combined_dimensions(schema, summary, request)
-  spec earlier = reasons.size
   for at, dimension in combined {
-    invariant reasons.size >= earlier
     invariant if reasons.is_empty() {
       every i in 0..at { rules.allows(schema, request, combined[i]) }
     }

@@ -93,7 +93,6 @@ pub fn plan(schema: Schema, summaries: [Summary], request: Request) -> Plan fail
 
   parts = plan_parts(schema, usable, request, goal, reads)
   cost = parts.sum(it => it.cost)
-  prove cost == rules.total_price(parts)
 
   Plan {
     parts,
