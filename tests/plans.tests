@@ -86,3 +86,45 @@ test "parts with different stored levels end with the same columns" {
   expect plan.parts[1].steps == [:look_up_period(:year), :combine("time")]
   expect plan.final_steps == [:combine("time")]
 }
+
+test "fiscal years are made of months, or of quarters that line up with them" {
+  period = days("2026-04-01", "2026-12-31")
+  shop = catalog([summary("quarterly", :quarter, 1), summary("monthly", :month, 1)])
+  request = Request { measures: ["sales"], period, grain: :year_from(4) }
+  expect reads(shop.plan(request)) == ["quarterly {period}"]
+  expect reads(shop.plan(Request { ..request, grain: :year_from(5) })) == ["monthly {period}"]
+}
+
+type Span { start: u8, length: u8 }
+
+fn Span.period(self) -> summaries.Period {
+  first = year_2026().first().plus_days(@start) else panic("that's in 2026")
+  summaries.Period.of(first, first.plus_days(@length) else panic("that's by 2027")) catch e {
+    panic("{e}")
+  }
+}
+
+type Stored { span: Span, grain: summaries.Grain, cost: summaries.Cost, overhead: summaries.Cost }
+
+test "adding a summary never makes a plan dearer, with any grains and costs" (
+  others: List<Stored>,
+  span: Span,
+  grain: summaries.Grain,
+  is_stock: Bool,
+) {
+  request = Request {
+    measures: [if is_stock { "stock" } else { "sales" }],
+    period: span.period(),
+    grain,
+  }
+
+  var stored: List<Summary> = [Summary { ..summary("exact", grain, 1_000), period: span.period() }]
+  var cost = catalog(stored).plan(request).cost
+  for i, other in others {
+    added = summary("other {i}", other.grain, other.cost)
+    stored.push(Summary { ..added, period: other.span.period(), overhead: other.overhead })
+    plan = catalog(stored).plan(request)
+    expect plan.cost <= cost
+    cost = plan.cost
+  }
+}
