@@ -13,3 +13,16 @@
 4. A summary is never used for data that it doesn't hold, and adds no data that the request leaves out.
 5. No suitable summary, or set of summaries, is cheaper than the plan. If there is one at all, the request gets a plan.
 6. Every cheaper summary that was passed over is listed, with a reason.
+
+## Other rules
+- Of two plans with the same cost, the one with fewer parts wins. Of two summaries that are alike, the one that was listed first does.
+- A summary may be read more than once in a plan, and its overhead is paid each time.
+- Every part has all of the requested measures. Summaries are never joined to get different measures or different regions from each.
+- Nesting in time goes by the grains, and not by the dates. Weeks aren't used for a monthly request even if a month is exactly four weeks, and a `:whole` summary only answers a `:whole` request. Weeks can be part of one total over a period.
+- Nothing is combined along a dimension if the request groups by the stored level or a finer one, or filters one of those down to a single member. A city that has only one store still counts as combining stores.
+- A stored total is trusted to be right at its own grain and levels, even for a measure that can't be combined.
+- A level is never assumed to have only the members that are listed. So a summary that's filtered to every known region doesn't answer a request with no filter.
+- Each of a summary's filters has to include one of the request's filters by itself. Two filters aren't intersected to show that.
+- A request's filter needs a stored level that nests in its level, unless one of the summary's own filters lies inside it. It isn't rewritten to a coarser level, even if its cities make up a whole region.
+- A level that the request groups by needs a stored level that nests in it, even if the summary is filtered to one member.
+- Names are compared exactly. A filter may name members that are in no group. A filter or a group with no members is refused.
