@@ -26,3 +26,4 @@
 - A request's filter needs a stored level that nests in its level, unless one of the summary's own filters lies inside it. It isn't rewritten to a coarser level, even if its cities make up a whole region.
 - A level that the request groups by needs a stored level that nests in it, even if the summary is filtered to one member.
 - Names are compared exactly. A filter may name members that are in no group. A filter or a group with no members is refused.
+- A group is refused if another route puts a member in it that it doesn't list. Otherwise its list is trusted to be complete.

@@ -9,6 +9,7 @@ pub type Invalid =
   | empty_group(Text)
   | two_parents(member: Text, first: Text, second: Text)
   | duplicate_group(Text)
+  | incomplete_group(name: Text, missing: Text)
   | duplicate_measure(Text)
   | duplicate_summary(Text)
   | unknown_dimension(Text)
@@ -26,6 +27,7 @@ pub Invalid is Shown {
       :empty_group(name) => "the group {name} has no members"
       :two_parents(member, first, second) => "{member} can't be in both {first} and {second}"
       :duplicate_group(name) => "the members of {name} are listed twice for one level"
+      :incomplete_group(name, missing) => "{missing} lies in {name}, but isn't among its members"
       :duplicate_measure(name) => "there is already a measure named {name}"
       :duplicate_summary(name) => "there is already a summary named {name}"
       :unknown_dimension(name) => "there is no dimension named {name}"

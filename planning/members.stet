@@ -34,7 +34,18 @@ pub fn Members.new(dimensions: [Dimension]) -> Members fails Invalid {
     }
   }
 
-  for member, _ in parents { members.ancestors[member] = find_ancestors(member, parents) }
+  for member, direct in parents {
+    ancestors = find_ancestors(member, parents)
+    for level, name in ancestors {
+      group = Member { level, name }
+      if members.is_divided_into(group, member.level) and not direct.has(group) {
+        fail :incomplete_group(name, member.name)
+      }
+    }
+
+    members.ancestors[member] = ancestors
+  }
+
   members
 }
 
@@ -46,6 +57,10 @@ fn Members.add_division(edit self, nesting: Nesting, group: Group) fails Invalid
   edit divisions = @divisions.get_or_insert(Member { level: nesting.parent, name: group.name }, [])
   if divisions.any(known => known.level == nesting.level) { fail :duplicate_group(group.name) }
   divisions.push(Filter { level: nesting.level, members: group.members })
+}
+
+fn Members.is_divided_into(self, group: Member, level: Str) -> Bool {
+  @divisions.get(group) is some(divisions) and divisions.any(division => division.level == level)
 }
 
 // Fails if any two routes lead to different members of one level, since the levels then don't nest.

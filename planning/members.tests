@@ -69,3 +69,16 @@ test "a group is listed once, with some members" {
     nesting("store", "city", [("Oslo", "s1"), ("Oslo", "s2")]),
   ]) fails :duplicate_group("Oslo")
 }
+
+test "a group can't leave out a member that lies in it by another route" {
+  cities = nesting("store", "city", [("Oslo", "s1 s2")])
+  regions = nesting("city", "region", [("North", "Oslo")])
+  expect members_of([
+    cities,
+    regions,
+    nesting("store", "region", [("North", "s1")]),
+  ]) fails :incomplete_group("North", "s2")
+
+  whole = members_of([cities, regions, nesting("store", "region", [("North", "s2 s1")])])
+  expect whole.includes(only("city", "Oslo"), only("region", "North"))
+}
