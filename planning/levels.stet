@@ -61,12 +61,16 @@ fn parents(dimension: Dimension, level: Str) -> List<Text> {
 
 pub fn Levels.has_dimension(self, name: Str) -> Bool { @dimensions.has(name) }
 
+pub fn Levels.has(self, level: Str) -> Bool { @by_name.has(level) }
+
 pub fn Levels.check(self, level: Str) fails Invalid {
-  if not @by_name.has(level) { fail :unknown_level(level) }
+  if not @has(level) { fail :unknown_level(level) }
 }
 
 pub fn Levels.dimension_of(self, level: Str) -> Text {
-  @by_name.get(level)?.dimension else panic("levels are checked as they come in")
+  require @has(level)
+
+  @by_name[level].dimension
 }
 
 // Whether each member of `fine` lies in one member of `coarse`. A level nests in itself.
