@@ -42,6 +42,10 @@ pub fn Catalog.new(
   measures: [Measure],
   take summaries: List<Summary>,
 ) -> Catalog fails Invalid {
+  claim if succeeds {
+    result.summaries == summaries and result.schema.has_just(measures)
+  }
+
   catalog = Catalog { schema: Schema(dimensions, measures), summaries }
   var names = Set<Text>()
   for summary in catalog.summaries {
@@ -57,6 +61,7 @@ pub fn Catalog.new(
 // separate periods.
 pub fn Catalog.plan(self, request: Request) -> Plan fails Invalid | NoAnswer {
   claim if succeeds { rules.covers_exactly(result.parts, request.period) }
+  claim if succeeds { rules.gives_measures(@schema, request, result) }
   claim if succeeds { rules.combines_only_as_allowed(@schema, request, result) }
   claim if succeeds {
     every it in result.parts {

@@ -68,6 +68,7 @@ pub NoAnswer is Shown {
 // The request's names have to have been checked.
 pub fn plan(schema: Schema, summaries: [Summary], request: Request) -> Plan fails NoAnswer {
   claim if succeeds { rules.covers_exactly(result.parts, request.period) }
+  claim if succeeds { rules.gives_measures(schema, request, result) }
   claim if succeeds { rules.combines_only_as_allowed(schema, request, result) }
   claim if succeeds {
     every it in result.parts {

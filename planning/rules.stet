@@ -53,6 +53,12 @@ pub spec fn splits_no_total(it: Part, request: Request) -> Bool {
     and not (calendar.is_weekly(stored.grain) and calendar.is_made_of_months(request.grain))
 }
 
+// The plan has the requested measures, in order, just as they were declared.
+pub spec fn gives_measures(schema: Schema, request: Request, plan: Plan) -> Bool {
+  plan.measures.size == request.measures.size
+    and every i, name in request.measures { schema.measures.get(name) == plan.measures[i] }
+}
+
 pub spec fn allows(schema: Schema, request: Request, dimension: Text) -> Bool {
   opaque
 

@@ -51,8 +51,12 @@ pub type Schema {
 }
 
 pub fn Schema.new(dimensions: [Dimension], measures: [Measure]) -> Schema fails Invalid {
+  claim if succeeds { result.has_just(measures) }
+
   var schema = Schema { levels: Levels(dimensions), members: Members(dimensions), measures: Map() }
-  for measure in measures {
+  for at, measure in measures {
+    invariant schema.has_just(measures[..at])
+
     if schema.measures.has(measure.name) { fail :duplicate_measure(measure.name) }
     for dimension in measure.along {
       if not schema.levels.has_dimension(dimension) { fail :unknown_dimension(dimension) }
@@ -86,4 +90,10 @@ pub fn Schema.measure(self, name: Str) -> Measure {
 
 pub fn Schema.may_combine(self, measure: Str, dimension: Str) -> Bool {
   @measures.get(measure) is some(known) and known.along.has(dimension)
+}
+
+// Each of these measures is kept unchanged under its own name, and there are no others.
+pub spec fn Schema.has_just(self, measures: [Measure]) -> Bool {
+  (every measure in measures { @measures.get(measure.name) == measure })
+    and every name, measure in @measures { measure.name == name and measures.has(measure) }
 }

@@ -1,29 +1,42 @@
 // Carries plans out on stored rows, and compares the answer with one worked out from the raw facts.
 // A row lists the facts that it totals, so a fact that's lost, misplaced or counted twice shows.
 
-import summaries { Filter, Grain, NoAnswer, Period, Plan, Request, Step }
+import summaries { Filter, Grain, Measure, NoAnswer, Period, Plan, Request, Step }
 import time { Date }
 import ./shop
 import ./world { dimension_of, items, owners, period_name, stores }
 
-// `columns` has the row's member for each level, and its period under "time".
-type Row { columns: Map<Text, Text>, first: Date, last: Date, facts: List<Text> }
+// `columns` has the row's member for each level, and its period under "time". `values` has a
+// number for each requested measure.
+type Row { columns: Map<Text, Text>, first: Date, last: Date, facts: List<Text>, values: List<Int> }
+
+fn declared_measures(request: Request) -> List<Measure> {
+  request.measures.flat_map(name => shop.measures().filter(it => it.name == name))
+}
 
 // Totals the raw facts, of which there is one for each day, store and item.
-fn total(period: Period, grain: Grain, levels: [Text], filters: [Filter]) -> List<Row> {
+fn total(
+  period: Period,
+  grain: Grain,
+  levels: [Text],
+  filters: [Filter],
+  measures: [Measure],
+) -> List<Row> {
   var rows = List<Row>()
   for date in period.first().through(period.last()) {
-    for store in stores {
-      for item in items {
+    for i, store in stores {
+      for j, item in items {
         if not filters.all(it => it.members.has(member(it.level, store, item))) { continue }
         var columns = Map.of(levels, level => (level, member(level, store, item)))
         columns["time"] = period_name(grain, date)
-        rows.push(Row { columns, first: date, last: date, facts: ["{date} {store} {item}"] })
+        facts: List<Text> = ["{date} {store} {item}"]
+        values = List.filled(measures.size, 1 + (date.day_number() * 37 + i * 11 + j * 53) % 101)
+        rows.push(Row { columns, first: date, last: date, facts, values })
       }
     }
   }
 
-  merge_alike(rows)
+  merge_alike(rows, measures)
 }
 
 fn member(level: Str, store: Text, item: Text) -> Text {
@@ -41,7 +54,7 @@ fn label(row: Row) -> Text {
   row.columns.map((name, value) => "{name}={value}").sorted().join(" ")
 }
 
-fn merge_alike(take rows: List<Row>) -> List<Row> {
+fn merge_alike(take rows: List<Row>, measures: [Measure]) -> List<Row> {
   var merged = Map<Text, Row>()
   for row in take rows {
     key = label(row)
@@ -49,6 +62,13 @@ fn merge_alike(take rows: List<Row>) -> List<Row> {
       other.first = min(other.first, row.first)
       other.last = max(other.last, row.last)
       other.facts.extend(row.facts)
+      for i, measure in measures {
+        other.values[i] = match measure.operation {
+          :sum => other.values[i] + row.values[i]
+          :min => min(other.values[i], row.values[i])
+          :max => max(other.values[i], row.values[i])
+        }
+      }
     } else {
       merged[key] = row
     }
@@ -57,7 +77,7 @@ fn merge_alike(take rows: List<Row>) -> List<Row> {
   merged.values()
 }
 
-fn take_step(edit rows: List<Row>, request: Request, step: Step) {
+fn take_step(edit rows: List<Row>, request: Request, plan: Plan, step: Step) {
   match step {
     :keep(filter, stored) =>
       rows.retain(row => filter.members.has(translate(column(row, stored), stored, filter.level)))
@@ -80,7 +100,7 @@ fn take_step(edit rows: List<Row>, request: Request, step: Step) {
         })
       }
 
-      rows = merge_alike(rows)
+      rows = merge_alike(rows, plan.measures)
     }
   }
 }
@@ -90,18 +110,19 @@ fn carry_out(plan: Plan, request: Request) -> List<Row> {
   for it in plan.parts {
     stored = it.summary
     expect request.measures.all(measure => stored.measures.has(measure))
-    var rows = total(stored.period, stored.grain, stored.levels, stored.filters)
+    var rows =
+      total(stored.period, stored.grain, stored.levels, stored.filters, declared_measures(request))
     rows.retain(row => it.period.first() <= row.first and row.last <= it.period.last())
-    for step in it.steps { take_step(edit rows, request, step) }
+    for step in it.steps { take_step(edit rows, request, plan, step) }
     answer.append(rows)
   }
 
-  for step in plan.final_steps { take_step(edit answer, request, step) }
+  for step in plan.final_steps { take_step(edit answer, request, plan, step) }
   answer
 }
 
 fn contents(rows: [Row]) -> List<Text> {
-  rows.map(row => "{label(row)}: {row.facts.sorted()}").sorted()
+  rows.map(row => "{label(row)}: {row.values} from {row.facts.sorted()}").sorted()
 }
 
 test "carrying out a plan gives the same totals as the raw facts" {
@@ -111,7 +132,8 @@ test "carrying out a plan gives the same totals as the raw facts" {
     case = world.make_case(u64(seed))
     request = case.request
     plan = shop.catalog(case.stored).plan(request) catch NoAnswer(_) { continue }
-    expected = total(request.period, request.grain, request.levels, request.filters)
+    measures = declared_measures(request)
+    expected = total(request.period, request.grain, request.levels, request.filters, measures)
     expect contents(carry_out(plan, request)) == contents(expected)
     answered += 1
     if plan.parts.size > 1 { split += 1 }

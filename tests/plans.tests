@@ -27,6 +27,13 @@ test "the cheapest suitable summary is chosen, with the steps that remain" {
   ]
 }
 
+test "a plan gives the requested measures in order, each with the operation that was declared" {
+  request = Request { measures: ["smallest sale", "sales", "largest sale"], period: year_2026() }
+  plan = catalog([summary("monthly", :month, 1)]).plan(request)
+  expect plan.measures.map(it => "{it.operation} {it.name}")
+    == ["min smallest sale", "sum sales", "max largest sale"]
+}
+
 test "weeks aren't used for months, even for a month of exactly four weeks" {
   february = days("2027-02-01", "2027-02-28")
   shop = catalog([Summary { ..summary("weekly", :week, 1), period: february }])

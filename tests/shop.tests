@@ -44,6 +44,7 @@ pub fn measures() -> List<Measure> {
   [
     Measure { name: "sales", along: ["time", "place", "product"] },
     Measure { name: "largest sale", along: ["time", "place", "product"], operation: :max },
+    Measure { name: "smallest sale", along: ["time", "place", "product"], operation: :min },
     Measure { name: "stock", along: ["place", "product"] },
     Measure { name: "open hours", along: ["time"] },
     Measure { name: "customers", along: [] },

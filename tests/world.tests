@@ -43,7 +43,9 @@ pub data Case { stored: List<Summary>, request: Request }
 pub fn make_case(seed: u64) -> Case {
   var rng = random.new(seed), stored = List<Summary>()
   request = Request {
-    measures: some_of(edit rng, ["stock", "open hours", "customers"], 6) + ["sales"],
+    measures: some_of(edit rng, ["stock", "open hours", "customers"], 6)
+      + ["sales"]
+      + some_of(edit rng, ["smallest sale", "largest sale"], 2),
     period: make_period(edit rng),
     grain: make_grain(edit rng),
     levels: make_levels(edit rng, 6),
@@ -58,7 +60,10 @@ pub fn make_case(seed: u64) -> Case {
     summary.levels = if rng.below(2) == 0 { request.levels } else { make_levels(edit rng, 2) }
     summary.filters = if rng.below(3) == 0 { request.filters } else { make_filters(edit rng, 12) }
     if rng.below(4) == 0 { summary.period = shop.days("2025-12-01", "2026-02-28") }
-    if rng.below(8) == 0 { _ = summary.measures.remove(rng.below(5)) }
+    if rng.below(8) == 0 {
+      _ = summary.measures.remove(rng.below(summary.measures.size))
+    }
+
     stored.push(summary)
   }
 
