@@ -1,7 +1,7 @@
 // Carries plans out on stored rows, and compares the answer with one worked out from the raw facts.
 // A row lists the facts that it totals, so a fact that's lost, misplaced or counted twice shows.
 
-import summaries { Filter, Grain, Measure, NoAnswer, Period, Plan, Request, Step }
+import summaries { Filter, Grain, Measure, NoAnswer, Period, Plan, Request, Step, Summary }
 import time { Date }
 import ./shop
 import ./world { dimension_of, items, owners, period_name, stores }
@@ -125,6 +125,12 @@ fn contents(rows: [Row]) -> List<Text> {
   rows.map(row => "{label(row)}: {row.values} from {row.facts.sorted()}").sorted()
 }
 
+fn expect_right_totals(plan: Plan, request: Request) {
+  measures = declared_measures(request)
+  expected = total(request.period, request.grain, request.levels, request.filters, measures)
+  expect contents(carry_out(plan, request)) == contents(expected)
+}
+
 test "carrying out a plan gives the same totals as the raw facts" {
   set_time_limit(120s)
   var answered = 0, split = 0
@@ -132,12 +138,29 @@ test "carrying out a plan gives the same totals as the raw facts" {
     case = world.make_case(u64(seed))
     request = case.request
     plan = shop.catalog(case.stored).plan(request) catch NoAnswer(_) { continue }
-    measures = declared_measures(request)
-    expected = total(request.period, request.grain, request.levels, request.filters, measures)
-    expect contents(carry_out(plan, request)) == contents(expected)
+    expect_right_totals(plan, request)
     answered += 1
     if plan.parts.size > 1 { split += 1 }
   }
 
   expect answered > 200 and split > 40
+}
+
+test "each grain is made from every grain that nests in it, and from no other" {
+  set_time_limit(120s)
+
+  // A period of every grain starts in here, after the first day.
+  period = shop.days("2027-12-30", "2028-12-02")
+  filters: List<Filter> = [shop.only("store", ["s1"]), shop.only("item", ["tea"])]
+  for stored in world.every_grain() {
+    catalog = shop.catalog([Summary { ..shop.summary("stored", stored, 1), period, filters }])
+    for grain in world.every_grain() {
+      request = Request { measures: ["sales", "smallest sale"], period, grain, filters }
+      if world.grain_nests(stored, grain) {
+        expect_right_totals(catalog.plan(request), request)
+      } else {
+        expect catalog.plan(request) fails NoAnswer { .. }
+      }
+    }
+  }
 }

@@ -4,17 +4,7 @@
 import summaries { Filter, Grain, NoAnswer, Period, Request, Summary }
 import time { Date }
 import ./shop
-import ./world { allows, dimension_of, owners, period_name }
-
-table grain_nests(fine: Grain, coarse: Grain) -> Bool {
-  :day     | _                           => true
-  _        | :whole                      => true
-  :week    | :week                       => true
-  :month   | :month or :quarter or :year => true
-  :quarter | :quarter or :year           => true
-  :year    | :year                       => true
-  _        | _                           => false
-}
+import ./world { allows, dimension_of, grain_nests, owners, period_name }
 
 fn level_nests(fine: Str, coarse: Str) -> Bool {
   fine == coarse

@@ -2,7 +2,7 @@
 // of this calls the package's own rules.
 
 import random
-import summaries { Filter, Grain, Period, Request, Summary }
+import summaries { Filter, Grain, Period, Request, Summary, Weekday }
 import time { Date }
 import ./shop
 
@@ -22,16 +22,56 @@ pub fn dimension_of(level: Str) -> Text {
   if level == "item" { "product" } else { "place" }
 }
 
-pub fn period_name(grain: Grain, date: Date) -> Text {
+pub fn every_grain() -> List<Grain> {
+  var grains: List<Grain> = [:day, :week, :month, :quarter, :year, :whole]
+  for weekday in Weekday.all { grains.push(:week_from(weekday)) }
+  for month in 1..=12 { grains.extend([:quarter_from(month), :year_from(month)]) }
+  grains
+}
+
+// The day that a weekly grain's periods start on, where 1 is Monday.
+fn first_weekday(grain: Grain) -> Int? {
   match grain {
-    :day => "{date}"
-    :week => "week of {date.monday()}"
-    :month => "{date.year_month()}"
-    :quarter => "{date.year} Q{(date.month + 2) / 3}"
-    :year => "{date.year}"
-    :whole => "all"
-    else => panic("the made-up cases have no other grain")
+    :week => 1
+    :week_from(weekday) => Int(weekday) + 1
+    else => none
   }
+}
+
+// The months that a period starts in, for a grain that's made of months.
+fn first_months(grain: Grain) -> List<Int> {
+  match grain {
+    :month => List.filled_by(12, i => i + 1)
+    :quarter => [1, 4, 7, 10]
+    :year => [1]
+    :quarter_from(month) => List.filled_by(4, i => (month - 1 + 3 * i) % 12 + 1)
+    :year_from(month) => [month]
+    else => []
+  }
+}
+
+pub fn grain_nests(fine: Grain, coarse: Grain) -> Bool {
+  if fine is :day or coarse is :whole { return true }
+  if coarse is :day { return false }
+  if first_weekday(coarse) is some(weekday) { return first_weekday(fine) == weekday }
+  first_months(coarse).all(month => first_months(fine).has(month))
+}
+
+// Names the period that this date is in, by going back to where it starts.
+pub fn period_name(grain: Grain, date: Date) -> Text {
+  if grain is :day { return "{date}" }
+  if grain is :whole { return "all" }
+
+  var start = date
+  if first_weekday(grain) is some(weekday) {
+    while start.weekday() != weekday { start = start.plus_days(-1) else panic("too early") }
+  } else {
+    start = date.with_day(1)
+    months = first_months(grain)
+    while not months.has(start.month) { start = start.plus_months(-1) else panic("too early") }
+  }
+
+  "from {start}"
 }
 
 pub fn allows(request: Request, dimension: Str) -> Bool {
@@ -55,6 +95,7 @@ pub fn make_case(seed: u64) -> Case {
   // Most summaries resemble the request, or hardly any would be suitable.
   for number in 0..rng.below(12) {
     var summary = shop.summary("summary {number}", make_grain(edit rng), rng.below(6))
+    if rng.below(8) == 0 { summary.grain = request.grain }
     summary.overhead = rng.below(3) * rng.below(4)
     summary.period = make_period(edit rng)
     summary.levels = if rng.below(2) == 0 { request.levels } else { make_levels(edit rng, 2) }
@@ -80,7 +121,14 @@ fn some_of(edit rng: random.Rng, choices: [Text], odds: Int) -> List<Text> {
   picked
 }
 
+// The fiscal periods start in or near the months that make_period uses.
 fn make_grain(edit rng: random.Rng) -> Grain {
+  if rng.below(4) == 0 {
+    month = [12, 1, 2, 5][rng.below(4)]
+    weekday = Weekday.all[rng.below(7)]
+    return [Grain.week_from(weekday), :quarter_from(month), :year_from(month)][rng.below(3)]
+  }
+
   grains: List<Grain> = [:day, :day, :week, :month, :month, :quarter, :year, :whole]
   grains[rng.below(grains.size)]
 }
