@@ -1,3 +1,6 @@
+import random
+import /tests/places
+
 fn nesting(level: Str, parent: Str, groups: [(Str, Str)]) -> Nesting {
   Nesting {
     level,
@@ -43,6 +46,15 @@ test "levels on different branches are compared through the level below them" {
   expect not europe().includes(only("region", "North South"), only("district", "Mixed"))
 }
 
+test "a group that's divided in two ways is included if either way is" {
+  by_city = nesting("city", "region", [("North", "Oslo Bergen")])
+  by_district = nesting("district", "region", [("North", "Coast Inland")])
+  members = members_of([by_city, by_district])
+  expect members.includes(only("city", "Oslo Bergen"), only("region", "North"))
+  expect members.includes(only("district", "Coast Inland"), only("region", "North"))
+  expect not members.includes(only("city", "Oslo"), only("region", "North"))
+}
+
 test "nothing is assumed about what isn't listed" {
   expect not europe().includes(only("region", "North South"), only("city", "Lima"))
   expect not europe().includes(only("store", "s1 s2 s3 s4"), only("city", "Rome"))
@@ -81,4 +93,29 @@ test "a group can't leave out a member that lies in it by another route" {
 
   whole = members_of([cities, regions, nesting("store", "region", [("North", "s2 s1")])])
   expect whole.includes(only("city", "Oslo"), only("region", "North"))
+}
+
+test "in made-up hierarchies, a filter includes just what the groups show, and never wrongly" {
+  set_time_limit(120s)
+  var included = 0, unknown = 0
+  for seed in 0..300 {
+    var rng = random.new(u64(seed))
+    known = places.made_up(edit rng)
+    members = Members([known.dimension()])
+    for inner_level in known.levels() {
+      for outer_level in known.levels() {
+        inner = Filter { level: inner_level, members: rng.sample(known.members(inner_level), 2) }
+        var outer = Filter { level: outer_level, members: known.spanning(outer_level, inner) }
+        if rng.below(4) == 0 { _ = outer.members.pop() }
+
+        is_included = members.includes(outer, inner)
+        expect is_included == known.is_known_to_include(outer, inner)
+        expect known.really_includes(outer, inner) or not is_included
+        if is_included and inner_level != outer_level { included += 1 }
+        if known.really_includes(outer, inner) and not is_included { unknown += 1 }
+      }
+    }
+  }
+
+  expect included > 1_000 and unknown > 1_000
 }

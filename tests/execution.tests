@@ -3,8 +3,9 @@
 
 import summaries { Filter, Grain, Measure, NoAnswer, Period, Plan, Request, Step, Summary }
 import time { Date }
+import ./places { Places }
 import ./shop
-import ./world { dimension_of, items, owners, period_name, stores }
+import ./world { Hierarchy, dimension_of, items, period_name }
 
 // `columns` has the row's member for each level, and its period under "time". `values` has a
 // number for each requested measure.
@@ -16,6 +17,7 @@ fn declared_measures(request: Request) -> List<Measure> {
 
 // Totals the raw facts, of which there is one for each day, store and item.
 fn total(
+  known: Places,
   period: Period,
   grain: Grain,
   levels: [Text],
@@ -24,13 +26,14 @@ fn total(
 ) -> List<Row> {
   var rows = List<Row>()
   for date in period.first().through(period.last()) {
-    for i, store in stores {
-      for j, item in items {
-        if not filters.all(it => it.members.has(member(it.level, store, item))) { continue }
-        var columns = Map.of(levels, level => (level, member(level, store, item)))
+    for store in 0..known.owners["store"].size {
+      for i, item in items {
+        if not filters.all(it => it.members.has(member(known, it.level, store, item))) { continue }
+        var columns = Map.of(levels, level => (level, member(known, level, store, item)))
         columns["time"] = period_name(grain, date)
         facts: List<Text> = ["{date} {store} {item}"]
-        values = List.filled(measures.size, 1 + (date.day_number() * 37 + i * 11 + j * 53) % 101)
+        values =
+          List.filled(measures.size, 1 + (date.day_number() * 37 + store * 11 + i * 53) % 101)
         rows.push(Row { columns, first: date, last: date, facts, values })
       }
     }
@@ -39,13 +42,16 @@ fn total(
   merge_alike(rows, measures)
 }
 
-fn member(level: Str, store: Text, item: Text) -> Text {
-  if level == "item" { item } else { translate(store, "store", level) }
+fn member(known: Places, level: Str, store: Int, item: Text) -> Text {
+  if level == "item" { item } else { known.owners[level][store] }
 }
 
-fn translate(name: Text, from: Str, to: Str) -> Text {
-  if from == to { return name }
-  owners(to)[owners(from).find(name) else panic("{name} isn't a {from}")]
+// Returns the member of `level` that the row's `stored` member lies in.
+fn look_up(known: Places, row: Row, stored: Str, level: Str) -> Text {
+  expect known.nests(stored, level)
+  name = column(row, stored)
+  if stored == level { return name }
+  known.owners[level][known.owners[stored].find(name) else panic("{name} isn't a {stored}")]
 }
 
 fn column(row: Row, name: Str) -> Text { row.columns.get(name) else panic("no column {name}") }
@@ -77,14 +83,12 @@ fn merge_alike(take rows: List<Row>, measures: [Measure]) -> List<Row> {
   merged.values()
 }
 
-fn take_step(edit rows: List<Row>, request: Request, plan: Plan, step: Step) {
+fn take_step(edit rows: List<Row>, known: Places, request: Request, plan: Plan, step: Step) {
   match step {
     :keep(filter, stored) =>
-      rows.retain(row => filter.members.has(translate(column(row, stored), stored, filter.level)))
+      rows.retain(row => filter.members.has(look_up(known, row, stored, filter.level)))
     :look_up(level, stored) => {
-      for edit row in rows {
-        row.columns[level] = translate(column(row, stored), stored, level)
-      }
+      for edit row in rows { row.columns[level] = look_up(known, row, stored, level) }
     }
     :look_up_period(grain) => {
       for edit row in rows { row.columns["time"] = period_name(grain, row.first) }
@@ -105,19 +109,25 @@ fn take_step(edit rows: List<Row>, request: Request, plan: Plan, step: Step) {
   }
 }
 
-fn carry_out(plan: Plan, request: Request) -> List<Row> {
+fn carry_out(known: Places, plan: Plan, request: Request) -> List<Row> {
   var answer = List<Row>()
   for it in plan.parts {
     stored = it.summary
     expect request.measures.all(measure => stored.measures.has(measure))
-    var rows =
-      total(stored.period, stored.grain, stored.levels, stored.filters, declared_measures(request))
+    var rows = total(
+      known,
+      stored.period,
+      stored.grain,
+      stored.levels,
+      stored.filters,
+      declared_measures(request),
+    )
     rows.retain(row => it.period.first() <= row.first and row.last <= it.period.last())
-    for step in it.steps { take_step(edit rows, request, plan, step) }
+    for step in it.steps { take_step(edit rows, known, request, plan, step) }
     answer.append(rows)
   }
 
-  for step in plan.final_steps { take_step(edit answer, request, plan, step) }
+  for step in plan.final_steps { take_step(edit answer, known, request, plan, step) }
   answer
 }
 
@@ -125,20 +135,21 @@ fn contents(rows: [Row]) -> List<Text> {
   rows.map(row => "{label(row)}: {row.values} from {row.facts.sorted()}").sorted()
 }
 
-fn expect_right_totals(plan: Plan, request: Request) {
+fn expect_right_totals(known: Places, plan: Plan, request: Request) {
   measures = declared_measures(request)
-  expected = total(request.period, request.grain, request.levels, request.filters, measures)
-  expect contents(carry_out(plan, request)) == contents(expected)
+  expected = total(known, request.period, request.grain, request.levels, request.filters, measures)
+  expect contents(carry_out(known, plan, request)) == contents(expected)
 }
 
 test "carrying out a plan gives the same totals as the raw facts" {
   set_time_limit(120s)
+  hierarchy = each(Hierarchy.all)
   var answered = 0, split = 0
   for seed in 0..3_000 {
-    case = world.make_case(u64(seed))
+    case = world.make_case(hierarchy, u64(seed))
     request = case.request
-    plan = shop.catalog(case.stored).plan(request) catch NoAnswer(_) { continue }
-    expect_right_totals(plan, request)
+    plan = case.catalog().plan(request) catch NoAnswer(_) { continue }
+    expect_right_totals(case.places, plan, request)
     answered += 1
     if plan.parts.size > 1 { split += 1 }
   }
@@ -157,7 +168,7 @@ test "each grain is made from every grain that nests in it, and from no other" {
     for grain in world.every_grain() {
       request = Request { measures: ["sales", "smallest sale"], period, grain, filters }
       if world.grain_nests(stored, grain) {
-        expect_right_totals(catalog.plan(request), request)
+        expect_right_totals(places.of_shop(), catalog.plan(request), request)
       } else {
         expect catalog.plan(request) fails NoAnswer { .. }
       }

@@ -1,47 +1,33 @@
-// Compares the planner with a slow version that tries every summary for every run of days. It knows
-// the shop's stores, and reasons from those and not from the nestings.
+// Compares the planner with a slow version that tries every summary for every run of days.
 
 import summaries { Filter, Grain, NoAnswer, Period, Request, Summary }
 import time { Date }
-import ./shop
-import ./world { allows, dimension_of, grain_nests, owners, period_name }
+import ./places { Places }
+import ./world { Hierarchy, allows, dimension_of, grain_nests, period_name }
 
-fn level_nests(fine: Str, coarse: Str) -> Bool {
-  fine == coarse
-    or (fine == "store" and coarse != "item")
-    or (fine == "city" and coarse == "region")
+fn is_within(known: Places, filters: [Filter], outer: Filter) -> Bool {
+  filters.any(inner => if inner.level == "item" or outer.level == "item" {
+    inner.level == outer.level and inner.members.all(name => outer.members.has(name))
+  } else {
+    known.is_known_to_include(outer, inner)
+  })
 }
 
-// The stores, or the items, that a filter lets through.
-fn selection(filter: Filter) -> Set<Text> {
-  if filter.level == "item" { return Set.of(filter.members) }
-  var selected = Set<Text>()
-  for i, owner in owners(filter.level) {
-    if filter.members.has(owner) { selected.add(world.stores[i]) }
-  }
-
-  selected
-}
-
-fn is_within(filters: [Filter], outer: Filter) -> Bool {
-  filters.any(inner => selection(outer).has_all(selection(inner)))
-}
-
-fn suits(summary: Summary, request: Request) -> Bool {
+fn suits(known: Places, summary: Summary, request: Request) -> Bool {
   var fixed = copy request.levels
   for filter in request.filters {
     if Set.of(filter.members).size == 1 { fixed.push(filter.level) }
   }
 
   needed = request.levels
-    + request.filters.filter(it => not is_within(summary.filters, it)).map(it => it.level)
+    + request.filters.filter(it => not is_within(known, summary.filters, it)).map(it => it.level)
 
   grain_nests(summary.grain, request.grain)
     and request.measures.all(measure => summary.measures.has(measure))
-    and summary.filters.all(filter => is_within(request.filters, filter))
-    and needed.all(level => summary.levels.any(stored => level_nests(stored, level)))
+    and summary.filters.all(filter => is_within(known, request.filters, filter))
+    and needed.all(level => summary.levels.any(stored => known.nests(stored, level)))
     and summary.levels.all(stored => {
-      allows(request, dimension_of(stored)) or fixed.any(level => level_nests(level, stored))
+      allows(request, dimension_of(stored)) or fixed.any(level => known.nests(level, stored))
     })
 }
 
@@ -52,10 +38,10 @@ fn totals(period: Period, grain: Grain) -> List<(Date, Date)> {
 }
 
 // Returns the least cost and, for that cost, the fewest parts.
-fn best_score(stored: [Summary], request: Request) -> (Int, Int)? {
+fn best_score(known: Places, stored: [Summary], request: Request) -> (Int, Int)? {
   wanted = totals(request.period, request.grain)
   var reads = List<(Date, Date, Int)>()
-  for summary in stored.filter(it => suits(it, request)) {
+  for summary in stored.filter(it => suits(known, it, request)) {
     rows = totals(summary.period, summary.grain)
     for from in 0..rows.size {
       for to in from..rows.size {
@@ -83,11 +69,12 @@ fn cost_alone(summary: Summary, request: Request) -> Int {
 
 test "a plan is the cheapest that there is, and explains each cheaper summary" {
   set_time_limit(120s)
+  hierarchy = each(Hierarchy.all)
   var answered = 0, refused = 0
   for seed in 0..3_000 {
-    case = world.make_case(u64(seed))
-    best = best_score(case.stored, case.request)
-    plan = shop.catalog(case.stored).plan(case.request) catch NoAnswer(e) {
+    case = world.make_case(hierarchy, u64(seed))
+    best = best_score(case.places, case.stored, case.request)
+    plan = case.catalog().plan(case.request) catch NoAnswer(e) {
       expect best is none and e.rejected.size == case.stored.size
       refused += 1
       continue

@@ -1,22 +1,13 @@
-// Made-up catalogs and requests for the shop, and a plain account of its stores and calendar. None
+// Made-up catalogs and requests for the shop, and a plain account of its calendar. None
 // of this calls the package's own rules.
 
 import random
-import summaries { Filter, Grain, Period, Request, Summary, Weekday }
+import summaries { Catalog, Filter, Grain, Period, Request, Summary, Weekday }
 import time { Date }
+import ./places { Places }
 import ./shop
 
-pub const stores: List<Text> = ["s1", "s2", "s3", "s4"]
 pub const items: List<Text> = ["tea", "jam"]
-
-// What each of the stores belongs to at this level.
-pub table owners(level: Str) -> List<Text> {
-  "store"    => ["s1", "s2", "s3", "s4"]
-  "city"     => ["Oslo", "Oslo", "Bergen", "Rome"]
-  "region"   => ["North", "North", "North", "South"]
-  "district" => ["Inland", "Coast", "Coast", "Inland"]
-  else       => []
-}
 
 pub fn dimension_of(level: Str) -> Text {
   if level == "item" { "product" } else { "place" }
@@ -78,18 +69,26 @@ pub fn allows(request: Request, dimension: Str) -> Bool {
   shop.measures().all(it => not request.measures.has(it.name) or it.along.has(dimension))
 }
 
-pub data Case { stored: List<Summary>, request: Request }
+// Where a case's stores are: in the shop's own hierarchy, or in one that's made up for the case.
+pub type Hierarchy = shop | made_up
 
-pub fn make_case(seed: u64) -> Case {
+pub data Case { places: Places, stored: List<Summary>, request: Request }
+
+pub fn Case.catalog(self) -> Catalog {
+  Catalog([@places.dimension(), shop.dimensions()[1]], shop.measures(), @stored)
+}
+
+pub fn make_case(hierarchy: Hierarchy, seed: u64) -> Case {
   var rng = random.new(seed), stored = List<Summary>()
+  known = if hierarchy is :shop { places.of_shop() } else { places.made_up(edit rng) }
   request = Request {
     measures: some_of(edit rng, ["stock", "open hours", "customers"], 6)
       + ["sales"]
       + some_of(edit rng, ["smallest sale", "largest sale"], 2),
     period: make_period(edit rng),
     grain: make_grain(edit rng),
-    levels: make_levels(edit rng, 6),
-    filters: make_filters(edit rng, 8),
+    levels: make_levels(edit rng, known, 6),
+    filters: make_filters(edit rng, known, 8),
   }
 
   // Most summaries resemble the request, or hardly any would be suitable.
@@ -98,8 +97,19 @@ pub fn make_case(seed: u64) -> Case {
     if rng.below(8) == 0 { summary.grain = request.grain }
     summary.overhead = rng.below(3) * rng.below(4)
     summary.period = make_period(edit rng)
-    summary.levels = if rng.below(2) == 0 { request.levels } else { make_levels(edit rng, 2) }
-    summary.filters = if rng.below(3) == 0 { request.filters } else { make_filters(edit rng, 12) }
+    summary.levels = if rng.below(2) == 0 {
+      request.levels
+    } else {
+      make_levels(edit rng, known, 2)
+    }
+
+    summary.filters = if rng.below(3) == 0 {
+      request.filters
+    } else {
+      make_filters(edit rng, known, 12)
+    }
+
+    if rng.below(3) == 0 { summary.filters = restate(edit rng, known, request.filters) }
     if rng.below(4) == 0 { summary.period = shop.days("2025-12-01", "2026-02-28") }
     if rng.below(8) == 0 {
       _ = summary.measures.remove(rng.below(summary.measures.size))
@@ -108,7 +118,7 @@ pub fn make_case(seed: u64) -> Case {
     stored.push(summary)
   }
 
-  Case { stored, request }
+  Case { places: known, stored, request }
 }
 
 // Picks each of the choices one time in `odds`.
@@ -142,17 +152,27 @@ fn make_period(edit rng: random.Rng) -> Period {
   shop.days(first, if last < first { first } else { last })
 }
 
-fn make_levels(edit rng: random.Rng, odds: Int) -> List<Text> {
-  some_of(edit rng, ["store", "city", "region", "district", "item"], odds)
+fn make_levels(edit rng: random.Rng, known: Places, odds: Int) -> List<Text> {
+  some_of(edit rng, known.levels() + ["item"], odds)
 }
 
-fn make_filters(edit rng: random.Rng, odds: Int) -> List<Filter> {
+fn make_filters(edit rng: random.Rng, known: Places, odds: Int) -> List<Filter> {
   var filters = List<Filter>()
-  for level in make_levels(edit rng, odds) {
-    members =
-      some_of(edit rng, if level == "item" { items } else { Set.of(owners(level)).keys() }, 2)
+  for level in make_levels(edit rng, known, odds) {
+    members = some_of(edit rng, if level == "item" { items } else { known.members(level) }, 2)
     if not members.is_empty() { filters.push(Filter { level, members }) }
   }
 
   filters
+}
+
+// Returns filters that let through the same stores, and perhaps more, but name other levels.
+fn restate(edit rng: random.Rng, known: Places, filters: [Filter]) -> List<Filter> {
+  var restated = List<Filter>()
+  for filter in filters.filter(it => it.level != "item") {
+    level = rng.choice(known.levels()) else panic("there are levels")
+    restated.push(Filter { level, members: known.spanning(level, filter) })
+  }
+
+  restated
 }
