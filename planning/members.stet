@@ -1,5 +1,7 @@
 // Which members make up which, and so whether one filter lets through all that another does.
 
+part proofs/members
+
 import graph
 import ./invalid { Invalid }
 import ./levels { Dimension, Group, Nesting }
@@ -81,19 +83,38 @@ fn find_ancestors(member: Member, parents: Map<Member, List<Member>>) -> Map<Tex
 // Whether `outer` is known to let through everything that `inner` does. That's so if each member of
 // `inner` is one of `outer`'s, lies in one, or is made up of members that are all let through.
 pub fn Members.includes(self, outer: Filter, inner: Filter) -> Bool {
-  var search = Search { level: outer.level, names: Set.of(outer.members), answers: Map() }
+  claim result == @is_known_to_include(outer, inner)
+
+  var search = Search {
+    level: outer.level,
+    names: Set.of(outer.members),
+    answers: Map(),
+    outer: proof_only(outer),
+  }
+
   search.lets_through_all(self, inner)
 }
 
 // The answers are kept because several routes through the levels can lead to one group.
-type Search { level: Text, names: Set<Text>, answers: Map<Member, Bool> }
+type Search { level: Text, names: Set<Text>, answers: Map<Member, Bool>, outer: ProofOnly<Filter> }
 
 // allow(may-not-terminate): each call goes down a level, and levels can't nest in a circle.
 fn Search.lets_through_all(edit self, members: Members, filter: Filter) -> Bool {
+  proved require @is_right(members)
+
+  claim @is_right(members) and @outer == old @outer
+  claim result == members.is_known_to_include(@outer, filter)
+
   filter.members.all(name => @lets_through(members, Member { level: filter.level, name }))
 }
 
 fn Search.lets_through(edit self, members: Members, member: Member) -> Bool {
+  proved require @is_right(members)
+
+  claim @is_right(members) and @outer == old @outer
+  claim result == members.is_within(@outer, member)
+
+  proof within_unfolds(members, @outer, member)
   if member.level == @level { return @names.has(member.name) }
   if members.ancestors.get(member) is some(ancestors) and ancestors.get(@level) is some(name) {
     return @names.has(name)
@@ -101,7 +122,50 @@ fn Search.lets_through(edit self, members: Members, member: Member) -> Bool {
 
   if @answers.get(member) is some(answer) { return answer }
   divisions = members.divisions.get(member) else return false
-  answer = divisions.any(division => @lets_through_all(members, division))
+  spec outer = @outer
+  answer = divisions.any(division => {
+    invariant @is_right(members) and @outer == outer
+
+    @lets_through_all(members, division)
+  })
+
+  prove answer == any division in divisions { members.is_known_to_include(outer, division) }
+  prove answer == members.is_within(outer, member)
   @answers[member] = answer
   answer
 }
+
+// The claims above are written in these terms.
+
+pub spec fn Members.is_known_to_include(self, outer: Filter, inner: Filter) -> Bool {
+  every name in inner.members { @is_within(outer, Member { level: inner.level, name }) }
+}
+
+spec data Depth { levels: Int }
+
+spec fn Members.is_within(self, outer: Filter, member: Member) -> Bool {
+  opaque
+
+  any depth: Depth { @is_within_by(outer, member, depth.levels) }
+}
+
+// The member is one of the filter's or lies in one. Or, if it's not known what it lies in, there's
+// some way to divide it into members that are all within the filter, in at most `depth` steps.
+spec fn Members.is_within_by(self, outer: Filter, member: Member, depth: Int) -> Bool {
+  decreases max(depth, 0)
+
+  if @owner(member, outer.level) is some(name) { return outer.members.has(name) }
+  depth > 0 and any division in @divisions_of(member) {
+    every name in division.members {
+      @is_within_by(outer, Member { level: division.level, name }, depth - 1)
+    }
+  }
+}
+
+// The member of this level that a member is, or is known to lie in.
+spec fn Members.owner(self, member: Member, level: Text) -> Text? {
+  if member.level == level { return member.name }
+  (try @ancestors.get(member)).get(level)
+}
+
+spec fn Members.divisions_of(self, group: Member) -> [Filter] { @divisions.get(group) else [] }

@@ -1,0 +1,115 @@
+// Why the search through the groups finds just what they show, and why that's true of the data.
+
+part of members
+
+// The recursion of `is_within`, with the depth out of sight.
+proof fn within_unfolds(members: Members, outer: Filter, member: Member) {
+  claim members.is_within(outer, member)
+    == if members.owner(member, outer.level) is some(name) {
+      outer.members.has(name)
+    } else {
+      any division in members.divisions_of(member) { members.is_known_to_include(outer, division) }
+    }
+
+  if members.owner(member, outer.level) is some(name) {
+    prove members.is_within_by(outer, member, Depth { levels: 0 }.levels) == outer.members.has(name)
+  } else {
+    prove every division in members.divisions_of(member) {
+      if members.is_known_to_include(outer, division) { members.is_within(outer, member) }
+    } by {
+      one_depth_serves_all(members, outer, division.level, division.members)
+      prove every depth: Depth {
+        if every name in division.members {
+          members.is_within_by(outer, Member { level: division.level, name }, depth.levels)
+        } {
+          members.is_within(outer, member)
+        }
+      } by {
+        prove every name in division.members {
+          members.is_within_by(outer, Member { level: division.level, name }, max(depth.levels, 0))
+        }
+
+        name_the_depth(members, outer, member, Depth { levels: max(depth.levels, 0) + 1 })
+      }
+    }
+  }
+}
+
+proof fn name_the_depth(members: Members, outer: Filter, member: Member, depth: Depth) {
+  require members.is_within_by(outer, member, depth.levels)
+
+  claim members.is_within(outer, member)
+}
+
+proof fn deeper_finds_no_less(
+  members: Members,
+  outer: Filter,
+  member: Member,
+  low: Int,
+  high: Int,
+) {
+  require members.is_within_by(outer, member, low) and low <= high
+  decreases max(low, 0)
+
+  claim members.is_within_by(outer, member, high)
+
+  if low > 0 {
+    prove every lower: Member {
+      if members.is_within_by(outer, lower, low - 1) {
+        members.is_within_by(outer, lower, high - 1)
+      }
+    } by {
+      deeper_finds_no_less(members, outer, lower, low - 1, high - 1)
+    }
+  }
+}
+
+spec fn are_within_by(
+  members: Members,
+  outer: Filter,
+  level: Text,
+  names: [Text],
+  depth: Int,
+) -> Bool {
+  every name in names { members.is_within_by(outer, Member { level, name }, depth) }
+}
+
+// Each member is found at some depth, so all of them are found at the greatest of those.
+proof fn one_depth_serves_all(members: Members, outer: Filter, level: Text, names: [Text]) {
+  require every name in names { members.is_within(outer, Member { level, name }) }
+
+  claim any depth: Depth { are_within_by(members, outer, level, names, depth.levels) }
+
+  if names.last() is some(last) {
+    rest = names[..names.size - 1]
+    one_depth_serves_all(members, outer, level, rest)
+    prove members.is_within(outer, Member { level, name: last })
+    prove every a: Depth {
+      every b: Depth {
+        if are_within_by(members, outer, level, rest, a.levels)
+            and members.is_within_by(outer, Member { level, name: last }, b.levels) {
+          any depth: Depth { are_within_by(members, outer, level, names, depth.levels) }
+        }
+      }
+    } by {
+      most = Depth { levels: max(a.levels, b.levels) }
+      prove every name in rest {
+        members.is_within_by(outer, Member { level, name }, most.levels)
+      } by {
+        deeper_finds_no_less(members, outer, Member { level, name }, a.levels, most.levels)
+      }
+
+      deeper_finds_no_less(members, outer, Member { level, name: last }, b.levels, most.levels)
+      prove are_within_by(members, outer, level, names, most.levels)
+    }
+  } else {
+    prove are_within_by(members, outer, level, names, Depth { levels: 0 }.levels)
+  }
+}
+
+// The search is for `outer`, and each answer that it has kept is right.
+spec fn Search.is_right(self, members: Members) -> Bool {
+  @level == @outer.level
+    and (every name: Text { @names.has(name) == @outer.members.has(name) })
+    and every member, answer in @answers { answer == members.is_within(@outer, member) }
+}
