@@ -15,6 +15,9 @@ pub Filter is Shown {
 
 type Member { level: Text, name: Text }
 
+// A Group with the levels of its Nesting filled in.
+type Listing { group: Member, division: Filter }
+
 pub type Members {
   // For each member that is in a group, the name of what it lies in at each higher level.
   ancestors: Map<Member, Map<Text, Text>>,
@@ -24,19 +27,23 @@ pub type Members {
 
 // The dimensions have to have passed `Levels.new`, which rules out circles.
 pub fn Members.new(dimensions: [Dimension]) -> Members fails Invalid {
+  claim if succeeds { result.match_groups(dimensions) }
+
+  listings = list_groups(dimensions)
+  parents = find_parents(listings)
   var members = Members { ancestors: Map(), divisions: Map() }
-  var parents = Map<Member, List<Member>>()
-  for nesting in dimensions.flat_map(dimension => dimension.nestings) {
-    for group in nesting.groups {
-      members.add_division(nesting, group)
-      for name in group.members {
-        edit known = parents.get_or_insert(Member { level: nesting.level, name }, [])
-        known.push(Member { level: nesting.parent, name: group.name })
-      }
-    }
+  for at, listing in listings {
+    invariant members.ancestors.is_empty() and members.follow_from(listings)
+    invariant every it in listings[..at] { members.divides(it) }
+
+    members.add_division(listing)
   }
 
   for member, direct in parents {
+    invariant members.follow_from(listings) and every it in listings { members.divides(it) }
+    invariant every it, _ in parents { _rest.has(it) or members.ancestors.has(it) }
+    invariant every it, known in members.ancestors { are_all_ancestors(parents, it, known) }
+
     ancestors = find_ancestors(member, parents)
     for level, name in ancestors {
       group = Member { level, name }
@@ -51,25 +58,86 @@ pub fn Members.new(dimensions: [Dimension]) -> Members fails Invalid {
   members
 }
 
-fn Members.add_division(edit self, nesting: Nesting, group: Group) fails Invalid {
+fn list_groups(dimensions: [Dimension]) -> List<Listing> {
+  claim every listing: Listing { result.has(listing) == is_listed(dimensions, listing) }
+
+  dimensions.flat_map(dimension => dimension.nestings).flat_map(nesting => {
+    nesting.groups.map(group => Listing {
+      group: Member { level: nesting.parent, name: group.name },
+      division: Filter { level: nesting.level, members: group.members },
+    })
+  })
+}
+
+fn Members.add_division(edit self, listing: Listing) fails Invalid {
+  claim identical(@ancestors, old @ancestors)
+  claim if succeeds {
+    every group: Member {
+      @divisions_of(group)
+        == (old self).divisions_of(group)
+          + if group == listing.group { [listing.division] } else { [] }
+    }
+  }
+
+  Listing { group, division } = listing
+
   // Any filter at all would seem to cover an empty group.
-  if group.members.is_empty() { fail :empty_group(group.name) }
+  if division.members.is_empty() { fail :empty_group(group.name) }
 
   // If a group were listed in two halves, each would be taken for all of it.
-  edit divisions = @divisions.get_or_insert(Member { level: nesting.parent, name: group.name }, [])
-  if divisions.any(known => known.level == nesting.level) { fail :duplicate_group(group.name) }
-  divisions.push(Filter { level: nesting.level, members: group.members })
+  if @is_divided_into(group, division.level) { fail :duplicate_group(group.name) }
+  @divisions.get_or_insert(group, []).push(division)
 }
 
 fn Members.is_divided_into(self, group: Member, level: Str) -> Bool {
   @divisions.get(group) is some(divisions) and divisions.any(division => division.level == level)
 }
 
+// Returns the groups that list each member.
+fn find_parents(listings: [Listing]) -> Map<Member, List<Member>> {
+  claim links_all(result, listings) and links_follow_from(result, listings)
+
+  var parents = Map<Member, List<Member>>()
+  for at, listing in listings {
+    invariant links_all(parents, listings[..at]) and links_follow_from(parents, listings)
+
+    for count, name in listing.division.members {
+      invariant links_all(parents, listings[..at]) and links_follow_from(parents, listings)
+      invariant links(parents, listing, count)
+
+      parents.get_or_insert(Member { level: listing.division.level, name }, []).push(listing.group)
+    }
+  }
+
+  parents
+}
+
 // Fails if any two routes lead to different members of one level, since the levels then don't nest.
 fn find_ancestors(member: Member, parents: Map<Member, List<Member>>) -> Map<Text, Text>
     fails Invalid {
+  claim if succeeds { are_all_ancestors(parents, member, result) }
+  claim if succeeds {
+    every fact: Fact {
+      if are_true_links(parents, fact) and belongs(fact, member) {
+        every level, name in result { fact.get(level) == name }
+      }
+    }
+  }
+
+  reached = graph.reachable([member], child => parents.get(child) else [])
+  prove every fact: Fact {
+    if are_true_links(parents, fact) and belongs(fact, member) {
+      every it in reached { belongs(fact, it) }
+    }
+  } by {
+    reached_are_true(parents, member, reached.keys(), fact)
+  }
+
   var ancestors = Map<Text, Text>()
-  for ancestor in graph.reachable([member], child => parents.get(child) else []) {
+  for ancestor in reached {
+    invariant every it in reached { _rest.has(it) or ancestors.get(it.level) == it.name }
+    invariant every level, name in ancestors { reached.has(Member { level, name }) }
+
     if ancestors.get(ancestor.level) is some(other) {
       fail :two_parents(member.name, other, ancestor.name)
     }
@@ -136,6 +204,90 @@ fn Search.lets_through(edit self, members: Members, member: Member) -> Bool {
 }
 
 // The claims above are written in these terms.
+
+// One item of raw data, such as a sale. For each level, it has the member that the item belongs to.
+pub type Fact = Map<Text, Text>
+
+pub spec fn passes(fact: Fact, filter: Filter) -> Bool {
+  fact.get(filter.level) is some(name) and filter.members.has(name)
+}
+
+spec fn belongs(fact: Fact, member: Member) -> Bool { fact.get(member.level) == member.name }
+
+spec fn is_listed(dimensions: [Dimension], listing: Listing) -> Bool {
+  any dimension in dimensions {
+    any nesting in dimension.nestings {
+      nesting.parent == listing.group.level
+        and nesting.level == listing.division.level
+        and nesting.groups.has(Group {
+          name: listing.group.name,
+          members: listing.division.members,
+        })
+    }
+  }
+}
+
+// As the description says, the fact belongs to a group just when it belongs to one of its members.
+pub spec fn follows(fact: Fact, dimensions: [Dimension]) -> Bool {
+  every it: Listing {
+    if is_listed(dimensions, it) { belongs(fact, it.group) == passes(fact, it.division) }
+  }
+}
+
+// The fact contradicts nothing that's known about members.
+pub spec fn Members.are_true_of(self, fact: Fact) -> Bool {
+  (every member, ancestors in @ancestors {
+    if belongs(fact, member) {
+      every level, name in ancestors { fact.get(level) == name }
+    }
+  })
+    and every group: Member {
+      if belongs(fact, group) {
+        every division in @divisions_of(group) { passes(fact, division) }
+      }
+    }
+}
+
+// Every group has been taken in, and nothing is known that doesn't follow from the groups.
+pub spec fn Members.match_groups(self, dimensions: [Dimension]) -> Bool {
+  (every it: Listing {
+    if is_listed(dimensions, it) { @divides(it) and @encloses(it) }
+  })
+    and every fact: Fact {
+      if follows(fact, dimensions) { @are_true_of(fact) }
+    }
+}
+
+spec fn Members.divides(self, listing: Listing) -> Bool {
+  @divisions_of(listing.group).has(listing.division)
+}
+
+// The group's members, and all that's known to lie in them, are known to lie in the group.
+spec fn Members.encloses(self, listing: Listing) -> Bool {
+  every member: Member {
+    if @owner(member, listing.division.level) is some(name) and listing.division.members.has(name) {
+      @owner(member, listing.group.level) == listing.group.name
+    }
+  }
+}
+
+// If one filter is said to include another, it stops no fact that the other lets through.
+pub proof fn inclusion_loses_nothing(members: Members, outer: Filter, inner: Filter, fact: Fact) {
+  require members.is_known_to_include(outer, inner) and members.are_true_of(fact)
+  require passes(fact, inner)
+
+  claim passes(fact, outer)
+
+  if fact.get(inner.level) is some(name) {
+    member = Member { level: inner.level, name }
+    prove members.is_within(outer, member)
+    prove every depth: Depth {
+      if members.is_within_by(outer, member, depth.levels) { passes(fact, outer) }
+    } by {
+      member_loses_nothing(members, outer, member, depth.levels, fact)
+    }
+  }
+}
 
 pub spec fn Members.is_known_to_include(self, outer: Filter, inner: Filter) -> Bool {
   every name in inner.members { @is_within(outer, Member { level: inner.level, name }) }

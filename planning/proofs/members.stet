@@ -107,9 +107,101 @@ proof fn one_depth_serves_all(members: Members, outer: Filter, level: Text, name
   }
 }
 
+proof fn member_loses_nothing(
+  members: Members,
+  outer: Filter,
+  member: Member,
+  depth: Int,
+  fact: Fact,
+) {
+  require members.is_within_by(outer, member, depth) and members.are_true_of(fact)
+  require belongs(fact, member)
+  decreases max(depth, 0)
+
+  claim passes(fact, outer)
+
+  if depth > 0 {
+    prove every lower: Member {
+      if members.is_within_by(outer, lower, depth - 1) and belongs(fact, lower) {
+        passes(fact, outer)
+      }
+    } by {
+      member_loses_nothing(members, outer, lower, depth - 1, fact)
+    }
+  }
+}
+
 // The search is for `outer`, and each answer that it has kept is right.
 spec fn Search.is_right(self, members: Members) -> Bool {
   @level == @outer.level
     and (every name: Text { @names.has(name) == @outer.members.has(name) })
     and every member, answer in @answers { answer == members.is_within(@outer, member) }
+}
+
+spec fn parents_of(parents: Map<Member, List<Member>>, member: Member) -> [Member] {
+  parents.get(member) else []
+}
+
+spec fn agrees(fact: Fact, listings: [Listing]) -> Bool {
+  every it in listings { belongs(fact, it.group) == passes(fact, it.division) }
+}
+
+spec fn Members.follow_from(self, listings: [Listing]) -> Bool {
+  every fact: Fact {
+    if agrees(fact, listings) { @are_true_of(fact) }
+  }
+}
+
+// The group is a parent of its first `count` members.
+spec fn links(parents: Map<Member, List<Member>>, listing: Listing, count: Int) -> Bool {
+  every i, name in listing.division.members {
+    if i < count {
+      parents_of(parents, Member { level: listing.division.level, name }).has(listing.group)
+    }
+  }
+}
+
+spec fn links_all(parents: Map<Member, List<Member>>, listings: [Listing]) -> Bool {
+  every it in listings { links(parents, it, it.division.members.size) }
+}
+
+spec fn links_follow_from(parents: Map<Member, List<Member>>, listings: [Listing]) -> Bool {
+  every fact: Fact {
+    if agrees(fact, listings) { are_true_links(parents, fact) }
+  }
+}
+
+spec fn are_true_links(parents: Map<Member, List<Member>>, fact: Fact) -> Bool {
+  every child, direct in parents {
+    if belongs(fact, child) {
+      every parent in direct { belongs(fact, parent) }
+    }
+  }
+}
+
+// They include the member itself, and the parents of each one.
+spec fn are_all_ancestors(
+  parents: Map<Member, List<Member>>,
+  member: Member,
+  ancestors: Map<Text, Text>,
+) -> Bool {
+  belongs(ancestors, member) and are_true_links(parents, ancestors)
+}
+
+proof fn reached_are_true(
+  parents: Map<Member, List<Member>>,
+  start: Member,
+  reached: [Member],
+  fact: Fact,
+) {
+  require are_true_links(parents, fact) and belongs(fact, start)
+  require every at, it in reached {
+    it == start or any earlier in 0..at { parents_of(parents, reached[earlier]).has(it) }
+  }
+
+  claim every it in reached { belongs(fact, it) }
+
+  if reached.size > 0 {
+    reached_are_true(parents, start, reached[..reached.size - 1], fact)
+  }
 }
