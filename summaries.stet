@@ -43,7 +43,7 @@ pub fn Catalog.new(
   take summaries: List<Summary>,
 ) -> Catalog fails Invalid {
   claim if succeeds {
-    result.summaries == summaries and result.schema.has_just(measures)
+    result.summaries == summaries and result.schema.is_as_described(dimensions, measures)
   }
 
   catalog = Catalog { schema: Schema(dimensions, measures), summaries }

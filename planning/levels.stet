@@ -1,5 +1,7 @@
 // The levels of every dimension but time, and how they nest.
 
+part proofs/levels
+
 import graph
 import ./invalid { Invalid }
 
@@ -24,22 +26,48 @@ type Level { dimension: Text, enclosing: Set<Text> }
 pub type Levels { dimensions: Set<Text>, by_name: Map<Text, Level> }
 
 pub fn Levels.new(dimensions: [Dimension]) -> Levels fails Invalid {
+  claim if succeeds { result.match_nestings(dimensions) }
+
   var levels = Levels { dimensions: Set(), by_name: Map() }
   levels.dimensions.add(time_dimension)
-  for dimension in dimensions { levels.add(dimension) }
+  for at, dimension in dimensions {
+    invariant levels.match_nestings(dimensions[..at])
+
+    levels.add(dimension)
+  }
+
   levels
 }
 
 fn Levels.add(edit self, dimension: Dimension) fails Invalid {
+  claim if succeeds { (old self).grows_into(self, dimension, dimension.levels) }
+
   if @dimensions.has(dimension.name) { fail :duplicate_dimension(dimension.name) }
   @dimensions.add(dimension.name)
   check_nestings(dimension)
 
-  for name in dimension.levels {
+  for at, name in dimension.levels {
+    invariant (old self).grows_into(self, dimension, dimension.levels[..at])
+
     if @by_name.has(name) { fail :duplicate_level(name) }
-    enclosing = graph.reachable([name], level => parents(dimension, level))
-    @by_name[name] = Level { dimension: dimension.name, enclosing }
+    @by_name[name] = Level { dimension: dimension.name, enclosing: find_enclosing(dimension, name) }
   }
+}
+
+fn find_enclosing(dimension: Dimension, name: Text) -> Set<Text> {
+  claim every coarse: Text { result.has(coarse) == leads_to(dimension, name, coarse) }
+
+  enclosing = graph.reachable([name], level => parents(dimension, level))
+  proof reached_by_chains(dimension, name, enclosing.keys())
+  prove every coarse: Text {
+    every chain: Chain {
+      if leads_by(dimension, name, coarse, chain.length) { enclosing.has(coarse) }
+    }
+  } by {
+    chains_stay_inside(dimension, name, coarse, chain.length, enclosing)
+  }
+
+  enclosing
 }
 
 fn check_nestings(dimension: Dimension) fails Invalid {
@@ -56,6 +84,8 @@ fn check_nestings(dimension: Dimension) fails Invalid {
 }
 
 fn parents(dimension: Dimension, level: Str) -> List<Text> {
+  claim every parent: Text { result.has(parent) == is_parent(dimension, level, parent) }
+
   dimension.nestings.filter(nesting => nesting.level == level).map(nesting => nesting.parent)
 }
 
@@ -80,4 +110,35 @@ pub fn Levels.nests_in(self, fine: Str, coarse: Str) -> Bool {
 
 pub spec fn Levels.is_in(self, level: Text, dimension: Text) -> Bool {
   @by_name.get(level) is some(known) and known.dimension == dimension
+}
+
+// The levels are the declared ones. Each is in its own dimension, and nests in just those levels
+// that a chain of nestings leads to.
+pub spec fn Levels.match_nestings(self, dimensions: [Dimension]) -> Bool {
+  (every dimension in dimensions {
+    every name in dimension.levels { @match_level(dimension, name) }
+  })
+    and every name, _ in @by_name {
+      any dimension in dimensions { dimension.levels.has(name) }
+    }
+}
+
+spec fn Levels.match_level(self, dimension: Dimension, name: Text) -> Bool {
+  @is_in(name, dimension.name)
+    and every coarse: Text { @nests_in(name, coarse) == leads_to(dimension, name, coarse) }
+}
+
+spec data Chain { length: Int }
+
+spec fn leads_to(dimension: Dimension, fine: Text, coarse: Text) -> Bool {
+  any chain: Chain { leads_by(dimension, fine, coarse, chain.length) }
+}
+
+spec fn leads_by(dimension: Dimension, fine: Text, coarse: Text, length: Int) -> Bool {
+  decreases max(length, 0)
+
+  if length <= 0 { return fine == coarse }
+  any it in dimension.nestings {
+    it.parent == coarse and leads_by(dimension, fine, it.level, length - 1)
+  }
 }

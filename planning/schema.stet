@@ -51,11 +51,11 @@ pub type Schema {
 }
 
 pub fn Schema.new(dimensions: [Dimension], measures: [Measure]) -> Schema fails Invalid {
-  claim if succeeds { result.has_just(measures) }
+  claim if succeeds { result.is_as_described(dimensions, measures) }
 
   var schema = Schema { levels: Levels(dimensions), members: Members(dimensions), measures: Map() }
   for at, measure in measures {
-    invariant schema.has_just(measures[..at])
+    invariant schema.is_as_described(dimensions, measures[..at])
 
     if schema.measures.has(measure.name) { fail :duplicate_measure(measure.name) }
     for dimension in measure.along {
@@ -92,8 +92,12 @@ pub fn Schema.may_combine(self, measure: Str, dimension: Str) -> Bool {
   @measures.get(measure) is some(known) and known.along.has(dimension)
 }
 
+pub spec fn Schema.is_as_described(self, dimensions: [Dimension], measures: [Measure]) -> Bool {
+  @levels.match_nestings(dimensions) and @members.match_groups(dimensions) and @has_just(measures)
+}
+
 // Each of these measures is kept unchanged under its own name, and there are no others.
-pub spec fn Schema.has_just(self, measures: [Measure]) -> Bool {
+spec fn Schema.has_just(self, measures: [Measure]) -> Bool {
   (every measure in measures { @measures.get(measure.name) == measure })
     and every name, measure in @measures { measure.name == name and measures.has(measure) }
 }
