@@ -3,7 +3,6 @@
 pub module
 
 import ./planning/calendar
-import ./planning/cover
 import ./planning/fit
 import ./planning/invalid
 import ./planning/levels
@@ -69,14 +68,18 @@ pub fn Catalog.plan(self, request: Request) -> Plan fails Invalid | NoAnswer {
     }
   }
 
-  // No other way to cover the period with suitable summaries is cheaper, and if there is any way at
-  // all, a valid request gets a plan.
+  // The plan answers the request, and nothing else that would is cheaper. If anything would, a
+  // valid request gets a plan.
+  claim (fails Invalid) == not rules.is_valid(@schema, request)
+  claim if succeeds {
+    rules.would_answer(@schema, @summaries, request, result.parts)
+  }
+
   claim if succeeds { result.cost == rules.total_price(result.parts) }
-  claim if planner.suitable(@schema, @summaries, request) returns usable {
-    every other: [cover.Read] {
-      if cover.is_cover(usable, planner.goal_of(@schema, request), other) {
-        fails Invalid or (succeeds and result.cost <= cover.total_price(usable, other))
-      }
+  claim every other: [Part] {
+    if rules.is_valid(@schema, request)
+        and rules.would_answer(@schema, @summaries, request, other) {
+      succeeds and result.cost <= rules.total_price(other)
     }
   }
 

@@ -70,41 +70,38 @@ pub Step is Shown {
 
 // Returns the reasons why no part of this summary is of any use for the request.
 pub fn obstacles(schema: Schema, summary: Summary, request: Request) -> List<Reason> {
-  claim if result.is_empty() { rules.suits(schema, summary, request) }
-  claim if result.is_empty() {
-    every measure in request.measures { summary.measures.has(measure) }
-  }
+  claim result.is_empty() == rules.suits(schema, summary, request)
 
-  var reasons = List<Reason>()
-  for measure in request.measures {
-    if not summary.measures.has(measure) { reasons.push(:lacks_measure(measure)) }
-  }
-
-  if not calendar.nests_in(summary.grain, request.grain) {
-    reasons.push(:grain_does_not_nest(summary.grain, request.grain))
-  }
-
-  for level in request.levels {
-    if source_of(schema, summary, level) is none { reasons.push(:lacks_level(level)) }
-  }
-
-  for filter in summary.filters {
-    if not is_implied(schema, filter, request.filters) { reasons.push(:too_narrow(filter)) }
-  }
-
-  for filter in filters_to_apply(schema, summary, request) {
-    if source_of(schema, summary, filter.level) is none { reasons.push(:cannot_filter(filter)) }
-  }
-
+  var reasons = missing_data(schema, summary, request)
   combined = combined_dimensions(schema, summary, request)
   for at, dimension in combined {
-    invariant if reasons.is_empty() {
-      every i in 0..at { rules.allows(schema, request, combined[i]) }
-    }
+    invariant reasons.is_empty()
+      == (rules.has_the_data(schema, summary, request)
+        and every i in 0..at { rules.allows(schema, request, combined[i]) })
 
     reasons.append(refusals(schema, request, dimension))
   }
 
+  reasons
+}
+
+fn missing_data(schema: Schema, summary: Summary, request: Request) -> List<Reason> {
+  claim result.is_empty() == rules.has_the_data(schema, summary, request)
+
+  measures = request.measures.filter(measure => not summary.measures.has(measure))
+  levels = request.levels.filter(level => source_of(schema, summary, level) is none)
+  too_narrow = summary.filters.filter(filter => not is_implied(schema, filter, request.filters))
+  unapplied = filters_to_apply(schema, summary, request)
+    .filter(filter => source_of(schema, summary, filter.level) is none)
+
+  var reasons = measures.map(measure => Reason.lacks_measure(measure))
+  if not calendar.nests_in(summary.grain, request.grain) {
+    reasons.push(:grain_does_not_nest(summary.grain, request.grain))
+  }
+
+  reasons.append(levels.map(level => Reason.lacks_level(level)))
+  reasons.append(too_narrow.map(filter => Reason.too_narrow(filter)))
+  reasons.append(unapplied.map(filter => Reason.cannot_filter(filter)))
   reasons
 }
 
@@ -147,16 +144,26 @@ pub fn steps(schema: Schema, summary: Summary, request: Request) -> List<Step> {
 
 // Returns a stored level that tells which member of `level` a row belongs to.
 fn source_of(schema: Schema, summary: Summary, level: Text) -> Text? {
+  claim (result is not none) == rules.can_tell(schema, summary, level)
+  claim if result is some(stored) { rules.tells(schema, summary, stored, level) }
+
   if summary.levels.has(level) { return level }
   summary.levels.first_where(stored => schema.levels.nests_in(stored, level))
 }
 
 // Whether all data that passes the `others` is known to pass this filter too.
 fn is_implied(schema: Schema, filter: Filter, others: [Filter]) -> Bool {
+  claim result == rules.is_implied(schema, filter, others)
+
   others.any(other => schema.members.includes(filter, other))
 }
 
 fn filters_to_apply(schema: Schema, summary: Summary, request: Request) -> List<Filter> {
+  claim every filter: Filter {
+    result.has(filter)
+      == (request.filters.has(filter) and not rules.is_implied(schema, filter, summary.filters))
+  }
+
   request.filters.filter(filter => not is_implied(schema, filter, summary.filters))
 }
 

@@ -1,6 +1,8 @@
 // Puts a plan together: which summaries to read, for which days, and what to do with their rows.
 
-import time { Date }
+part proofs/planner
+
+import time { Date, DayNumber }
 import ./calendar { Period, ends_total, starts_total }
 import ./cover { Goal, Read }
 import ./fit { Reason, Step }
@@ -77,16 +79,24 @@ pub fn plan(schema: Schema, summaries: [Summary], request: Request) -> Plan fail
   }
 
   claim if succeeds { result.cost == rules.total_price(result.parts) }
-  claim if suitable(schema, summaries, request) returns usable {
-    every other: [Read] {
-      if cover.is_cover(usable, goal_of(schema, request), other) {
-        succeeds and result.cost <= cover.total_price(usable, other)
-      }
+  claim if succeeds { rules.would_answer(schema, summaries, request, result.parts) }
+  claim every other: [Part] {
+    if rules.would_answer(schema, summaries, request, other) {
+      succeeds and result.cost <= rules.total_price(other)
     }
   }
 
   goal = goal_of(schema, request)
   usable = suitable(schema, summaries, request)
+  prove every other: [Part] {
+    if rules.would_answer(schema, summaries, request, other) {
+      cover.is_cover(usable, goal, as_reads(usable, other))
+        and cover.total_price(usable, as_reads(usable, other)) == rules.total_price(other)
+    }
+  } by {
+    every_answer_is_searched(schema, usable, request, goal, other)
+  }
+
   reads = cover.cheapest(usable, goal) catch e {
     rejected = reject(schema, summaries, request, goal)
     fail NoAnswer { stuck_on: Date.from_day_number(e.day), rejected }
@@ -104,7 +114,7 @@ pub fn plan(schema: Schema, summaries: [Summary], request: Request) -> Plan fail
   }
 }
 
-pub fn goal_of(schema: Schema, request: Request) -> Goal {
+fn goal_of(schema: Schema, request: Request) -> Goal {
   claim rules.is_goal_of(schema, request, result)
 
   may_combine = request.measures.all(measure => schema.may_combine(measure, time_dimension))
@@ -112,9 +122,9 @@ pub fn goal_of(schema: Schema, request: Request) -> Goal {
 }
 
 // Returns the summaries that could answer the request for some days.
-pub fn suitable(schema: Schema, summaries: [Summary], request: Request) -> List<Summary> {
-  claim every summary in result {
-    summaries.has(summary) and rules.suits(schema, summary, request)
+fn suitable(schema: Schema, summaries: [Summary], request: Request) -> List<Summary> {
+  claim every summary: Summary {
+    result.has(summary) == (summaries.has(summary) and rules.suits(schema, summary, request))
   }
 
   summaries.filter(summary => fit.obstacles(schema, summary, request).is_empty())

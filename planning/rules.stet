@@ -5,6 +5,7 @@ import ./calendar { Period, ends_total, ordinal, starts_total }
 import ./cover { Goal }
 import ./fit { Step }
 import ./levels { time_dimension }
+import ./members { Filter }
 import ./planner { Part, Plan }
 import ./schema { Request, Schema, Summary }
 
@@ -119,10 +120,57 @@ pub spec fn combines_only_as_allowed(schema: Schema, request: Request, plan: Pla
     and every it in plan.parts { part_combines_only_as_allowed(schema, request, it) }
 }
 
-// What a summary with no obstacles is proved to have. Its levels and filters have to fit too.
+// A stored row's member of `stored` says which member of `level` the row belongs to.
+pub spec fn tells(schema: Schema, summary: Summary, stored: Text, level: Text) -> Bool {
+  summary.levels.has(stored) and (stored == level or schema.levels.nests_in(stored, level))
+}
+
+pub spec fn can_tell(schema: Schema, summary: Summary, level: Text) -> Bool {
+  any stored in summary.levels { tells(schema, summary, stored, level) }
+}
+
+pub spec fn is_implied(schema: Schema, filter: Filter, others: [Filter]) -> Bool {
+  any other in others { schema.members.is_known_to_include(filter, other) }
+}
+
+// The summary could answer the request for some days.
 pub spec fn suits(schema: Schema, summary: Summary, request: Request) -> Bool {
-  calendar.nests_in(summary.grain, request.grain)
-    and merges_only_as_allowed(schema, summary, request)
+  has_the_data(schema, summary, request) and merges_only_as_allowed(schema, summary, request)
+}
+
+pub spec fn has_the_data(schema: Schema, summary: Summary, request: Request) -> Bool {
+  (every measure in request.measures { summary.measures.has(measure) })
+    and calendar.nests_in(summary.grain, request.grain)
+    and (every level in request.levels { can_tell(schema, summary, level) })
+    and (every filter in summary.filters { is_implied(schema, filter, request.filters) })
+    and every filter in request.filters {
+      is_implied(schema, filter, summary.filters) or can_tell(schema, summary, filter.level)
+    }
+}
+
+// Reading these summaries for these periods would answer the request. The parts' steps and costs
+// don't matter here.
+pub spec fn would_answer(
+  schema: Schema,
+  summaries: [Summary],
+  request: Request,
+  parts: [Part],
+) -> Bool {
+  covers_exactly(parts, request.period) and every it in parts {
+    summaries.has(it.summary)
+      and suits(schema, it.summary, request)
+      and splits_no_total(it, request)
+      and (allows(schema, request, time_dimension) or needs_no_time_combined(it, request))
+  }
+}
+
+// The request names only declared measures and levels, and none of its filters is empty.
+pub spec fn is_valid(schema: Schema, request: Request) -> Bool {
+  (every name in request.measures { schema.measures.has(name) })
+    and (every level in request.levels { schema.levels.has(level) })
+    and every filter in request.filters {
+      schema.levels.has(filter.level) and filter.members.size > 0
+    }
 }
 
 pub spec fn is_goal_of(schema: Schema, request: Request, goal: Goal) -> Bool {
