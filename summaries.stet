@@ -60,6 +60,10 @@ pub fn Catalog.new(
 // separate periods.
 pub fn Catalog.plan(self, request: Request) -> Plan fails Invalid | NoAnswer {
   claim if succeeds { rules.covers_exactly(result.parts, request.period) }
+  claim if succeeds {
+    every it in result.parts { rules.has_just_the_requested_data(@schema, request, it) }
+  }
+
   claim if succeeds { rules.gives_measures(@schema, request, result) }
   claim if succeeds { rules.combines_only_as_allowed(@schema, request, result) }
   claim if succeeds {

@@ -7,6 +7,7 @@ import ./calendar { Period, ends_total, starts_total }
 import ./cover { Goal, Read }
 import ./fit { Reason, Step }
 import ./levels { time_dimension }
+import ./members { Fact, Filter, passes }
 import ./rules
 import ./schema { Measure, Request, Schema, Summary }
 
@@ -70,6 +71,10 @@ pub NoAnswer is Shown {
 // The request's names have to have been checked.
 pub fn plan(schema: Schema, summaries: [Summary], request: Request) -> Plan fails NoAnswer {
   claim if succeeds { rules.covers_exactly(result.parts, request.period) }
+  claim if succeeds {
+    every it in result.parts { rules.has_just_the_requested_data(schema, request, it) }
+  }
+
   claim if succeeds { rules.gives_measures(schema, request, result) }
   claim if succeeds { rules.combines_only_as_allowed(schema, request, result) }
   claim if succeeds {
@@ -145,6 +150,7 @@ fn plan_parts(
     usable.has(it.summary) and rules.splits_no_total(it, request)
   }
 
+  claim every it in result { rules.has_just_the_requested_data(schema, request, it) }
   claim every it in result { rules.part_combines_only_as_allowed(schema, request, it) }
   claim every it in result {
     it.cost == cover.price(it.summary, it.period.first_day, it.period.last_day)
@@ -165,12 +171,15 @@ fn plan_part(
   period: Period,
 ) -> Part {
   proved require rules.is_goal_of(schema, request, goal)
-  proved require rules.merges_only_as_allowed(schema, summary, request)
+  proved require rules.suits(schema, summary, request)
   proved require cover.can_read(summary, goal, period.first_day, period.last_day)
 
   claim result.summary == summary and result.period == period
   claim result.cost == cover.price(summary, period.first_day, period.last_day)
   claim rules.part_combines_only_as_allowed(schema, request, result)
+  claim rules.has_just_the_requested_data(schema, request, result) by {
+    filters_lose_and_add_nothing(schema, request, result)
+  }
 
   var steps = fit.steps(schema, summary, request)
   if not calendar.nests_in(goal.grain, summary.grain) { steps.push(:look_up_period(goal.grain)) }

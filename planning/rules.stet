@@ -5,7 +5,7 @@ import ./calendar { Period, ends_total, ordinal, starts_total }
 import ./cover { Goal }
 import ./fit { Step }
 import ./levels { time_dimension }
-import ./members { Filter }
+import ./members { Fact, Filter, passes }
 import ./planner { Part, Plan }
 import ./schema { Request, Schema, Summary }
 
@@ -170,6 +170,45 @@ pub spec fn is_valid(schema: Schema, request: Request) -> Bool {
     and (every level in request.levels { schema.levels.has(level) })
     and every filter in request.filters {
       schema.levels.has(filter.level) and filter.members.size > 0
+    }
+}
+
+// The part has every requested measure. Of all the facts that the groups allow, its summary holds
+// and its steps keep just those that the request asks for.
+pub spec fn has_just_the_requested_data(schema: Schema, request: Request, it: Part) -> Bool {
+  opaque
+
+  (every measure in request.measures { it.summary.measures.has(measure) }) and every fact: Fact {
+    if schema.members.are_true_of(fact) {
+      (passes_all(fact, it.summary.filters) and is_kept(fact, it.steps))
+        == passes_all(fact, request.filters)
+    }
+  }
+}
+
+pub spec fn passes_all(fact: Fact, filters: [Filter]) -> Bool {
+  every filter in filters { passes(fact, filter) }
+}
+
+pub spec fn is_kept(fact: Fact, steps: [Step]) -> Bool {
+  every step in steps {
+    if step is :keep(filter, _) { passes(fact, filter) }
+  }
+}
+
+// The steps apply the request's filters and no others, and only skip those that the summary has.
+pub spec fn applies_filters(
+  schema: Schema,
+  summary: Summary,
+  request: Request,
+  steps: [Step],
+) -> Bool {
+  (every step in steps {
+    if step is :keep(filter, _) { request.filters.has(filter) }
+  })
+    and every filter in request.filters {
+      is_implied(schema, filter, summary.filters)
+        or any step in steps { step is :keep(kept, _) and kept == filter }
     }
 }
 

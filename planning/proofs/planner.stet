@@ -38,3 +38,24 @@ proof fn every_answer_is_searched(
     }
   }
 }
+
+proof fn filters_lose_and_add_nothing(schema: Schema, request: Request, it: Part) {
+  require rules.has_the_data(schema, it.summary, request)
+  require rules.applies_filters(schema, it.summary, request, it.steps)
+
+  claim rules.has_just_the_requested_data(schema, request, it)
+
+  prove every fact: Fact {
+    every outer: Filter {
+      every inner: Filter {
+        if schema.members.are_true_of(fact)
+            and schema.members.is_known_to_include(outer, inner)
+            and passes(fact, inner) {
+          passes(fact, outer)
+        }
+      }
+    }
+  } by {
+    members.inclusion_loses_nothing(schema.members, outer, inner, fact)
+  }
+}
