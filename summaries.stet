@@ -64,6 +64,7 @@ pub fn Catalog.plan(self, request: Request) -> Plan fails Invalid | NoAnswer {
     every it in result.parts { rules.has_just_the_requested_data(@schema, request, it) }
   }
 
+  claim if succeeds { rules.has_right_steps(@schema, request, result) }
   claim if succeeds { rules.gives_measures(@schema, request, result) }
   claim if succeeds { rules.combines_only_as_allowed(@schema, request, result) }
   claim if succeeds {

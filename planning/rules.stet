@@ -212,6 +212,67 @@ pub spec fn applies_filters(
     }
 }
 
+// No step is missing, and each can be taken and keeps the totals true. Their order isn't covered.
+pub spec fn has_right_steps(schema: Schema, request: Request, plan: Plan) -> Bool {
+  (every it in plan.parts { part_has_right_steps(schema, request, it) })
+    and (every step in plan.final_steps { step == :combine(time_dimension) })
+    and (plan.final_steps.size > 0 or every it in plan.parts {
+      starts_total(request.period, request.grain, it.period.first_day)
+    })
+}
+
+pub spec fn part_has_right_steps(schema: Schema, request: Request, it: Part) -> Bool {
+  opaque
+
+  (every step in it.steps { is_sound(schema, it.summary, request, step) })
+    and reaches_levels(schema, it.summary, request, it.steps)
+    and (it.steps.has(:look_up_period(request.grain))
+      or calendar.nests_in(request.grain, it.summary.grain))
+    and (it.steps.has(:combine(time_dimension)) or not spans_totals(it.summary, request, it.period))
+}
+
+pub spec fn is_sound(schema: Schema, summary: Summary, request: Request, step: Step) -> Bool {
+  match step {
+    :keep(filter, stored) => tells(schema, summary, stored, filter.level)
+    :look_up(level, stored) => request.levels.has(level) and tells(schema, summary, stored, level)
+    :look_up_period(grain) => grain == request.grain
+    :drop(level) => summary.levels.has(level)
+      and not request.levels.has(level)
+      and is_fixed(schema, request, level)
+    :combine(dimension) =>
+      dimension == time_dimension or is_merged(schema, summary, request, dimension)
+  }
+}
+
+// Each requested level gets a column, and each other stored level loses its own.
+pub spec fn reaches_levels(
+  schema: Schema,
+  summary: Summary,
+  request: Request,
+  steps: [Step],
+) -> Bool {
+  (every level in request.levels {
+    summary.levels.has(level) or any step in steps { step is :look_up(found, _) and found == level }
+  })
+    and (every level in summary.levels {
+      if is_fixed(schema, request, level) and not request.levels.has(level) {
+        steps.has(:drop(level))
+      }
+    })
+    and every dimension: Text {
+      if is_merged(schema, summary, request, dimension) { steps.has(:combine(dimension)) }
+    }
+}
+
+// In this period, some requested total is spread over several of the summary's.
+pub spec fn spans_totals(summary: Summary, request: Request, period: Period) -> Bool {
+  any day: DayNumber {
+    period.first_day < day <= period.last_day
+      and starts_total(summary.period, summary.grain, day)
+      and not starts_total(request.period, request.grain, day)
+  }
+}
+
 pub spec fn is_goal_of(schema: Schema, request: Request, goal: Goal) -> Bool {
   goal.period == request.period
     and goal.grain == request.grain
