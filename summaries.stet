@@ -45,6 +45,13 @@ pub fn Catalog.new(
     result.summaries == summaries and result.schema.is_as_described(dimensions, measures)
   }
 
+  // A rejection names its summary, so the name has to say which one it is.
+  claim if succeeds {
+    every j in 0..summaries.size {
+      every i in 0..j { summaries[i].name != summaries[j].name }
+    }
+  }
+
   catalog = Catalog { schema: Schema(dimensions, measures), summaries }
   var names = Set<Text>()
   for summary in catalog.summaries {
@@ -86,6 +93,11 @@ pub fn Catalog.plan(self, request: Request) -> Plan fails Invalid | NoAnswer {
         and rules.would_answer(@schema, @summaries, request, other) {
       succeeds and result.cost <= rules.total_price(other)
     }
+  }
+
+  claim if succeeds { rules.explains_cheaper(@schema, @summaries, request, result) }
+  claim if fails NoAnswer { rejected, .. } {
+    rules.explains_each(@schema, @summaries, request, rejected)
   }
 
   @schema.check_names(request.measures, request.levels, request.filters)

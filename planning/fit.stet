@@ -71,10 +71,12 @@ pub Step is Shown {
 // Returns the reasons why no part of this summary is of any use for the request.
 pub fn obstacles(schema: Schema, summary: Summary, request: Request) -> List<Reason> {
   claim result.is_empty() == rules.suits(schema, summary, request)
+  claim rules.are_true(schema, summary, request, result)
 
   var reasons = missing_data(schema, summary, request)
   combined = combined_dimensions(schema, summary, request)
   for at, dimension in combined {
+    invariant rules.are_true(schema, summary, request, reasons)
     invariant reasons.is_empty()
       == (rules.has_the_data(schema, summary, request)
         and every i in 0..at { rules.allows(schema, request, combined[i]) })
@@ -87,6 +89,7 @@ pub fn obstacles(schema: Schema, summary: Summary, request: Request) -> List<Rea
 
 fn missing_data(schema: Schema, summary: Summary, request: Request) -> List<Reason> {
   claim result.is_empty() == rules.has_the_data(schema, summary, request)
+  claim rules.are_true(schema, summary, request, result)
 
   measures = request.measures.filter(measure => not summary.measures.has(measure))
   levels = request.levels.filter(level => source_of(schema, summary, level) is none)
@@ -108,6 +111,11 @@ fn missing_data(schema: Schema, summary: Summary, request: Request) -> List<Reas
 // Returns a reason for each requested measure that can't be combined along this dimension.
 pub fn refusals(schema: Schema, request: Request, dimension: Text) -> List<Reason> {
   claim result.is_empty() == rules.allows(schema, request, dimension)
+  claim every reason in result {
+    reason is :cannot_combine(name, along)
+      and along == dimension
+      and rules.forbids(schema, request, name, dimension)
+  }
 
   request.measures
     .filter(measure => not schema.may_combine(measure, dimension))

@@ -92,6 +92,11 @@ pub fn plan(schema: Schema, summaries: [Summary], request: Request) -> Plan fail
     }
   }
 
+  claim if succeeds { rules.explains_cheaper(schema, summaries, request, result) }
+  claim if fails NoAnswer { rejected, .. } {
+    rules.explains_each(schema, summaries, request, rejected)
+  }
+
   goal = goal_of(schema, request)
   usable = suitable(schema, summaries, request)
   prove every other: [Part] {
@@ -101,6 +106,14 @@ pub fn plan(schema: Schema, summaries: [Summary], request: Request) -> Plan fail
     }
   } by {
     every_answer_is_searched(schema, usable, request, goal, other)
+  }
+
+  prove every summary in summaries {
+    if can_answer_alone(schema, summary, request, goal) {
+      cover.is_cover(usable, goal, read_alone(usable, summary, goal))
+        and cover.total_price(usable, read_alone(usable, summary, goal))
+          == rules.price_alone(summary, request)
+    }
   }
 
   reads = cover.cheapest(usable, goal) catch e {
@@ -116,7 +129,7 @@ pub fn plan(schema: Schema, summaries: [Summary], request: Request) -> Plan fail
     final_steps: final_steps(goal, parts),
     measures: request.measures.map(name => schema.measure(name)),
     cost,
-    rejected: reject(schema, passed_over(summaries, goal, parts, cost), request, goal),
+    rejected: reject(schema, passed_over(summaries, request, parts, cost), request, goal),
   }
 }
 
@@ -198,35 +211,42 @@ fn final_steps(goal: Goal, parts: [Part]) -> List<Step> {
 }
 
 // Returns the unused summaries that look cheaper than the plan.
-fn passed_over(summaries: [Summary], goal: Goal, parts: [Part], cost: i128) -> List<Summary> {
+fn passed_over(summaries: [Summary], request: Request, parts: [Part], cost: i128) -> List<Summary> {
+  claim result == summaries.filter(it => rules.is_passed_over(it, request, parts, cost))
+
   used = Set.of(parts.map(it => it.summary.name))
   summaries.filter(summary => {
-    cover.cost_of(summary, goal.period) < cost and not used.has(summary.name)
+    cover.cost_of(summary, request.period) < cost and not used.has(summary.name)
   })
 }
 
-// None of these summaries can answer the request by itself.
 fn reject(schema: Schema, summaries: [Summary], request: Request, goal: Goal) -> List<Rejection> {
-  var rejected = List<Rejection>()
-  for summary in summaries {
-    reasons =
-      fit.obstacles(schema, summary, request) + time_obstacles(schema, summary, request, goal)
-    if reasons.is_empty() {
-      panic("the search would have chosen a summary that has no obstacles")
-    }
+  proved require rules.is_goal_of(schema, request, goal)
+  proved require every summary in summaries { not can_answer_alone(schema, summary, request, goal) }
 
-    rejected.push(Rejection {
-      summary: summary.name,
-      cost: cover.cost_of(summary, goal.period),
-      reasons,
-    })
-  }
+  claim rules.explains_each(schema, summaries, request, result)
 
-  rejected.sorted_by(rejection => rejection.cost)
+  summaries.map(summary => rejection_of(schema, summary, request, goal)).sorted_by(it => it.cost)
+}
+
+fn rejection_of(schema: Schema, summary: Summary, request: Request, goal: Goal) -> Rejection {
+  proved require rules.is_goal_of(schema, request, goal)
+  proved require not can_answer_alone(schema, summary, request, goal)
+
+  claim rules.explains(schema, summary, request, result)
+
+  reasons = fit.obstacles(schema, summary, request) + time_obstacles(schema, summary, request, goal)
+  Rejection { summary: summary.name, cost: cover.cost_of(summary, goal.period), reasons }
 }
 
 // Returns the reasons why this summary can't be read for the whole of the requested period.
 fn time_obstacles(schema: Schema, summary: Summary, request: Request, goal: Goal) -> List<Reason> {
+  proved require rules.is_goal_of(schema, request, goal)
+
+  claim result.is_empty()
+    == cover.can_read(summary, goal, goal.period.first_day, goal.period.last_day)
+  claim rules.are_true(schema, summary, request, result)
+
   held = summary.period
   wanted = goal.period
   var reasons = List<Reason>()

@@ -3,10 +3,10 @@
 import time { DayNumber }
 import ./calendar { Period, ends_total, ordinal, starts_total }
 import ./cover { Goal }
-import ./fit { Step }
+import ./fit { Reason, Step }
 import ./levels { time_dimension }
 import ./members { Fact, Filter, passes }
-import ./planner { Part, Plan }
+import ./planner { Part, Plan, Rejection }
 import ./schema { Request, Schema, Summary }
 
 // The parts are in order, and each begins on the day after the last one ended.
@@ -271,6 +271,92 @@ pub spec fn spans_totals(summary: Summary, request: Request, period: Period) -> 
       and starts_total(summary.period, summary.grain, day)
       and not starts_total(request.period, request.grain, day)
   }
+}
+
+// The plan doesn't use this summary, which would cost less if it could be read for the whole
+// period.
+pub spec fn is_passed_over(summary: Summary, request: Request, parts: [Part], cost: Int) -> Bool {
+  price_alone(summary, request) < cost and not any it in parts { it.summary.name == summary.name }
+}
+
+pub spec fn price_alone(summary: Summary, request: Request) -> Int {
+  cover.price(summary, request.period.first_day, request.period.last_day)
+}
+
+// Each summary that was passed over is rejected, and no other is.
+pub spec fn explains_cheaper(
+  schema: Schema,
+  summaries: [Summary],
+  request: Request,
+  plan: Plan,
+) -> Bool {
+  explains_each(
+    schema,
+    summaries.filter(it => is_passed_over(it, request, plan.parts, plan.cost)),
+    request,
+    plan.rejected,
+  )
+}
+
+pub spec fn explains_each(
+  schema: Schema,
+  summaries: [Summary],
+  request: Request,
+  rejected: [Rejection],
+) -> Bool {
+  (every summary in summaries {
+    any it in rejected { explains(schema, summary, request, it) }
+  })
+    and every it in rejected {
+      any summary in summaries { explains(schema, summary, request, it) }
+    }
+}
+
+pub spec fn explains(schema: Schema, summary: Summary, request: Request, it: Rejection) -> Bool {
+  opaque
+
+  it.summary == summary.name
+    and it.cost == price_alone(summary, request)
+    and it.reasons.size > 0
+    and are_true(schema, summary, request, it.reasons)
+}
+
+pub spec fn are_true(
+  schema: Schema,
+  summary: Summary,
+  request: Request,
+  reasons: [Reason],
+) -> Bool {
+  every reason in reasons { is_true(schema, summary, request, reason) }
+}
+
+spec fn is_true(schema: Schema, summary: Summary, request: Request, reason: Reason) -> Bool {
+  wanted = request.period
+  match reason {
+    :lacks_measure(name) => request.measures.has(name) and not summary.measures.has(name)
+    :lacks_level(level) => request.levels.has(level) and not can_tell(schema, summary, level)
+    :grain_does_not_nest(fine, coarse) =>
+      fine == summary.grain and coarse == request.grain and not calendar.nests_in(fine, coarse)
+    :too_narrow(filter) =>
+      summary.filters.has(filter) and not is_implied(schema, filter, request.filters)
+    :cannot_filter(filter) => request.filters.has(filter)
+      and not is_implied(schema, filter, summary.filters)
+      and not can_tell(schema, summary, filter.level)
+    :cannot_combine(name, dimension) => forbids(schema, request, name, dimension)
+      and (is_merged(schema, summary, request, dimension)
+        or (dimension == time_dimension and spans_totals(summary, request, wanted)))
+    :lacks_days(held) => held == summary.period
+      and (wanted.first_day < held.first_day or held.last_day < wanted.last_day)
+    :cannot_start_on(date) =>
+      date == wanted.first() and not starts_total(summary.period, summary.grain, wanted.first_day)
+    :cannot_end_on(date) =>
+      date == wanted.last() and not ends_total(summary.period, summary.grain, wanted.last_day)
+  }
+}
+
+pub spec fn forbids(schema: Schema, request: Request, name: Text, dimension: Text) -> Bool {
+  request.measures.has(name)
+    and not (schema.measures.get(name) is some(measure) and measure.along.has(dimension))
 }
 
 pub spec fn is_goal_of(schema: Schema, request: Request, goal: Goal) -> Bool {

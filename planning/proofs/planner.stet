@@ -59,3 +59,14 @@ proof fn filters_lose_and_add_nothing(schema: Schema, request: Request, it: Part
     members.inclusion_loses_nothing(schema.members, outer, inner, fact)
   }
 }
+
+spec fn can_answer_alone(schema: Schema, summary: Summary, request: Request, goal: Goal) -> Bool {
+  rules.suits(schema, summary, request)
+    and cover.can_read(summary, goal, goal.period.first_day, goal.period.last_day)
+}
+
+spec fn read_alone(usable: [Summary], summary: Summary, goal: Goal) -> [Read] {
+  require usable.size <= 1 << 48
+
+  [Read { source: source_of(usable, summary), period: goal.period }]
+}
