@@ -4,7 +4,7 @@ part proofs/members
 
 import graph
 import ./invalid { Invalid }
-import ./levels { Dimension, Group, Nesting }
+import ./levels { Dimension, Group, Levels }
 
 // Lets through only the data of these members of a level. They needn't be in any Group.
 pub data Filter { level: Text, members: List<Text> }
@@ -25,8 +25,8 @@ pub type Members {
   divisions: Map<Member, List<Filter>>,
 }
 
-// The dimensions have to have passed `Levels.new`, which rules out circles.
-pub fn Members.new(dimensions: [Dimension]) -> Members fails Invalid {
+// The levels have to be those of these dimensions, which shows that they have no circles.
+pub fn Members.new(dimensions: [Dimension], levels: Levels) -> Members fails Invalid {
   claim if succeeds { result.match_groups(dimensions) }
 
   listings = list_groups(dimensions)
@@ -39,23 +39,55 @@ pub fn Members.new(dimensions: [Dimension]) -> Members fails Invalid {
     members.add_division(listing)
   }
 
-  for member, direct in parents {
+  for member, _ in parents {
     invariant members.follow_from(listings) and every it in listings { members.divides(it) }
     invariant every it, _ in parents { _rest.has(it) or members.ancestors.has(it) }
     invariant every it, known in members.ancestors { are_all_ancestors(parents, it, known) }
 
-    ancestors = find_ancestors(member, parents)
-    for level, name in ancestors {
-      group = Member { level, name }
-      if members.is_divided_into(group, member.level) and not direct.has(group) {
-        fail :incomplete_group(name, member.name)
-      }
-    }
-
-    members.ancestors[member] = ancestors
+    members.ancestors[member] = find_ancestors(member, parents)
   }
 
+  prove every it in listings { members.encloses(it) } by { ancestors_enclose(members, parents, it) }
+  members.check_routes(levels, parents)
   members
+}
+
+// If a store lies in Bergen and in the North, and cities nest in regions, then Bergen lies in the
+// North. So the North can't leave Bergen out, and no other store can put Bergen in the South.
+fn Members.check_routes(self, levels: Levels, parents: Map<Member, List<Member>>) fails Invalid {
+  var owners = Map<(Member, Text), Text>()
+  for member, direct in parents {
+    ancestors = @ancestors[member]
+    @check_is_listed(member, ancestors, direct)
+
+    // With one route upward, it shows nothing about its ancestors that its parent doesn't.
+    if direct.size == 1 { continue }
+
+    for level, name in ancestors {
+      if level == member.level { continue }
+
+      lower = Member { level, name }
+      @check_is_listed(lower, ancestors, parents.get(lower) else [])
+      for higher, owner in ancestors {
+        if levels.nests_in(level, higher)
+            and owners.put((lower, higher), owner) is some(other)
+            and other != owner {
+          fail :two_parents(name, other, owner)
+        }
+      }
+    }
+  }
+}
+
+// Fails if one of these groups lists its members at this one's level, and leaves it out.
+fn Members.check_is_listed(self, member: Member, groups: Map<Text, Text>, parents: [Member])
+    fails Invalid {
+  for level, name in groups {
+    group = Member { level, name }
+    if @is_divided_into(group, member.level) and not parents.has(group) {
+      fail :incomplete_group(name, member.name)
+    }
+  }
 }
 
 fn list_groups(dimensions: [Dimension]) -> List<Listing> {

@@ -1,5 +1,6 @@
 import random
 import /tests/places
+import ./levels { Nesting }
 
 fn nesting(level: Str, parent: Str, groups: [(Str, Str)]) -> Nesting {
   Nesting {
@@ -14,7 +15,8 @@ fn only(level: Str, members: Str) -> Filter {
 }
 
 fn members_of(take nestings: List<Nesting>) -> Members {
-  Members([Dimension { name: "place", levels: ["store", "city", "region", "district"], nestings }])
+  place = Dimension { name: "place", levels: ["store", "city", "region", "district"], nestings }
+  Members([place], Levels([place]))
 }
 
 // Nothing says which stores Rome has.
@@ -101,7 +103,7 @@ test "in made-up hierarchies, a filter includes just what the groups show, and n
   for seed in 0..300 {
     var rng = random.new(u64(seed))
     known = places.made_up(edit rng)
-    members = Members([known.dimension()])
+    members = Members([known.dimension()], Levels([known.dimension()]))
     for inner_level in known.levels() {
       for outer_level in known.levels() {
         inner = Filter { level: inner_level, members: rng.sample(known.members(inner_level), 2) }

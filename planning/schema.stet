@@ -53,7 +53,9 @@ pub type Schema {
 pub fn Schema.new(dimensions: [Dimension], measures: [Measure]) -> Schema fails Invalid {
   claim if succeeds { result.is_as_described(dimensions, measures) }
 
-  var schema = Schema { levels: Levels(dimensions), members: Members(dimensions), measures: Map() }
+  levels = Levels(dimensions)
+  members = Members(dimensions, levels)
+  var schema = Schema { levels, members, measures: Map() }
   for at, measure in measures {
     invariant schema.is_as_described(dimensions, measures[..at])
 

@@ -1,4 +1,4 @@
-import summaries { Catalog, Measure, Summary }
+import summaries { Catalog, Dimension, Group, Measure, Nesting, Summary }
 import ./shop { catalog, dimensions, only, summary }
 
 test "a catalog keeps its summaries in order" {
@@ -23,4 +23,34 @@ test "a measure has a name of its own, and combines along dimensions, not levels
   expect Catalog(dimensions(), [Measure { ..sales, along: ["city"] }], []) fails :unknown_dimension(
     "city"
   )
+}
+
+// Stores lie in cities and in districts, and both of those lie in regions.
+fn with_regions(by_city: [Group], by_district: [Group]) -> Catalog {
+  cities: List<Group> = [group("Oslo", ["s1", "s2"]), group("Bergen", ["s3"])]
+  districts: List<Group> = [group("Inland", ["s1"]), group("Coast", ["s2", "s3"])]
+  nestings: List<Nesting> = [
+    Nesting { level: "store", parent: "city", groups: cities },
+    Nesting { level: "store", parent: "district", groups: districts },
+    Nesting { level: "city", parent: "region", groups: by_city },
+    Nesting { level: "district", parent: "region", groups: by_district },
+  ]
+
+  Catalog([Dimension { ..dimensions()[0], nestings }], [], [])
+}
+
+fn group(name: Str, take members: List<Text>) -> Group { Group { name, members } }
+
+// A summary of Oslo alone would be taken to cover the North, and s3 would be lost.
+test "a region can't leave out a city whose store lies in it by another route" {
+  north = group("North", ["Inland", "Coast"])
+  just_oslo = group("North", ["Oslo"])
+  expect with_regions([just_oslo], [north]) fails :incomplete_group("North", "Bergen")
+  expect with_regions([group("North", ["Oslo", "Bergen"])], [north]) succeeds
+}
+
+// Oslo's total would be counted toward a region that it only partly belongs to.
+test "a city that nests in a region can't have stores in two" {
+  regions = [group("East", ["Inland"]), group("West", ["Coast"])]
+  expect with_regions([], regions) fails :two_parents("Oslo", "East", "West")
 }

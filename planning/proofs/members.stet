@@ -205,3 +205,16 @@ proof fn reached_are_true(
     reached_are_true(parents, start, reached[..reached.size - 1], fact)
   }
 }
+
+proof fn ancestors_enclose(members: Members, parents: Map<Member, List<Member>>, listing: Listing) {
+  require links(parents, listing, listing.division.members.size)
+  require every it, _ in parents { members.ancestors.has(it) }
+  require every it, known in members.ancestors { are_all_ancestors(parents, it, known) }
+
+  claim members.encloses(listing)
+
+  prove every name in listing.division.members {
+    parents.get(Member { level: listing.division.level, name }) is some(direct)
+      and direct.has(listing.group)
+  }
+}
