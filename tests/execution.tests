@@ -104,7 +104,11 @@ fn take_step(edit rows: List<Row>, known: Places, request: Request, plan: Plan, 
         })
       }
 
+      count = rows.size
       rows = merge_alike(rows, plan.measures)
+
+      // Time is only combined where there's something to combine.
+      expect dimension != "time" or rows.size < count or count == 0
     }
   }
 }
@@ -123,6 +127,7 @@ fn carry_out(known: Places, plan: Plan, request: Request) -> List<Row> {
       declared_measures(request),
     )
     rows.retain(row => it.period.first() <= row.first and row.last <= it.period.last())
+    expect Set.of(it.steps.map(step => "{step}")).size == it.steps.size
     for step in it.steps { take_step(edit rows, known, request, plan, step) }
     answer.append(rows)
   }
