@@ -26,6 +26,7 @@ test "levels can't nest in a circle" {
 test "a level can't nest in another dimension's" {
   product = Dimension { name: "product", levels: ["brand"] }
   expect Levels([product, place([("store", "brand")])]) fails :foreign_level("brand", "place")
+  expect Levels([product, place([("brand", "store")])]) fails :foreign_level("brand", "place")
 }
 
 test "names can't be used twice" {

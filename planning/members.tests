@@ -97,6 +97,15 @@ test "a group can't leave out a member that lies in it by another route" {
   expect whole.includes(only("city", "Oslo"), only("region", "North"))
 }
 
+test "a store that's in three groups shows what lies in what, as one in two does" {
+  expect members_of([
+    nesting("store", "city", [("Oslo", "s1"), ("Bergen", "s2")]),
+    nesting("store", "district", [("Coast", "s1 s2")]),
+    nesting("store", "region", [("North", "s1 s2")]),
+    nesting("city", "region", [("North", "Oslo")]),
+  ]) fails :incomplete_group("North", "Bergen")
+}
+
 test "in made-up hierarchies, a filter includes just what the groups show, and never wrongly" {
   set_time_limit(120s)
   var included = 0, unknown = 0

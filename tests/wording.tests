@@ -1,4 +1,4 @@
-import summaries { Grain, NoAnswer, Request, Summary }
+import summaries { BadPeriod, Grain, Invalid, NoAnswer, Request, Summary }
 import ./shop { catalog, days, only, summary, year_2026 }
 
 test "a plan reads as a list of instructions" {
@@ -56,7 +56,34 @@ test "a refusal gives every reason" {
 }
 
 test "a grain says when it starts, unless that's as usual" {
+  usual: List<Grain> = [:day, :week, :month, :quarter, :year, :whole]
+  expect "{usual}" == "[days, weeks, months, quarters, years, whole periods]"
   expect "{Grain.week_from(:sunday)}" == "weeks from Sunday"
   expect "{Grain.quarter_from(2)}" == "quarters from February"
   expect "{Grain.year_from(12)}" == "years from December"
+}
+
+test "a bad period is quoted" {
+  expect "{BadPeriod.not_a_date("May")}" == `"May" isn't a date in the form YYYY-MM-DD`
+  expect "{BadPeriod.backward(year_2026().last(), year_2026().first())}"
+    == "the period from 2026-12-31 to 2026-01-01 ends before it starts"
+}
+
+fn wording(mistake: Invalid) -> Text { "{mistake}" }
+
+test wording {
+  :duplicate_dimension("time")       => "there is already a dimension named time"
+  :duplicate_level("city")           => "there is already a level named city"
+  :unknown_level("town")             => "there is no level named town"
+  :foreign_level("item", "place")    => "item isn't a level of place"
+  :circular_levels(["a", "b"])       => "these levels nest in a circle: a, b"
+  :empty_group("Oslo")               => "the group Oslo has no members"
+  :two_parents("s1", "Oslo", "Rome") => "s1 can't be in both Oslo and Rome"
+  :duplicate_group("Oslo")           => "the members of Oslo are listed twice for one level"
+  :incomplete_group("North", "Oslo") => "Oslo lies in North, but isn't among its members"
+  :duplicate_measure("sales")        => "there is already a measure named sales"
+  :duplicate_summary("daily")        => "there is already a summary named daily"
+  :unknown_dimension("city")         => "there is no dimension named city"
+  :unknown_measure("sale")           => "there is no measure named sale"
+  :empty_filter("city")              => "the filter on city has no members"
 }
