@@ -139,13 +139,13 @@ pub fn steps(schema: Schema, summary: Summary, request: Request) -> List<Step> {
 
   for level in request.levels {
     stored = source_of(schema, summary, level) else panic("the summary has no obstacles")
-    if stored != level { found.push(:look_up(level, stored)) }
+    if stored != level { found.push_unique(:look_up(level, stored)) }
   }
 
   // Every part has to end with the same columns, or the rows of two parts wouldn't line up.
   for level in summary.levels {
     if is_fixed(schema, request, level) and not request.levels.has(level) {
-      found.push(:drop(level))
+      found.push_unique(:drop(level))
     }
   }
 

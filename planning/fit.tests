@@ -29,6 +29,12 @@ test "finer levels are rolled up" {
   expect_steps(stored(["store", "item"]), ask("sales", ["region"]), steps)
 }
 
+test "a level that's named twice is looked up or dropped once" {
+  twice: List<Text> = ["region", "region"]
+  expect_steps(stored(twice + ["city"]), ask("sales", ["city"]), [:drop("region")])
+  expect_steps(stored(["city"]), ask("sales", twice + ["city"]), [:look_up("region", "city")])
+}
+
 test "a coarser level, or one on another branch, can't be used" {
   expect_obstacles(stored([each("region", "district")]), ask("sales", ["city"]), [
     :lacks_level("city"),
