@@ -96,6 +96,37 @@ pub spec fn merges_only_as_allowed(schema: Schema, summary: Summary, request: Re
   }
 }
 
+// The same thing, as its user would feel it. If two facts count toward one row of the answer, no
+// stored level of a forbidden dimension tells them apart, so nothing is combined along it.
+pub proof fn forbidden_rows_never_meet(
+  schema: Schema,
+  summary: Summary,
+  request: Request,
+  a: Fact,
+  b: Fact,
+) {
+  require merges_only_as_allowed(schema, summary, request)
+  require passes_all(a, request.filters) and passes_all(b, request.filters)
+  require every level in request.levels { a.get(level) == b.get(level) }
+
+  // This is what it means for levels to nest.
+  require every fine: Text {
+    every coarse: Text {
+      if schema.levels.nests_in(fine, coarse) and a.get(fine) == b.get(fine) {
+        a.get(coarse) == b.get(coarse)
+      }
+    }
+  }
+
+  claim every level in summary.levels {
+    every dimension: Text {
+      if schema.levels.is_in(level, dimension) and not allows(schema, request, dimension) {
+        a.get(level) == b.get(level)
+      }
+    }
+  }
+}
+
 // Whatever the steps say, a day that continues a requested total also continues a stored one, in
 // the same part. So each requested total is a single stored total.
 pub spec fn needs_no_time_combined(it: Part, request: Request) -> Bool {
