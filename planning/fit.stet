@@ -76,7 +76,6 @@ pub fn obstacles(schema: Schema, summary: Summary, request: Request) -> List<Rea
   var reasons = missing_data(schema, summary, request)
   combined = combined_dimensions(schema, summary, request)
   for at, dimension in combined {
-    invariant rules.are_true(schema, summary, request, reasons)
     invariant reasons.is_empty()
       == (rules.has_the_data(schema, summary, request)
         and every i in 0..at { rules.allows(schema, request, combined[i]) })

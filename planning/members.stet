@@ -32,9 +32,8 @@ pub fn Members.new(dimensions: [Dimension], levels: Levels) -> Members fails Inv
   listings = list_groups(dimensions)
   parents = find_parents(listings)
   var members = Members { ancestors: Map(), divisions: Map() }
-  for at, listing in listings {
+  for listing in listings {
     invariant members.ancestors.is_empty() and members.follow_from(listings)
-    invariant every it in listings[..at] { members.divides(it) }
 
     members.add_division(listing)
   }
@@ -230,7 +229,6 @@ fn Search.lets_through(edit self, members: Members, member: Member) -> Bool {
   })
 
   prove answer == any division in divisions { members.is_known_to_include(outer, division) }
-  prove answer == members.is_within(outer, member)
   @answers[member] = answer
   answer
 }
@@ -312,7 +310,6 @@ pub proof fn inclusion_loses_nothing(members: Members, outer: Filter, inner: Fil
 
   if fact.get(inner.level) is some(name) {
     member = Member { level: inner.level, name }
-    prove members.is_within(outer, member)
     prove every depth: Depth {
       if members.is_within_by(outer, member, depth.levels) { passes(fact, outer) }
     } by {

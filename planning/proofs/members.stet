@@ -83,7 +83,6 @@ proof fn one_depth_serves_all(members: Members, outer: Filter, level: Text, name
   if names.last() is some(last) {
     rest = names[..names.size - 1]
     one_depth_serves_all(members, outer, level, rest)
-    prove members.is_within(outer, Member { level, name: last })
     prove every a: Depth {
       every b: Depth {
         if are_within_by(members, outer, level, rest, a.levels)
@@ -93,6 +92,8 @@ proof fn one_depth_serves_all(members: Members, outer: Filter, level: Text, name
       }
     } by {
       most = Depth { levels: max(a.levels, b.levels) }
+
+      // What's found at a lesser depth is still found at this one.
       prove every name in rest {
         members.is_within_by(outer, Member { level, name }, most.levels)
       } by {
@@ -100,10 +101,7 @@ proof fn one_depth_serves_all(members: Members, outer: Filter, level: Text, name
       }
 
       deeper_finds_no_less(members, outer, Member { level, name: last }, b.levels, most.levels)
-      prove are_within_by(members, outer, level, names, most.levels)
     }
-  } else {
-    prove are_within_by(members, outer, level, names, Depth { levels: 0 }.levels)
   }
 }
 

@@ -32,7 +32,6 @@ proof fn every_answer_is_searched(
   prove every i, it in parts {
     cover.can_read(it.summary, goal, it.period.first_day, it.period.last_day)
   } by {
-    rules.each_day_is_read_once(parts, request.period, it.period.last_day)
     if i + 1 < parts.size and not goal.may_combine {
       prove starts_total(goal.period, goal.grain, parts[i + 1].period.first_day)
     }
