@@ -4,6 +4,7 @@
 - **What is "cheapest"?** The spec gives no measure. Here each summary states a cost for each of its stored periods that is read, and may add an overhead for each read. With only an overhead, it has a flat price.
 - **May several summaries be used when one would do?** Here they may, if they cost less together. An overhead makes splitting less attractive.
 - **What is a "cheaper one"?** Here it's a summary that the plan doesn't use, and that would cost less than the plan if it could be read for the whole requested period.
+- **How hard should it look for a suitable summary?** It uses the cautious rules below about levels and filters, and "suitable" in rule 5 means suitable by those. A few summaries that could in principle answer are turned down.
 - **Who says how time nests?** Here the calendar does, so that nobody can declare that weeks nest in months. The user declares the levels of every other dimension. Hours and 4-4-5 retail calendars can't be described.
 
 ## Rules that must always hold
@@ -23,6 +24,7 @@
 - A stored total is trusted to be right at its own grain and levels, even for a measure that can't be combined.
 - A level is never assumed to have only the members that are listed. So a summary that's filtered to every known region doesn't answer a request with no filter.
 - Each of a summary's filters has to include one of the request's filters by itself. Two filters aren't intersected to show that.
+- A filter includes a member if it names it, if the member is listed under one that it names, or if the member is a group that has some list of members that are all included. Nothing more is worked out. So a filter with all of the North's stores doesn't include a city in the North whose own stores aren't listed.
 - A request's filter needs a stored level that nests in its level, unless one of the summary's own filters lies inside it. It isn't rewritten to a coarser level, even if its cities make up a whole region.
 - A level that the request groups by needs a stored level that nests in it, even if the summary is filtered to one member.
 - Names are compared exactly. A filter may name members that are in no group. A filter or a group with no members is refused.

@@ -77,18 +77,34 @@ For each of `plan.parts`, read the rows of its `summary` for its `period`, and t
 Planning takes time in proportion to the days requested times the summaries. With 100,000 stores, 20 summaries over a year took about 15 ms, and 1,000 over ten years about 0.3 s (test/large.stet).
 
 ## What's proved
-These hold for every plan that's returned. The claims are on `Catalog.plan`, and their terms are in planning/rules.stet.
+The claims are on `Catalog.new` and `Catalog.plan`, and most of their terms are in planning/rules.stet. They cover the calls that return or fail, and don't rule out a panic or a call that never ends.
+
+A catalog holds what you described:
+- Its summaries and measures are the ones that you gave, unchanged.
+- A level nests in another exactly when a chain of your nestings says so.
+- Every group is taken in, and nothing is believed about members that doesn't follow from the groups.
+
+For every plan that's returned:
 - The parts cover the requested period exactly. Each of its days is in one part, and no other day is in any.
+- Each part's summary holds every requested measure. Its filters and `:keep` steps together let through just the data that the request asks for, for any data that agrees with your groups.
+- `plan.measures` has the requested measures in order, each with its declared operation.
 - No step combines a measure along a dimension that forbids it, and no summary is chosen whose rows would need that. If time is forbidden, each requested total comes from a single stored period.
 - Each part reads whole stored totals inside its summary's period, and the summary's grain nests in the requested one. Weeks are never used for months, quarters or years, and a period of a grain that nests never straddles two of the other.
-- No other way to cover the period with suitable summaries costs less, and `NoAnswer` is never the result when there is such a way.
+- No step is missing that's needed to reach the requested levels and grain, fiscal ones included. A step only goes by a stored level that nests in the one it's after.
+- No other way to cover the period with suitable summaries costs less. "Suitable" is `rules.suits`, which is written apart from the code that picks summaries, and has the cautious rules that NOTES.md lists.
+- `plan.rejected` has every unused summary that would have cost less for the whole period, and no other. Each has at least one reason, and every reason is true.
 
-The proofs take as given where a grain's periods start and end, which levels nest, and which summaries are suitable by their levels and filters. Those are only tested.
+When there's no plan:
+- A request fails with `Invalid` exactly when it has an unknown name or an empty filter.
+- It fails with `NoAnswer` only if suitable summaries can't cover it. Every summary is then listed, with true reasons.
+
+The proofs and the code share one calendar: where a grain's periods start and end, and which grains nest. Apart from what's said above about weeks and straddling, that's only tested.
 
 ## What's only tested
+The made-up catalogs here are 3,000 with one hierarchy, and 3,000 with hierarchies of their own, in which levels branch and groups may be unlisted.
 - The calendar, against a plain account of each grain.
-- That the steps give the right totals, and that filters neither lose data nor add any. Plans for 3,000 made-up catalogs are carried out and compared with totals from the raw facts.
-- That no suitable summary is turned down, that ties go to fewer parts, and that every cheaper summary is listed, by comparing with a slow model.
-- The reasons themselves, the checks on a description, and the printed text. That each rejection has at least one reason is checked on every call.
+- That the steps are in the right order, and give the right numbers. Plans for the made-up catalogs, and for every pair of grains that nest, are carried out and compared with sums, minimums and maximums of the raw facts.
+- That a rejection gives all of its reasons, the order of the rejections, each part's own cost, the day that a `NoAnswer` is stuck on, and that ties go to fewer parts. These are compared with a slow model on the made-up catalogs.
+- Which descriptions `Catalog` accepts and refuses, which mistake an `Invalid` names, that a tie between like summaries goes to the first, and the printed text.
 
 Nothing can check that your description matches what's really stored.
