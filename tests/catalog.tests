@@ -54,3 +54,42 @@ test "a city that nests in a region can't have stores in two" {
   regions = [group("East", ["Inland"]), group("West", ["Coast"])]
   expect with_regions([], regions) fails :two_parents("Oslo", "East", "West")
 }
+
+// Stores lie in cities and in districts, and all three lie in regions. A nesting has no groups
+// unless they're given here.
+fn described(listed: [(Str, Str, Group)]) -> Catalog {
+  var nestings = List<Nesting>()
+  for (level, parent) in [
+    ("store", "city"),
+    ("store", "district"),
+    ("store", "region"),
+    ("city", "region"),
+    ("district", "region"),
+  ] {
+    groups = listed.filter(it => it.0 == level and it.1 == parent).map(it => it.2)
+    nestings.push(Nesting { level, parent, groups })
+  }
+
+  Catalog([Dimension { ..dimensions()[0], nestings }], [], [])
+}
+
+// A summary of s1 alone would be taken to cover the North, and s2 would be lost.
+test "a region can't leave out a store whose city lies in it by way of another store" {
+  oslo = ("store", "city", group("Oslo", ["s1", "s2"]))
+  just_one = ("store", "region", group("North", ["s1"]))
+  expect described([oslo, just_one]) fails :incomplete_group("North", "s2")
+  expect described([oslo, ("store", "region", group("North", ["s1", "s2"]))]) succeeds
+}
+
+// The Coast's total would be counted toward a region that it only partly belongs to.
+test "a district can't join two cities that lie in different regions" {
+  expect described([
+    ("store", "city", group("Oslo", ["s1", "s2"])),
+    ("store", "city", group("Rome", ["s3", "s4"])),
+    ("store", "district", group("Coast", ["s2", "s3"])),
+    ("store", "district", group("Hills", ["s1"])),
+    ("store", "district", group("Plain", ["s4"])),
+    ("district", "region", group("North", ["Hills"])),
+    ("city", "region", group("South", ["Rome"])),
+  ]) fails :two_parents(_, _, _)
+}
