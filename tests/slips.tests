@@ -1,0 +1,88 @@
+// Descriptions with the kind of slip that a person makes in a long list: a member is left out of
+// its group, or is put in the wrong one. Some can't be told from the truth, and the rest have to be
+// refused.
+
+import random
+import summaries { Catalog, Invalid }
+import ./places { Places }
+
+type Member { level: Text, name: Text }
+
+// For each listed member, all that the description shows it to lie in, including itself.
+type Owners = Map<Member, Set<Member>>
+
+fn with_a_slip(seed: u64) -> Places {
+  var rng = random.new(seed)
+  var known = places.made_up(edit rng)
+  if known.nestings.is_empty() { return known }
+
+  edit groups = known.nestings[rng.below(known.nestings.size)].groups
+  if groups.is_empty() { return known }
+
+  edit members = groups[rng.below(groups.size)].members
+  moved = members.remove(rng.below(members.size))
+  if rng.below(2) == 0 { groups[rng.below(groups.size)].members.push(moved) }
+  groups.retain(group => not group.members.is_empty())
+  known
+}
+
+fn is_accepted(known: Places) -> Bool {
+  _ = Catalog([known.dimension()], [], []) catch Invalid(_) { return false }
+  true
+}
+
+// Starts with the lists, and applies two rules until they add nothing. What lies in a group lies in
+// all that the group does. And if something lies in both a city and a region, and cities nest in
+// regions, then that city lies in that region.
+fn find_owners(known: Places) -> Owners {
+  var owners = Owners()
+  for nesting in known.nestings {
+    for group in nesting.groups {
+      whole = Member { level: nesting.parent, name: group.name }
+      _ = owners.get_or_insert(whole, Set.of([whole]))
+      for name in group.members {
+        member = Member { level: nesting.level, name }
+        owners.get_or_insert(member, Set.of([member])).add(whole)
+      }
+    }
+  }
+
+  loop {
+    before = copy owners
+    for member, above in before {
+      for lower in above {
+        owners[member].add_all(before[lower])
+        for higher in above {
+          if known.nests(lower.level, higher.level) { owners[lower].add(higher) }
+        }
+      }
+    }
+
+    if owners == before { return owners }
+  }
+}
+
+// A member lies in two members of one level, or in a group whose list leaves it out.
+fn is_contradictory(known: Places, owners: Owners) -> Bool {
+  owners.any((member, above) => {
+    Set.of(above.map(it => it.level)).size < above.size or known.nestings.any(nesting => {
+      nesting.level == member.level and nesting.groups.any(group => {
+        above.has(Member { level: nesting.parent, name: group.name })
+          and not group.members.has(member.name)
+      })
+    })
+  })
+}
+
+test "nothing lies in two groups of a level, or in one that leaves it out, by any argument" {
+  set_time_limit(120s)
+  var refused = 0
+  for seed in 0..5_000 {
+    known = with_a_slip(u64(seed))
+    if not is_contradictory(known, find_owners(known)) { continue }
+    expect not is_accepted(known)
+    refused += 1
+  }
+
+  expect refused > 500
+}
