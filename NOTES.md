@@ -28,5 +28,5 @@
 - A request's filter needs a stored level that nests in its level, unless one of the summary's own filters lies inside it. It isn't rewritten to a coarser level, even if its cities make up a whole region.
 - A level that the request groups by needs a stored level that nests in it, even if the summary is filtered to one member.
 - Names are compared exactly. A filter may name members that are in no group. A filter or a group with no members is refused.
-- A group is refused if another route puts a member in it that it doesn't list. That includes a city whose store lies in the group, if cities nest in the group's level. Otherwise its list is trusted to be complete.
-- A city that nests in regions is refused if the groups put its stores in two regions, and the same goes for other levels. Only what each store's own routes show is used, so a contradiction that takes a longer argument may be accepted.
+- A city that nests in regions lies in the region of any of its stores, and so do its other stores. The same goes for other levels. This is used to refuse a description, and not to compare filters.
+- A description is refused if that, or any route through the groups, puts a member in two groups of one level, or in a group that doesn't list it. Otherwise a group's list is trusted to be complete.

@@ -1,6 +1,6 @@
 // Which members make up which, and so whether one filter lets through all that another does.
 
-part proofs/members
+part contradictions, proofs/members
 
 import graph
 import ./invalid { Invalid }
@@ -47,46 +47,8 @@ pub fn Members.new(dimensions: [Dimension], levels: Levels) -> Members fails Inv
   }
 
   prove every it in listings { members.encloses(it) } by { ancestors_enclose(members, parents, it) }
-  members.check_routes(levels, parents)
+  members.refuse_contradictions(levels, parents)
   members
-}
-
-// If a store lies in Bergen and in the North, and cities nest in regions, then Bergen lies in the
-// North. So the North can't leave Bergen out, and no other store can put Bergen in the South.
-fn Members.check_routes(self, levels: Levels, parents: Map<Member, List<Member>>) fails Invalid {
-  var owners = Map<(Member, Text), Text>()
-  for member, direct in parents {
-    ancestors = @ancestors[member]
-    @check_is_listed(member, ancestors, direct)
-
-    // With one route upward, it shows nothing about its ancestors that its parent doesn't.
-    if direct.size == 1 { continue }
-
-    for level, name in ancestors {
-      if level == member.level { continue }
-
-      lower = Member { level, name }
-      @check_is_listed(lower, ancestors, parents.get(lower) else [])
-      for higher, owner in ancestors {
-        if levels.nests_in(level, higher)
-            and owners.put((lower, higher), owner) is some(other)
-            and other != owner {
-          fail :two_parents(name, other, owner)
-        }
-      }
-    }
-  }
-}
-
-// Fails if one of these groups lists its members at this one's level, and leaves it out.
-fn Members.check_is_listed(self, member: Member, groups: Map<Text, Text>, parents: [Member])
-    fails Invalid {
-  for level, name in groups {
-    group = Member { level, name }
-    if @is_divided_into(group, member.level) and not parents.has(group) {
-      fail :incomplete_group(name, member.name)
-    }
-  }
 }
 
 fn list_groups(dimensions: [Dimension]) -> List<Listing> {
