@@ -93,3 +93,21 @@ test "a district can't join two cities that lie in different regions" {
     ("city", "region", group("South", ["Rome"])),
   ]) fails :two_parents(_, _, _)
 }
+
+// A summary of s1 alone would be taken to cover Oslo, and so the North, and s2 would be lost.
+test "a store that's in a region can't be left out of all of the region's cities" {
+  stores = ("store", "region", group("North", ["s1", "s2"]))
+  oslo = ("store", "city", group("Oslo", ["s1"]))
+  expect described([stores, oslo, ("city", "region", group("North", ["Oslo"]))]) fails _
+
+  // Bergen's stores aren't listed, so s2 may be there.
+  expect described([stores, oslo, ("city", "region", group("North", ["Oslo", "Bergen"]))]) succeeds
+}
+
+test "a city may have no stores yet" {
+  expect described([
+    ("store", "region", group("North", ["s1"])),
+    ("store", "city", group("Oslo", ["s1"])),
+    ("city", "region", group("North", ["Oslo", "Bergen"])),
+  ]) succeeds
+}
