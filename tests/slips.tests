@@ -3,8 +3,9 @@
 // refused.
 
 import random
-import summaries { Catalog, Invalid }
+import summaries { Catalog, Invalid, NoAnswer, Request, Summary }
 import ./places { Places }
+import ./shop
 
 type Member { level: Text, name: Text }
 
@@ -85,4 +86,73 @@ test "nothing lies in two groups of a level, or in one that leaves it out, by an
   }
 
   expect refused > 500
+}
+
+// Whether a summary of every other store is used for all of the group.
+fn answers_without(known: Places, store: Text, group: Member) -> Bool {
+  others = known.members("store").filter(name => name != store)
+  stored = Summary {
+    ..shop.summary("stored", :whole, 1),
+    levels: ["store"],
+    filters: [shop.only("store", others)],
+  }
+
+  catalog = Catalog([known.dimension(), shop.dimensions()[1]], shop.measures(), [stored])
+  filters = [shop.only(group.level, [group.name])]
+  request = Request { measures: ["sales"], period: stored.period, filters }
+  _ = catalog.plan(request) catch NoAnswer(_) { return false }
+  true
+}
+
+test "a summary that lacks a store never answers for a group that the store is shown to be in" {
+  set_time_limit(120s)
+  var tried = 0
+  for seed in 0..5_000 {
+    known = with_a_slip(u64(seed))
+    if not is_accepted(known) { continue }
+
+    for member, above in find_owners(known) {
+      if member.level != "store" { continue }
+      for group in above.filter(it => it != member) {
+        expect not answers_without(known, member.name, group)
+        tried += 1
+      }
+    }
+  }
+
+  expect tried > 5_000
+}
+
+// Whether a member can be given an owner at each level that it nests in, so that it's in a listed
+// group just when it's in one of the group's members. The name "" is for an owner that's unlisted.
+fn has_a_place(known: Places, member: Member) -> Bool {
+  var choices: List<Map<Text, Text>> = [Map.of_pairs([(member.level, member.name)])]
+
+  // Each level comes after those that nest in it.
+  for level in known.levels().filter(it => it != member.level and known.nests(member.level, it)) {
+    choices = choices
+      .flat_map(choice => (known.members(level) + [""]).map(name => {
+        var next = copy choice
+        next[level] = name
+        next
+      }))
+      .filter(choice => known.nestings.all(nesting => {
+        lower = choice.get(nesting.level) else return true
+        higher = choice.get(nesting.parent) else return true
+        nesting.groups.all(group => (group.name == higher) == group.members.has(lower))
+      }))
+  }
+
+  not choices.is_empty()
+}
+
+test "a description with a slip is refused only if it can't be true" {
+  set_time_limit(120s)
+  for seed in 0..5_000 {
+    known = with_a_slip(u64(seed))
+    if is_accepted(known) { continue }
+
+    owners = find_owners(known)
+    expect is_contradictory(known, owners) or owners.any((it, _) => not has_a_place(known, it))
+  }
 }
