@@ -29,4 +29,5 @@
 - A level that the request groups by needs a stored level that nests in it, even if the summary is filtered to one member.
 - Names are compared exactly. A filter may name members that are in no group. A filter or a group with no members is refused.
 - A city that nests in regions lies in the region of any of its stores, and so do its other stores. The same goes for other levels. This is used to refuse a description, and not to compare filters.
-- A description is refused if that, or any route through the groups, puts a member in two groups of one level, or in a group that doesn't list it. Otherwise a group's list is trusted to be complete.
+- A description is refused if that, or any route through the groups, puts a member in two groups of one level, or in a group that doesn't list it.
+- A description is refused if a store lies in a region, and each city that the region lists either has a list without the store, or lies in a group that the store can't be in. The same goes for other levels. A city whose stores aren't listed may have none.

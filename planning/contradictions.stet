@@ -8,8 +8,19 @@ type Owners = Map<Member, Map<Text, Text>>
 
 fn Members.refuse_contradictions(self, levels: Levels, parents: Map<Member, List<Member>>)
     fails Invalid {
-  for member, owned in @find_owners(levels, parents) {
-    @check_is_listed(member, owned, parents.get(member) else [])
+  owners = @find_owners(levels, parents)
+  for member, owned in owners { @check_is_listed(member, owned, parents.get(member) else []) }
+
+  // Members of one level that lie in the same groups have the same places open to them, so only the
+  // first needs the search.
+  var searched = Set<(Text, List<Text>)>()
+  for member, owned in owners {
+    var above = List<Text>()
+    for level, name in owned {
+      if level != member.level { above.extend([level, name]) }
+    }
+
+    if searched.add((member.level, above)) { @check_has_place(member, levels, owners) }
   }
 }
 
@@ -64,4 +75,36 @@ fn Members.check_is_listed(self, member: Member, groups: Map<Text, Text>, parent
       fail :incomplete_group(name, member.name)
     }
   }
+}
+
+// A store that lies in the North has to be in one of the North's cities, even if none lists it.
+fn Members.check_has_place(self, member: Member, levels: Levels, owners: Owners) fails Invalid {
+  owned = owners[member]
+  for level, name in owned {
+    for division in @divisions.get(Member { level, name }) else [] {
+      if not owned.has(division.level) and not @has_room(division, member, levels, owners) {
+        fail :no_place(member.name, name, division.level)
+      }
+    }
+  }
+}
+
+// Whether the member could lie in one of the division's, given that it isn't known to. A level that
+// it doesn't nest in rules nothing out, since a city, say, may have no stores.
+// allow(may-not-terminate): each call goes down a level, and levels can't nest in a circle.
+fn Members.has_room(
+  self,
+  division: Filter,
+  member: Member,
+  levels: Levels,
+  owners: Owners,
+) -> Bool {
+  if not levels.nests_in(member.level, division.level) { return true }
+
+  owned = owners[member]
+  not owned.has(division.level) and division.members.any(name => {
+    home = Member { level: division.level, name }
+    owners[home].all((level, owner) => (owned.get(level) else owner) == owner)
+      and (@divisions.get(home) else []).all(it => @has_room(it, member, levels, owners))
+  })
 }

@@ -10,6 +10,7 @@ pub type Invalid =
   | two_parents(member: Text, first: Text, second: Text)
   | duplicate_group(Text)
   | incomplete_group(name: Text, missing: Text)
+  | no_place(member: Text, group: Text, level: Text)
   | duplicate_measure(Text)
   | duplicate_summary(Text)
   | unknown_dimension(Text)
@@ -28,6 +29,8 @@ pub Invalid is Shown {
       :two_parents(member, first, second) => "{member} can't be in both {first} and {second}"
       :duplicate_group(name) => "the members of {name} are listed twice for one level"
       :incomplete_group(name, missing) => "{missing} lies in {name}, but isn't among its members"
+      :no_place(member, group, level) =>
+        "{member} lies in {group}, but can't be in any {level} that {group} lists"
       :duplicate_measure(name) => "there is already a measure named {name}"
       :duplicate_summary(name) => "there is already a summary named {name}"
       :unknown_dimension(name) => "there is no dimension named {name}"

@@ -98,7 +98,8 @@ test "a district can't join two cities that lie in different regions" {
 test "a store that's in a region can't be left out of all of the region's cities" {
   stores = ("store", "region", group("North", ["s1", "s2"]))
   oslo = ("store", "city", group("Oslo", ["s1"]))
-  expect described([stores, oslo, ("city", "region", group("North", ["Oslo"]))]) fails _
+  cities = ("city", "region", group("North", ["Oslo"]))
+  expect described([stores, oslo, cities]) fails :no_place("s2", "North", "city")
 
   // Bergen's stores aren't listed, so s2 may be there.
   expect described([stores, oslo, ("city", "region", group("North", ["Oslo", "Bergen"]))]) succeeds
@@ -110,4 +111,21 @@ test "a city may have no stores yet" {
     ("store", "city", group("Oslo", ["s1"])),
     ("city", "region", group("North", ["Oslo", "Bergen"])),
   ]) succeeds
+}
+
+// A summary of the East alone would be taken to cover the Coast, and s1 would be lost.
+test "a district's store can't be in one region if all of the district's cities are in another" {
+  with_store_in = [group("East", ["s1"]), group("West", ["s1"])].map(region => Dimension {
+    ..dimensions()[0],
+    nestings: [
+      Nesting { level: "store", parent: "city" },
+      Nesting { level: "store", parent: "district", groups: [group("Coast", ["s1"])] },
+      Nesting { level: "store", parent: "region", groups: [region] },
+      Nesting { level: "city", parent: "district", groups: [group("Coast", ["Oslo"])] },
+      Nesting { level: "city", parent: "region", groups: [group("East", ["Oslo"])] },
+    ],
+  })
+
+  expect Catalog([with_store_in[0]], [], []) succeeds
+  expect Catalog([with_store_in[1]], [], []) fails :no_place("s1", "Coast", "city")
 }

@@ -124,8 +124,9 @@ test "a summary that lacks a store never answers for a group that the store is s
 }
 
 // Whether a member can be given an owner at each level that it nests in, so that it's in a listed
-// group just when it's in one of the group's members. The name "" is for an owner that's unlisted.
-fn has_a_place(known: Places, member: Member) -> Bool {
+// group just when it's in one of the group's members, and is in all that its owners are shown to be
+// in. The name "" is for an owner that's unlisted.
+fn has_a_place(known: Places, owners: Owners, member: Member) -> Bool {
   var choices: List<Map<Text, Text>> = [Map.of_pairs([(member.level, member.name)])]
 
   // Each level comes after those that nest in it.
@@ -143,7 +144,10 @@ fn has_a_place(known: Places, member: Member) -> Bool {
       }))
   }
 
-  not choices.is_empty()
+  choices.any(choice => choice.all((level, name) => {
+    above = owners.get(Member { level, name }) else return true
+    above.all(it => choice.get(it.level) == it.name)
+  }))
 }
 
 test "a description with a slip is refused only if it can't be true" {
@@ -153,6 +157,7 @@ test "a description with a slip is refused only if it can't be true" {
     if is_accepted(known) { continue }
 
     owners = find_owners(known)
-    expect is_contradictory(known, owners) or owners.any((it, _) => not has_a_place(known, it))
+    expect is_contradictory(known, owners)
+      or owners.any((it, _) => not has_a_place(known, owners, it))
   }
 }

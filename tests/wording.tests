@@ -81,6 +81,7 @@ test wording {
   :two_parents("s1", "Oslo", "Rome") => "s1 can't be in both Oslo and Rome"
   :duplicate_group("Oslo")           => "the members of Oslo are listed twice for one level"
   :incomplete_group("North", "Oslo") => "Oslo lies in North, but isn't among its members"
+  :no_place("s2", "North", "city")   => "s2 lies in North, but can't be in any city that North lists"
   :duplicate_measure("sales")        => "there is already a measure named sales"
   :duplicate_summary("daily")        => "there is already a summary named daily"
   :unknown_dimension("city")         => "there is no dimension named city"
