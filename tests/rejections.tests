@@ -59,3 +59,11 @@ test "when there is a gap, its first day is given, and every summary is explaine
 test "an empty catalog answers nothing" {
   expect no_answer([], Request { measures: ["sales"], period: year_2026() }).rejected == []
 }
+
+test "a gap's first day is given however far into the request it is" {
+  gap = each("0000-01-02", "0000-07-20", "0001-01-01", "0180-02-29", "2026-06-01", "9999-12-31")
+  eve = days(gap, gap).first().plus_days(-1) else panic("the gap isn't on the first day")
+  before = Summary { ..summary("before", :month, 1), period: days("0000-01-01", "{eve}") }
+  request = Request { measures: ["sales"], period: days("0000-01-01", "9999-12-31") }
+  expect "{no_answer([before], request).stuck_on}" == gap
+}
