@@ -53,14 +53,14 @@ demo/main.stet is a longer program, with filters and a request that's refused.
 | `Measure` | The dimensions that it may be combined `along`, which can include `"time"`, and whether by `:sum` (the default), `:min` or `:max`. Every other dimension is forbidden. For an average, store a sum and a count. |
 | `Grain` | `:day`, `:week` (from Monday), `:month`, `:quarter`, `:year`, `:week_from(:sunday)`, the fiscal `:quarter_from(2)` and `:year_from(4)`, or `:whole` for one total. Time is built in, and the calendar decides what nests. |
 | `Period` | A first and a last day, both included, from `Period.parse` or `Period.of`. |
-| `Filter` | A level and some of its members. Data has to pass every filter in a list. |
+| `Filter` | A level and some of its members. Data has to pass every filter in a list. The members' names aren't checked, so a misspelled one just matches no data. |
 | `Summary` | Its measures, grain and levels, and the period and filters that it covers. `cost` is for each day, week or month of it that's read, in any unit, such as rows. `overhead` is added for each part that reads it. For a flat price, give only an overhead and a cost of 0. |
 | `Request` | The measures and period, and optionally a grain, levels and filters. |
 
 A summary's period may start or end in the middle of a month, say. Its total for that month is then taken to be for just the days inside the period. The same goes for a request.
 
 ## Using a plan
-`Catalog(dimensions, measures, summaries)` fails with `Invalid` if a name is unknown or repeated, levels nest in a circle, or a member has two parents at one level. `catalog.plan(request)` returns a `Plan`, or fails with `Invalid` or `NoAnswer`. All three can be printed, and are also plain data.
+`Catalog(dimensions, measures, summaries)` fails with `Invalid` if a name is unknown or repeated, levels nest in a circle, or it finds that the groups contradict each other, as when a store is in a region but can't be in any of its cities. `catalog.plan(request)` returns a `Plan`, or fails with `Invalid` or `NoAnswer`. All three can be printed, and are also plain data.
 
 For each of `plan.parts`, read the rows of its `summary` for its `period`, and take its `steps` in order. Put the rows together, and take `plan.final_steps`.
 
@@ -72,9 +72,11 @@ For each of `plan.parts`, read the rows of its `summary` for its `period`, and t
 | `:drop(level)` | Drop a redundant column. |
 | `:combine(dimension)` | Drop that dimension's columns that weren't requested, and merge the rows that are then alike. `plan.measures` has each measure's operation. |
 
-`plan.rejected` has each unused summary that would have been cheaper for the whole period, with its reasons. A `NoAnswer` has the reasons for every summary, and the first day that no plan gets as far as. planning/fit.stet lists the reasons.
+`plan.rejected` has each unused summary that would have been cheaper for the whole period, with its reasons. One that would only have been cheaper for some of the days isn't listed. A `NoAnswer` has the reasons for every summary, and the first day that no plan gets as far as. planning/fit.stet lists the reasons.
 
-Planning takes time in proportion to the days requested times the summaries. With 100,000 stores, 20 summaries over a year took about 15 ms, and 1,000 over ten years about 0.3 s (test/large.stet).
+Planning takes time in proportion to the days requested times the summaries. With 100,000 stores, 20 summaries over a year took about 15 ms, and 1,000 over ten years about 0.3 s (test/large.stet). Time and memory also grow with a filter's members times the summaries, since each rejection and part has its own copy. A filter of 50,000 stores that 1,000 summaries couldn't apply took 5 s and 2 GB.
+
+Building a catalog of 100,000 stores took 0.15 to 0.4 s. It's slower where a long list of cities has the stores of only some: one region of 10,000 such cities, beside 10,000 districts, took 3 s.
 
 ## What's proved
 The claims are on `Catalog.new` and `Catalog.plan`, and most of their terms are in planning/rules.stet. They cover the calls that return or fail, and don't rule out a panic or a call that never ends.
@@ -86,7 +88,7 @@ A catalog holds what you described:
 
 For every plan that's returned:
 - The parts cover the requested period exactly. Each of its days is in one part, and no other day is in any.
-- Each part's summary holds every requested measure. Its filters and `:keep` steps together let through just the data that the request asks for, for any data that agrees with your groups.
+- Each part's summary holds every requested measure. Its filters and `:keep` steps together let through just the data that the request asks for, for any data that agrees with your groups. Data from a store that a list wrongly leaves out isn't covered.
 - `plan.measures` has the requested measures in order, each with its declared operation.
 - No step combines a measure along a dimension that forbids it, and no summary is chosen whose rows would need that. If time is forbidden, each requested total comes from a single stored period.
 - Each part reads whole stored totals inside its summary's period, and the summary's grain nests in the requested one. Weeks are never used for months, quarters or years, and a period of a grain that nests never straddles two of the other.
@@ -95,7 +97,7 @@ For every plan that's returned:
 - `plan.rejected` has every unused summary that would have cost less for the whole period, and no other. Each has at least one reason, and every reason is true.
 
 When there's no plan:
-- A request fails with `Invalid` exactly when it has an unknown name or an empty filter.
+- A request fails with `Invalid` exactly when it has an unknown measure or level, or an empty filter.
 - It fails with `NoAnswer` only if suitable summaries can't cover it. Every summary is then listed, with true reasons.
 
 The proofs and the code share one calendar: where a grain's periods start and end, and which grains nest. Apart from what's said above about weeks and straddling, that's only tested.
@@ -105,6 +107,7 @@ The made-up catalogs here are 3,000 with one hierarchy, and 3,000 with hierarchi
 - The calendar, against a plain account of each grain.
 - That the steps are in the right order, and give the right numbers. Plans for the made-up catalogs, and for every pair of grains that nest, are carried out and compared with sums, minimums and maximums of the raw facts.
 - That a rejection gives all of its reasons, the order of the rejections, each part's own cost, the day that a `NoAnswer` is stuck on, and that ties go to fewer parts. These are compared with a slow model on the made-up catalogs.
-- Which descriptions `Catalog` accepts and refuses, which mistake an `Invalid` names, that a tie between like summaries goes to the first, and the printed text.
+- Which descriptions `Catalog` accepts and refuses. In 5,000 made-up hierarchies with a member left out or misplaced, it refuses none that could be true, and no summary that lacks a store answers for a group that the store is shown to be in. A few that can't be true are still accepted.
+- Which mistake an `Invalid` names, that a tie between like summaries goes to the first, and the printed text.
 
 Nothing can check that your description matches what's really stored.
