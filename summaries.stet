@@ -72,6 +72,7 @@ pub fn Catalog.plan(self, request: Request) -> Plan fails Invalid | NoAnswer {
   }
 
   claim if succeeds { rules.has_right_steps(@schema, request, result) }
+  claim if succeeds { rules.repeats_no_step(result.parts) }
   claim if succeeds { rules.gives_measures(@schema, request, result) }
   claim if succeeds { rules.combines_only_as_allowed(@schema, request, result) }
   claim if succeeds {

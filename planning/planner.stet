@@ -76,6 +76,7 @@ pub fn plan(schema: Schema, summaries: [Summary], request: Request) -> Plan fail
   }
 
   claim if succeeds { rules.has_right_steps(schema, request, result) }
+  claim if succeeds { rules.repeats_no_step(result.parts) }
   claim if succeeds { rules.gives_measures(schema, request, result) }
   claim if succeeds { rules.combines_only_as_allowed(schema, request, result) }
   claim if succeeds {
@@ -166,6 +167,7 @@ fn plan_parts(
 
   claim every it in result { rules.has_just_the_requested_data(schema, request, it) }
   claim every it in result { rules.part_has_right_steps(schema, request, it) }
+  claim rules.repeats_no_step(result)
   claim every it in result { rules.part_combines_only_as_allowed(schema, request, it) }
   claim every it in result {
     it.cost == cover.price(it.summary, it.period.first_day, it.period.last_day)
@@ -193,6 +195,7 @@ fn plan_part(
   claim result.cost == cover.price(summary, period.first_day, period.last_day)
   claim rules.part_combines_only_as_allowed(schema, request, result)
   claim rules.part_has_right_steps(schema, request, result)
+  claim result.steps.all_distinct(step => step)
   claim rules.has_just_the_requested_data(schema, request, result) by {
     filters_lose_and_add_nothing(schema, request, result)
   }

@@ -295,6 +295,10 @@ pub spec fn reaches_levels(
     }
 }
 
+pub spec fn repeats_no_step(parts: [Part]) -> Bool {
+  every it in parts { it.steps.all_distinct(step => step) }
+}
+
 // In this period, some requested total is spread over several of the summary's.
 pub spec fn spans_totals(summary: Summary, request: Request, period: Period) -> Bool {
   any day: DayNumber {
@@ -349,6 +353,7 @@ pub spec fn explains(schema: Schema, summary: Summary, request: Request, it: Rej
   it.summary == summary.name
     and it.cost == price_alone(summary, request)
     and it.reasons.size > 0
+    and it.reasons.all_distinct(reason => reason)
     and are_true(schema, summary, request, it.reasons)
 }
 

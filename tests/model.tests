@@ -114,7 +114,8 @@ fn expect_rejections(case: Case, rejected: [Rejection], expected: [Summary]) {
   expect rejected.map(it => it.summary) == in_order.map(it => it.name)
   for i, summary in in_order {
     reasons = obstacles(case.places, summary, request) + time_obstacles(summary, request)
-    expect rejected[i].reasons.map(it => "{it}").sorted() == reasons.map(it => "{it}").sorted()
+    expect rejected[i].reasons.map(it => "{it}").sorted()
+      == Set.of(reasons.map(it => "{it}")).keys().sorted()
     expect rejected[i].cost == cost_of(summary, request.period)
   }
 }

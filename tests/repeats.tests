@@ -1,7 +1,9 @@
 // A request that's gathered from several places may name a measure, a level or a filter twice.
 
-import summaries { Request, Summary }
+import random
+import summaries { NoAnswer, Request, Summary }
 import ./shop { catalog, only, summary, year_2026 }
+import ./world { Case, Hierarchy }
 
 test "a measure, a level and a filter that are given twice lead to one step or reason each" {
   by_city = Summary { ..summary("by_city", :month, 4), levels: ["city"] }
@@ -30,4 +32,36 @@ test "a filter that a summary gives twice is one reason, where it first comes" {
   shop = catalog([narrow, summary("monthly", :month, 2)])
   plan = shop.plan(Request { measures: ["sales"], period: year_2026() })
   expect plan.rejected[0].reasons == [:too_narrow(north), :too_narrow(tea)]
+}
+
+// Gives some of the items again, each somewhere after its first place.
+fn repeat_some<T: Copy>(edit rng: random.Rng, edit items: List<T>) {
+  for at in reverse 0..items.size {
+    for _ in 0..rng.below(3) { items.insert(at + 1 + rng.below(items.size - at), items[at]) }
+  }
+}
+
+fn answer(case: Case) -> Text {
+  plan = case.catalog().plan(case.request) catch NoAnswer(e) { return "{e}" }
+  expect plan.measures.map(it => it.name) == case.request.measures
+  "{plan}"
+}
+
+test "repeating what a request or a summary says changes only the plan's measures" {
+  set_time_limit(120s)
+  hierarchy = each(Hierarchy.all)
+  for seed in 0..1_000 {
+    var case = world.make_case(hierarchy, u64(seed)), rng = random.new(u64(seed))
+    expected = answer(case)
+    repeat_some(edit rng, edit case.request.measures)
+    repeat_some(edit rng, edit case.request.levels)
+    repeat_some(edit rng, edit case.request.filters)
+    for edit it in case.stored {
+      repeat_some(edit rng, edit it.measures)
+      repeat_some(edit rng, edit it.levels)
+      repeat_some(edit rng, edit it.filters)
+    }
+
+    expect answer(case) == expected
+  }
 }
