@@ -204,7 +204,7 @@ fn plan_part(
   if not calendar.nests_in(goal.grain, summary.grain) { steps.push(:look_up_period(goal.grain)) }
 
   if cover.combines_within(summary, goal, period) { steps.push(:combine(time_dimension)) }
-  Part { summary, period, steps, cost: cover.cost_of(summary, period) }
+  Part { summary, period, steps: without_repeats(steps), cost: cover.cost_of(summary, period) }
 }
 
 // The parts' rows have to be combined if some requested total is shared between two parts.
@@ -239,7 +239,11 @@ fn rejection_of(schema: Schema, summary: Summary, request: Request, goal: Goal) 
   claim rules.explains(schema, summary, request, result)
 
   reasons = fit.obstacles(schema, summary, request) + time_obstacles(schema, summary, request, goal)
-  Rejection { summary: summary.name, cost: cover.cost_of(summary, goal.period), reasons }
+  Rejection {
+    summary: summary.name,
+    cost: cover.cost_of(summary, goal.period),
+    reasons: without_repeats(reasons),
+  }
 }
 
 // Returns the reasons why this summary can't be read for the whole of the requested period.
@@ -270,4 +274,15 @@ fn time_obstacles(schema: Schema, summary: Summary, request: Request, goal: Goal
   }
 
   reasons
+}
+
+// Keeps the first of each item. The items are moved and not copied, since a filter may be large.
+fn without_repeats<T: Key>(take items: List<T>) -> List<T> {
+  claim result.all_distinct(item => item)
+  claim every item in result { (old items).has(item) }
+  claim every item in old items { result.has(item) }
+
+  var seen = Set<T>()
+  for item in take items { seen.put(item) }
+  seen.into_list()
 }
