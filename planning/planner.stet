@@ -27,10 +27,10 @@ pub data Plan {
   rejected: List<Rejection>,
 }
 
-// `cost` is what the summary would cost if it could be read for the whole requested period. The
-// reasons say why it can't. If they're only about its days, it was also tried as one of several
-// parts, and that led to no better plan.
-pub data Rejection { summary: Text, cost: i128, reasons: List<Reason> }
+// `cost` is what the summary would cost if it could be read for all of `period`. The reasons say
+// why it can't. If they're only about its days, it was also tried as one of several parts, and that
+// led to no better plan.
+pub data Rejection { summary: Text, period: Period, cost: i128, reasons: List<Reason> }
 
 pub data NoAnswer {
   // The summaries can cover the request up to the day before this, and no further.
@@ -241,6 +241,7 @@ fn rejection_of(schema: Schema, summary: Summary, request: Request, goal: Goal) 
   reasons = fit.obstacles(schema, summary, request) + time_obstacles(schema, summary, request, goal)
   Rejection {
     summary: summary.name,
+    period: goal.period,
     cost: cover.cost_of(summary, goal.period),
     reasons: without_repeats(reasons),
   }

@@ -351,6 +351,7 @@ pub spec fn explains(schema: Schema, summary: Summary, request: Request, it: Rej
   opaque
 
   it.summary == summary.name
+    and it.period == request.period
     and it.cost == price_alone(summary, request)
     and it.reasons.size > 0
     and it.reasons.all_distinct(reason => reason)

@@ -116,6 +116,7 @@ fn expect_rejections(case: Case, rejected: [Rejection], expected: [Summary]) {
     reasons = obstacles(case.places, summary, request) + time_obstacles(summary, request)
     expect rejected[i].reasons.map(it => "{it}").sorted()
       == Set.of(reasons.map(it => "{it}")).keys().sorted()
+    expect rejected[i].period == request.period
     expect rejected[i].cost == cost_of(summary, request.period)
   }
 }

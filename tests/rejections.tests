@@ -15,20 +15,32 @@ test "cheaper summaries are explained, cheapest first, and the others aren't men
     summary("daily", :day, 1),
   ])
 
-  plan = shop.plan(Request { measures: ["sales"], period: year_2026(), grain: :month })
+  period = year_2026()
+  plan = shop.plan(Request { measures: ["sales"], period, grain: :month })
   expect plan.cost == 120
   expect plan.rejected == [
-    Rejection { summary: "yearly", cost: 1, reasons: [:grain_does_not_nest(:year, :month)] },
-    Rejection { summary: "weekly", cost: 53, reasons: [:grain_does_not_nest(:week, :month)] },
+    Rejection {
+      summary: "yearly",
+      period,
+      cost: 1,
+      reasons: [:grain_does_not_nest(:year, :month)],
+    },
+    Rejection {
+      summary: "weekly",
+      period,
+      cost: 53,
+      reasons: [:grain_does_not_nest(:week, :month)],
+    },
   ]
 }
 
 test "a summary that answers a part isn't rejected, and one that holds other days is" {
   archive = Summary { ..summary("archive", :month, 1), period: days("2025-01-01", "2025-12-31") }
   shop = catalog([archive, summary("monthly", :month, 1), summary("daily", :day, 1)])
-  plan = shop.plan(Request { measures: ["sales"], period: days("2026-01-01", "2026-02-10") })
+  period = days("2026-01-01", "2026-02-10")
+  plan = shop.plan(Request { measures: ["sales"], period })
   expect plan.rejected
-    == [Rejection { summary: "archive", cost: 2, reasons: [:lacks_days(archive.period)] }]
+    == [Rejection { summary: "archive", period, cost: 2, reasons: [:lacks_days(archive.period)] }]
 }
 
 test "a stored total isn't split at either end" {
@@ -48,11 +60,12 @@ test "the measure that forbids combining is named" {
 test "when there is a gap, its first day is given, and every summary is explained" {
   before = Summary { ..summary("before", :day, 2), period: days("2026-01-01", "2026-05-31") }
   after = Summary { ..summary("after", :day, 1), period: days("2026-07-01", "2026-12-31") }
-  failure = no_answer([before, after], Request { measures: ["sales"], period: year_2026() })
+  period = year_2026()
+  failure = no_answer([before, after], Request { measures: ["sales"], period })
   expect "{failure.stuck_on}" == "2026-06-01"
   expect failure.rejected == [
-    Rejection { summary: "after", cost: 365, reasons: [:lacks_days(after.period)] },
-    Rejection { summary: "before", cost: 730, reasons: [:lacks_days(before.period)] },
+    Rejection { summary: "after", period, cost: 365, reasons: [:lacks_days(after.period)] },
+    Rejection { summary: "before", period, cost: 730, reasons: [:lacks_days(before.period)] },
   ]
 }
 
