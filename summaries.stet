@@ -34,6 +34,8 @@ pub type Invalid = invalid.Invalid
 
 // The stored summaries, and the dimensions and measures that they share.
 pub type Catalog { schema: Schema, pub readonly summaries: List<Summary> }
+  // A rejection names its summary, so the name has to say which one it is.
+  claim @summaries.all_distinct(it => it.name)
 
 // Checks the description. Time is built in, so it isn't one of the dimensions to give here.
 pub fn Catalog.new(
@@ -45,22 +47,15 @@ pub fn Catalog.new(
     result.summaries == summaries and result.schema.is_as_described(dimensions, measures)
   }
 
-  // A rejection names its summary, so the name has to say which one it is.
-  claim if succeeds {
-    every j in 0..summaries.size {
-      every i in 0..j { summaries[i].name != summaries[j].name }
-    }
-  }
-
-  catalog = Catalog { schema: Schema(dimensions, measures), summaries }
+  schema = Schema(dimensions, measures)
   var names = Set<Text>()
-  for summary in catalog.summaries {
+  for summary in summaries {
     if names.has(summary.name) { fail :duplicate_summary(summary.name) }
     names.add(summary.name)
-    catalog.schema.check_names(summary.measures, summary.levels, summary.filters)
+    schema.check_names(summary.measures, summary.levels, summary.filters)
   }
 
-  catalog
+  Catalog { schema, summaries }
 }
 
 // Returns the cheapest way to answer the request, from one summary or from several that cover
@@ -97,6 +92,7 @@ pub fn Catalog.plan(self, request: Request) -> Plan fails Invalid | NoAnswer {
   }
 
   claim if succeeds { rules.explains_cheaper(@schema, @summaries, request, result) }
+  claim if succeeds { result.rejected.all_distinct(it => it.summary) }
   claim if fails NoAnswer { rejected, .. } {
     rules.explains_each(@schema, @summaries, request, rejected)
   }

@@ -94,6 +94,10 @@ pub fn plan(schema: Schema, summaries: [Summary], request: Request) -> Plan fail
   }
 
   claim if succeeds { rules.explains_cheaper(schema, summaries, request, result) }
+  claim if succeeds and summaries.all_distinct(it => it.name) {
+    result.rejected.all_distinct(it => it.summary)
+  }
+
   claim if fails NoAnswer { rejected, .. } {
     rules.explains_each(schema, summaries, request, rejected)
   }

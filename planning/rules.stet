@@ -311,26 +311,64 @@ pub spec fn spans_totals(summary: Summary, request: Request, period: Period) -> 
 // The plan doesn't use this summary, which would cost less if it could be read for the whole
 // period.
 pub spec fn is_passed_over(summary: Summary, request: Request, parts: [Part], cost: Int) -> Bool {
-  price_alone(summary, request) < cost and not any it in parts { it.summary.name == summary.name }
+  price_alone(summary, request) < cost and not is_used(summary, parts)
+}
+
+pub spec fn is_used(summary: Summary, parts: [Part]) -> Bool {
+  any it in parts { it.summary.name == summary.name }
 }
 
 pub spec fn price_alone(summary: Summary, request: Request) -> Int {
   cover.price(summary, request.period.first_day, request.period.last_day)
 }
 
-// Each summary that was passed over is rejected, and no other is.
+// The summary holds a day of the part, and would cost less if it could be read for all of them.
+pub spec fn undercuts(summary: Summary, it: Part) -> Bool {
+  max(summary.period.first_day, it.period.first_day)
+      <= min(summary.period.last_day, it.period.last_day)
+    and cover.price(summary, it.period.first_day, it.period.last_day)
+      < cover.price(it.summary, it.period.first_day, it.period.last_day)
+}
+
+// Each unused summary that's cheaper for the whole period or for a part is rejected, and no other
+// is. It's explained for the whole period if it's cheaper for that.
 pub spec fn explains_cheaper(
   schema: Schema,
   summaries: [Summary],
   request: Request,
   plan: Plan,
 ) -> Bool {
-  explains_each(
-    schema,
-    summaries.filter(it => is_passed_over(it, request, plan.parts, plan.cost)),
-    request,
-    plan.rejected,
-  )
+  (every summary in summaries {
+    if not is_used(summary, plan.parts)
+        and (price_alone(summary, request) < plan.cost
+          or any it in plan.parts { undercuts(summary, it) }) {
+      any it in plan.rejected { it.summary == summary.name }
+    }
+  })
+    and every it in plan.rejected {
+      any summary in summaries {
+        not is_used(summary, plan.parts) and if price_alone(summary, request) < plan.cost {
+          explains(schema, summary, request, it)
+        } else {
+          explains_for_part(schema, summary, request, plan.parts, it)
+        }
+      }
+    }
+}
+
+// It's explained as if the request were for just the earliest part that it undercuts.
+pub spec fn explains_for_part(
+  schema: Schema,
+  summary: Summary,
+  request: Request,
+  parts: [Part],
+  it: Rejection,
+) -> Bool {
+  any i in 0..parts.size {
+    undercuts(summary, parts[i])
+      and (every earlier in 0..i { not undercuts(summary, parts[earlier]) })
+      and explains(schema, summary, Request { ..request, period: parts[i].period }, it)
+  }
 }
 
 pub spec fn explains_each(

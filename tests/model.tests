@@ -1,6 +1,6 @@
 // Compares the planner with a slow version that tries every summary for every run of days.
 
-import summaries { Filter, Grain, NoAnswer, Period, Reason, Rejection, Request, Summary }
+import summaries { Filter, Grain, NoAnswer, Period, Plan, Reason, Rejection, Request, Summary }
 import time { Date }
 import ./places { Places }
 import ./world { Case, Hierarchy, allows, dimension_of, grain_nests, period_name }
@@ -108,17 +108,60 @@ fn cost_of(summary: Summary, period: Period) -> Int {
   summary.overhead + summary.cost * totals(period, summary.grain).size
 }
 
-fn expect_rejections(case: Case, rejected: [Rejection], expected: [Summary]) {
-  request = case.request
-  in_order = expected.sorted_by(it => cost_of(it, request.period))
-  expect rejected.map(it => it.summary) == in_order.map(it => it.name)
-  for i, summary in in_order {
-    reasons = obstacles(case.places, summary, request) + time_obstacles(summary, request)
-    expect rejected[i].reasons.map(it => "{it}").sorted()
-      == Set.of(reasons.map(it => "{it}")).keys().sorted()
-    expect rejected[i].period == request.period
-    expect rejected[i].cost == cost_of(summary, request.period)
+// The rejections of these summaries, if the request were for just this period.
+fn rejections(case: Case, period: Period, rejected: [Summary]) -> List<Text> {
+  request = Request { ..case.request, period }
+  days = if period == case.request.period { "" } else { " for {period}" }
+  rejected.sorted_by(it => cost_of(it, period)).map(it => {
+    reasons = obstacles(case.places, it, request) + time_obstacles(it, request)
+    expect not reasons.is_empty()
+    heading = "rejected {it.name}{days} (cost {cost_of(it, period)})"
+    describe(heading, period, Set.of(reasons).keys())
+  })
+}
+
+// The model finds the reasons in an order of its own.
+fn describe(heading: Str, period: Period, reasons: [Reason]) -> Text {
+  "{heading}, priced for {period}: {reasons.map(it => "{it}").sorted()}"
+}
+
+fn described(rejected: [Rejection]) -> List<Text> {
+  rejected.map(it => describe("{it}".cut(':').0, it.period, it.reasons))
+}
+
+fn rejections_in(case: Case, plan: Plan) -> List<Text> {
+  whole = case.request.period
+  var left = case.stored.filter(it => not plan.parts.any(each => each.summary == it))
+  var found = rejections(case, whole, left.filter(it => cost_of(it, whole) < plan.cost))
+  left.retain(it => cost_of(it, whole) >= plan.cost)
+  for each in plan.parts {
+    dates = each.period.first().through(each.period.last())
+    cheaper = left.filter(it => {
+      dates.any(date => it.period.first() <= date <= it.period.last())
+        and cost_of(it, each.period) < each.cost
+    })
+
+    found.append(rejections(case, each.period, cheaper))
+    left.retain(it => not cheaper.has(it))
   }
+
+  found
+}
+
+// Returns the case's plan, if it has one.
+fn expect_as_modeled(case: Case) -> Plan? {
+  scores = best_scores(case.places, case.stored, case.request)
+  best = scores.get(case.request.period.last().day_number() + 1)
+  plan = case.catalog().plan(case.request) catch NoAnswer(e) {
+    expect best is none and scores.keys().max() == e.stuck_on.day_number()
+    expect described(e.rejected) == rejections(case, case.request.period, case.stored)
+    return none
+  }
+
+  expect best == (Int(plan.cost), plan.parts.size)
+  expect plan.parts.all(it => it.cost == cost_of(it.summary, it.period))
+  expect described(plan.rejected) == rejections_in(case, plan)
+  plan
 }
 
 test "a plan is the cheapest that there is, and explains each cheaper summary" {
@@ -126,26 +169,21 @@ test "a plan is the cheapest that there is, and explains each cheaper summary" {
   hierarchy = each(Hierarchy.all)
   var answered = 0, refused = 0
   for seed in 0..3_000 {
-    case = world.make_case(hierarchy, u64(seed))
-    scores = best_scores(case.places, case.stored, case.request)
-    best = scores.get(case.request.period.last().day_number() + 1)
-    plan = case.catalog().plan(case.request) catch NoAnswer(e) {
-      expect best is none and scores.keys().max() == e.stuck_on.day_number()
-      expect_rejections(case, e.rejected, case.stored)
-      refused += 1
-      continue
-    }
-
-    expect best == (Int(plan.cost), plan.parts.size)
-    expect plan.parts.all(it => it.cost == cost_of(it.summary, it.period))
-    cheaper = case.stored.filter(it => {
-      cost_of(it, case.request.period) < plan.cost
-        and not plan.parts.any(each => each.summary == it)
-    })
-
-    expect_rejections(case, plan.rejected, cheaper)
-    answered += 1
+    plan = expect_as_modeled(world.make_case(hierarchy, u64(seed)))
+    if plan is none { refused += 1 } else { answered += 1 }
   }
 
   expect answered > 500 and refused > 500
+}
+
+test "a plan of many parts explains each summary that's cheaper for one of them" {
+  set_time_limit(120s)
+  var for_parts = 0
+  for seed in 0..500 {
+    case = world.make_patchwork(u64(seed))
+    plan = expect_as_modeled(case) else continue
+    for_parts += plan.rejected.count(it => it.period != case.request.period)
+  }
+
+  expect for_parts > 500
 }

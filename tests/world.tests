@@ -121,6 +121,26 @@ pub fn make_case(hierarchy: Hierarchy, seed: u64) -> Case {
   Case { places: known, stored, request }
 }
 
+// A case with a dear summary of every day, and many of a few days each, so a plan has many parts.
+pub fn make_patchwork(seed: u64) -> Case {
+  var case = make_case(:shop, seed), rng = random.new(seed)
+  request = case.request
+  dates = request.period.first().through(request.period.last())
+  for number in 0..20 {
+    first = rng.below(dates.size)
+    last = min(first + rng.below(15), dates.size - 1)
+    var summary = shop.summary("patch {number}", :day, rng.below(4))
+    summary.period = if number == 0 { request.period } else { shop.days("{dates[first]}", "{dates[last]}") }
+    if number == 0 { summary.cost = 4 } else if rng.below(3) == 0 { summary.grain = make_grain(edit rng) }
+    summary.overhead = rng.below(3) * rng.below(12)
+    summary.levels = request.levels
+    summary.filters = request.filters
+    case.stored.push(summary)
+  }
+
+  case
+}
+
 // Picks each of the choices one time in `odds`.
 fn some_of(edit rng: random.Rng, choices: [Text], odds: Int) -> List<Text> {
   var picked = List<Text>()
