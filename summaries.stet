@@ -91,7 +91,10 @@ pub fn Catalog.plan(self, request: Request) -> Plan fails Invalid | NoAnswer {
     }
   }
 
-  claim if succeeds { rules.explains_cheaper(@schema, @summaries, request, result) }
+  claim if succeeds {
+    rules.explains_cheaper(@schema, @summaries, request, result.parts, result.rejected)
+  }
+
   claim if succeeds { result.rejected.all_distinct(it => it.summary) }
   claim if fails NoAnswer { rejected, .. } {
     rules.explains_each(@schema, @summaries, request, rejected)

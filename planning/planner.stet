@@ -23,14 +23,22 @@ pub data Plan {
   // The requested measures, which say what operation to combine with.
   measures: List<Measure>,
   cost: i128,
-  // Each unused summary that would have cost less than this plan, cheapest first.
+  // Each unused summary that would have cost less than this plan, cheapest first. Then each other
+  // one that would have cost less than a part, in the order of the parts and then cheapest first.
   rejected: List<Rejection>,
 }
 
 // `cost` is what the summary would cost if it could be read for all of `period`. The reasons say
 // why it can't. If they're only about its days, it was also tried as one of several parts, and that
 // led to no better plan.
-pub data Rejection { summary: Text, period: Period, cost: i128, reasons: List<Reason> }
+pub data Rejection {
+  summary: Text,
+  period: Period,
+  // Whether the period is that of one part of the plan, and not the whole request's.
+  is_for_part: Bool = false,
+  cost: i128,
+  reasons: List<Reason>,
+}
 
 pub data NoAnswer {
   // The summaries can cover the request up to the day before this, and no further.
@@ -56,7 +64,8 @@ pub Plan is Shown {
 
 pub Rejection is Shown {
   fn text(self) -> Text {
-    "rejected {@summary} (cost {@cost}): {@reasons.map(reason => "{reason}").join("; ")}"
+    days = if @is_for_part { " for {@period}" } else { "" }
+    "rejected {@summary}{days} (cost {@cost}): {@reasons.map(reason => "{reason}").join("; ")}"
   }
 }
 
@@ -93,7 +102,10 @@ pub fn plan(schema: Schema, summaries: [Summary], request: Request) -> Plan fail
     }
   }
 
-  claim if succeeds { rules.explains_cheaper(schema, summaries, request, result) }
+  claim if succeeds {
+    rules.explains_cheaper(schema, summaries, request, result.parts, result.rejected)
+  }
+
   claim if succeeds and summaries.all_distinct(it => it.name) {
     result.rejected.all_distinct(it => it.summary)
   }
@@ -128,13 +140,18 @@ pub fn plan(schema: Schema, summaries: [Summary], request: Request) -> Plan fail
 
   parts = plan_parts(schema, usable, request, goal, reads)
   cost = parts.sum(it => it.cost)
+  prove rules.would_answer(schema, summaries, request, parts)
+  prove is_cheapest(schema, summaries, request, parts)
+  prove every summary in summaries { cannot_do_better(schema, summary, request, goal, parts) } by {
+    cheapest_is_not_bettered(schema, summaries, request, goal, parts, summary)
+  }
 
   Plan {
     parts,
     final_steps: final_steps(goal, parts),
     measures: request.measures.map(name => schema.measure(name)),
     cost,
-    rejected: reject(schema, passed_over(summaries, request, parts, cost), request, goal),
+    rejected: reject_cheaper(schema, summaries, request, goal, parts, cost),
   }
 }
 
@@ -217,14 +234,79 @@ fn final_steps(goal: Goal, parts: [Part]) -> List<Step> {
   if are_apart { [] } else { [:combine(time_dimension)] }
 }
 
-// Returns the unused summaries that look cheaper than the plan.
-fn passed_over(summaries: [Summary], request: Request, parts: [Part], cost: i128) -> List<Summary> {
-  claim result == summaries.filter(it => rules.is_passed_over(it, request, parts, cost))
+// Explains the unused summaries that look cheaper than the plan, or than one of its parts.
+fn reject_cheaper(
+  schema: Schema,
+  summaries: [Summary],
+  request: Request,
+  goal: Goal,
+  parts: [Part],
+  cost: i128,
+) -> List<Rejection> {
+  proved require rules.is_goal_of(schema, request, goal) and cost == rules.total_price(parts)
+  proved require every it in parts {
+    it.cost == cover.price(it.summary, it.period.first_day, it.period.last_day)
+  }
+
+  proved require every summary in summaries {
+    cannot_do_better(schema, summary, request, goal, parts)
+  }
+
+  claim rules.explains_cheaper(schema, summaries, request, parts, result)
+  claim if summaries.all_distinct(it => it.name) { result.all_distinct(it => it.summary) }
 
   used = Set.of(parts.map(it => it.summary.name))
-  summaries.filter(summary => {
-    cover.cost_of(summary, request.period) < cost and not used.has(summary.name)
-  })
+  prove every summary in summaries { used.has(summary.name) == rules.is_used(summary, parts) }
+  var rejected = List<Rejection>()
+  for at, summary in summaries {
+    invariant rules.explains_cheaper(schema, summaries[..at], request, parts, rejected)
+    invariant if summaries.all_distinct(it => it.name) { rejected.all_distinct(it => it.summary) }
+
+    if used.has(summary.name) { continue }
+    if reject_if_cheaper(schema, summary, request, goal, parts, cost) is some(rejection) {
+      rejected.push(rejection)
+    }
+  }
+
+  rejected.sorted_by(it => (it.is_for_part, it.period.first_day, it.cost))
+}
+
+fn reject_if_cheaper(
+  schema: Schema,
+  summary: Summary,
+  request: Request,
+  goal: Goal,
+  parts: [Part],
+  cost: i128,
+) -> Rejection? {
+  proved require rules.is_goal_of(schema, request, goal) and cost == rules.total_price(parts)
+  proved require every it in parts {
+    it.cost == cover.price(it.summary, it.period.first_day, it.period.last_day)
+  }
+
+  proved require not rules.is_used(summary, parts)
+  proved require cannot_do_better(schema, summary, request, goal, parts)
+
+  claim (result is not none) == rules.is_passed_over(summary, request, parts)
+  claim if result is some(it) {
+    it.summary == summary.name and rules.explains_passed_over(schema, summary, request, parts, it)
+  }
+
+  if cover.cost_of(summary, request.period) < cost {
+    return rejection_of(schema, summary, request, goal)
+  }
+
+  at = try parts.find_where(it => undercuts(summary, it))
+  period = parts[at].period
+  rejection = rejection_of(schema, summary, Request { ..request, period }, Goal { ..goal, period })
+  Rejection { ..rejection, is_for_part: true }
+}
+
+// This is asked of every summary for every part, so it mustn't go through the part's days.
+fn undercuts(summary: Summary, it: Part) -> Bool {
+  summary.period.first_day <= it.period.last_day
+    and it.period.first_day <= summary.period.last_day
+    and cover.cost_of(summary, it.period) < it.cost
 }
 
 fn reject(schema: Schema, summaries: [Summary], request: Request, goal: Goal) -> List<Rejection> {
@@ -240,7 +322,7 @@ fn rejection_of(schema: Schema, summary: Summary, request: Request, goal: Goal) 
   proved require rules.is_goal_of(schema, request, goal)
   proved require not can_answer_alone(schema, summary, request, goal)
 
-  claim rules.explains(schema, summary, request, result)
+  claim rules.explains(schema, summary, request, result) and not result.is_for_part
 
   reasons = fit.obstacles(schema, summary, request) + time_obstacles(schema, summary, request, goal)
   Rejection {

@@ -308,12 +308,6 @@ pub spec fn spans_totals(summary: Summary, request: Request, period: Period) -> 
   }
 }
 
-// The plan doesn't use this summary, which would cost less if it could be read for the whole
-// period.
-pub spec fn is_passed_over(summary: Summary, request: Request, parts: [Part], cost: Int) -> Bool {
-  price_alone(summary, request) < cost and not is_used(summary, parts)
-}
-
 pub spec fn is_used(summary: Summary, parts: [Part]) -> Bool {
   any it in parts { it.summary.name == summary.name }
 }
@@ -336,23 +330,39 @@ pub spec fn explains_cheaper(
   schema: Schema,
   summaries: [Summary],
   request: Request,
-  plan: Plan,
+  parts: [Part],
+  rejected: [Rejection],
 ) -> Bool {
+  opaque
+
   (every summary in summaries {
-    if not is_used(summary, plan.parts)
-        and (price_alone(summary, request) < plan.cost
-          or any it in plan.parts { undercuts(summary, it) }) {
-      any it in plan.rejected { it.summary == summary.name }
+    if is_passed_over(summary, request, parts) {
+      any it in rejected { it.summary == summary.name }
     }
   })
-    and every it in plan.rejected {
-      any summary in summaries {
-        not is_used(summary, plan.parts) and if price_alone(summary, request) < plan.cost {
-          explains(schema, summary, request, it)
-        } else {
-          explains_for_part(schema, summary, request, plan.parts, it)
-        }
-      }
+    and every it in rejected {
+      any summary in summaries { explains_passed_over(schema, summary, request, parts, it) }
+    }
+}
+
+pub spec fn is_passed_over(summary: Summary, request: Request, parts: [Part]) -> Bool {
+  not is_used(summary, parts)
+    and (price_alone(summary, request) < total_price(parts)
+      or any it in parts { undercuts(summary, it) })
+}
+
+pub spec fn explains_passed_over(
+  schema: Schema,
+  summary: Summary,
+  request: Request,
+  parts: [Part],
+  it: Rejection,
+) -> Bool {
+  not is_used(summary, parts)
+    and if price_alone(summary, request) < total_price(parts) {
+      not it.is_for_part and explains(schema, summary, request, it)
+    } else {
+      it.is_for_part and explains_for_part(schema, summary, request, parts, it)
     }
 }
 

@@ -179,7 +179,7 @@ test "a plan is the cheapest that there is, and explains each cheaper summary" {
 test "a plan of many parts explains each summary that's cheaper for one of them" {
   set_time_limit(120s)
   var for_parts = 0
-  for seed in 0..500 {
+  for seed in 0..700 {
     case = world.make_patchwork(u64(seed))
     plan = expect_as_modeled(case) else continue
     for_parts += plan.rejected.count(it => it.period != case.request.period)

@@ -122,20 +122,23 @@ pub fn make_case(hierarchy: Hierarchy, seed: u64) -> Case {
 }
 
 // A case with a dear summary of every day, and many of a few days each, so a plan has many parts.
+// The dearer of those lack the measures, so they can be cheaper than a part and still go unused.
 pub fn make_patchwork(seed: u64) -> Case {
   var case = make_case(:shop, seed), rng = random.new(seed)
-  request = case.request
-  dates = request.period.first().through(request.period.last())
+  Request { period, levels, filters, .. } = case.request
+  every_day = Summary { ..shop.summary("every day", :day, 10), period, levels, filters }
+  case.stored.push(every_day)
+
+  dates = period.first().through(period.last())
   for number in 0..20 {
     first = rng.below(dates.size)
     last = min(first + rng.below(15), dates.size - 1)
-    var summary = shop.summary("patch {number}", :day, rng.below(4))
-    summary.period = if number == 0 { request.period } else { shop.days("{dates[first]}", "{dates[last]}") }
-    if number == 0 { summary.cost = 4 } else if rng.below(3) == 0 { summary.grain = make_grain(edit rng) }
-    summary.overhead = rng.below(3) * rng.below(12)
-    summary.levels = request.levels
-    summary.filters = request.filters
-    case.stored.push(summary)
+    var patch = Summary { ..every_day, name: "patch {number}", cost: rng.below(11) }
+    patch.period = shop.days("{dates[first]}", "{dates[last]}")
+    patch.overhead = rng.below(3) * rng.below(12)
+    if rng.below(4) == 0 { patch.grain = make_grain(edit rng) }
+    if patch.cost > 3 { patch.measures = [] }
+    case.stored.push(patch)
   }
 
   case

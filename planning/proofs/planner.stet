@@ -69,3 +69,113 @@ spec fn read_alone(usable: [Summary], summary: Summary, goal: Goal) -> [Read] {
 
   [Read { source: source_of(usable, summary), period: goal.period }]
 }
+
+spec fn is_cheapest(schema: Schema, summaries: [Summary], request: Request, parts: [Part]) -> Bool {
+  every other: [Part] {
+    if rules.would_answer(schema, summaries, request, other) {
+      rules.total_price(parts) <= rules.total_price(other)
+    }
+  }
+}
+
+// Wherever the summary looks cheaper, for the whole period or for a part, it can't answer.
+spec fn cannot_do_better(
+  schema: Schema,
+  summary: Summary,
+  request: Request,
+  goal: Goal,
+  parts: [Part],
+) -> Bool {
+  opaque
+
+  (rules.price_alone(summary, request) >= rules.total_price(parts)
+      or not can_answer_alone(schema, summary, request, goal))
+    and every it in parts {
+      if rules.undercuts(summary, it) {
+        not can_answer_alone(
+          schema,
+          summary,
+          Request { ..request, period: it.period },
+          Goal { ..goal, period: it.period },
+        )
+      }
+    }
+}
+
+proof fn cheapest_is_not_bettered(
+  schema: Schema,
+  summaries: [Summary],
+  request: Request,
+  goal: Goal,
+  parts: [Part],
+  summary: Summary,
+) {
+  require rules.is_goal_of(schema, request, goal) and summaries.has(summary)
+  require rules.would_answer(schema, summaries, request, parts)
+    and is_cheapest(schema, summaries, request, parts)
+  require rules.price_alone(summary, request) >= rules.total_price(parts)
+    or not can_answer_alone(schema, summary, request, goal)
+
+  claim cannot_do_better(schema, summary, request, goal, parts)
+
+  prove every at, it in parts {
+    if can_answer_alone(
+      schema,
+      summary,
+      Request { ..request, period: it.period },
+      Goal { ..goal, period: it.period },
+    ) {
+      not rules.undercuts(summary, it)
+    }
+  } by {
+    can_stand_in(schema, summaries, request, goal, parts, at, summary)
+  }
+}
+
+// A summary that could answer a request for just a part's days could take that part's place.
+proof fn can_stand_in(
+  schema: Schema,
+  summaries: [Summary],
+  request: Request,
+  goal: Goal,
+  parts: [Part],
+  at: Int,
+  summary: Summary,
+) {
+  require 0 <= at < parts.size
+
+  spec it = parts[at]
+  spec swapped = parts.with_item_at(at, Part { ..it, summary })
+
+  require rules.is_goal_of(schema, request, goal) and summaries.has(summary)
+  require rules.would_answer(schema, summaries, request, parts)
+  require can_answer_alone(
+    schema,
+    summary,
+    Request { ..request, period: it.period },
+    Goal { ..goal, period: it.period },
+  )
+
+  claim rules.would_answer(schema, summaries, request, swapped)
+  claim rules.total_price(swapped)
+    == rules.total_price(parts)
+      - cover.price(it.summary, it.period.first_day, it.period.last_day)
+      + cover.price(summary, it.period.first_day, it.period.last_day)
+
+  parts_lie_inside(parts, request.period, at)
+  prove rules.suits(schema, summary, request)
+  prove rules.splits_no_total(swapped[at], request)
+  prove rules.allows(schema, request, time_dimension)
+    or rules.needs_no_time_combined(swapped[at], request)
+  prove rules.covers_exactly(swapped, request.period)
+}
+
+proof fn parts_lie_inside(parts: [Part], period: Period, at: Int) {
+  require rules.covers_exactly(parts, period) and 0 <= at < parts.size
+
+  claim period.first_day <= parts[at].period.first_day
+    and parts[at].period.last_day <= period.last_day
+
+  rules.each_day_is_read_once(parts, period, parts[at].period.first_day)
+  rules.each_day_is_read_once(parts, period, parts[at].period.last_day)
+}
