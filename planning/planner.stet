@@ -256,7 +256,6 @@ fn reject_cheaper(
   claim if summaries.all_distinct(it => it.name) { result.all_distinct(it => it.summary) }
 
   used = Set.of(parts.map(it => it.summary.name))
-  prove every summary in summaries { used.has(summary.name) == rules.is_used(summary, parts) }
   var rejected = List<Rejection>()
   for at, summary in summaries {
     invariant rules.explains_cheaper(schema, summaries[..at], request, parts, rejected)

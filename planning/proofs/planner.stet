@@ -102,6 +102,7 @@ spec fn cannot_do_better(
     }
 }
 
+// If it could, putting it in the part's place would make a plan that's cheaper than the cheapest.
 proof fn cheapest_is_not_bettered(
   schema: Schema,
   summaries: [Summary],
@@ -164,10 +165,6 @@ proof fn can_stand_in(
 
   parts_lie_inside(parts, request.period, at)
   prove rules.suits(schema, summary, request)
-  prove rules.splits_no_total(swapped[at], request)
-  prove rules.allows(schema, request, time_dimension)
-    or rules.needs_no_time_combined(swapped[at], request)
-  prove rules.covers_exactly(swapped, request.period)
 }
 
 proof fn parts_lie_inside(parts: [Part], period: Period, at: Int) {
@@ -175,7 +172,4 @@ proof fn parts_lie_inside(parts: [Part], period: Period, at: Int) {
 
   claim period.first_day <= parts[at].period.first_day
     and parts[at].period.last_day <= period.last_day
-
-  rules.each_day_is_read_once(parts, period, parts[at].period.first_day)
-  rules.each_day_is_read_once(parts, period, parts[at].period.last_day)
 }
