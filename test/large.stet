@@ -53,9 +53,46 @@ fn time_plan(summary_count: Size, period: Period, expected_cost: Int) {
   if plan.cost != expected_cost { panic("the plan costs {plan.cost}, and not {expected_cost}") }
 }
 
+// Each day has a summary of its own, and so a part. Every other day is dear, and has a rival that
+// lacks the measure and is cheaper for just that part.
+fn time_one_day_parts(day_count: Size) {
+  century = Period.parse("2000-01-01", "2099-12-31")
+  dates = copy century.first().through(century.last())[..day_count]
+  var stored = List<Summary>()
+  for i, date in dates {
+    day = Period.of(date, date)
+    own = Summary {
+      name: "{date}",
+      measures: ["sales"],
+      grain: :day,
+      period: day,
+      cost: i % 2 * 10,
+    }
+
+    stored.push(own)
+    stored.push(Summary { ..own, name: "rival {date}", measures: [], cost: 6 })
+  }
+
+  catalog = Catalog([], [Measure { name: "sales", along: ["time"] }], stored)
+  request = Request { measures: ["sales"], period: Period.of(dates[0], dates[day_count - 1]) }
+  started = Clock.monotonic()
+  plan = catalog.plan(request)
+  Console.print("{stored.size} one-day summaries, {request.period}")
+  Console.print("  the plan took {Clock.monotonic() - started}")
+  if plan.parts.size != day_count { panic("the plan has {plan.parts.size} parts") }
+
+  dear = plan.parts.filter(it => it.cost > 0)
+  expected = dear.map(
+    it => "rejected rival {it.period.first()} for {it.period} (cost 6): it doesn't hold sales"
+  )
+  if plan.rejected.map(it => "{it}") != expected { panic("the wrong rivals were rejected") }
+}
+
 fn main() {
   // The best plan reads each quarter once, at a cost of 1.
   time_plan(20, Period.parse("2026-01-01", "2026-12-31"), 4)
   time_plan(1_000, Period.parse("2017-01-01", "2026-12-31"), 40)
   time_plan(20, Period.parse("0000-01-01", "9999-12-31"), 40_000)
+  time_one_day_parts(4_000)
+  time_one_day_parts(8_000)
 }
