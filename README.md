@@ -72,9 +72,13 @@ For each of `plan.parts`, read the rows of its `summary` for its `period`, and t
 | `:drop(level)` | Drop a redundant column. |
 | `:combine(dimension)` | Drop that dimension's columns that weren't requested, and merge the rows that are then alike. `plan.measures` has each measure's operation. |
 
-`plan.rejected` has each unused summary that would have been cheaper for the whole period, with its reasons. One that would only have been cheaper for some of the days isn't listed. A `NoAnswer` has the reasons for every summary, and the first day that no plan gets as far as. planning/fit.stet lists the reasons.
+`plan.rejected` has each unused summary that would have been cheaper for the whole period, with its reasons. After those comes each other unused summary that holds a day of some part, and would have been cheaper for that part's days. It's listed once, for the earliest such part:
+```text
+rejected north for 2026-12-01 to 2026-12-10 (cost 50): it only covers region in (North)
+```
+Every `Rejection` has the `period` that it was priced for, and `is_for_part` says whether that's a part's. A `NoAnswer` has the reasons for every summary, and the first day that no plan gets as far as. planning/fit.stet lists the reasons.
 
-Planning takes time in proportion to the days requested times the summaries. With 100,000 stores, 20 summaries over a year took about 15 ms, and 1,000 over ten years about 0.3 s (test/large.stet). Time and memory also grow with a filter's members times the summaries, since each rejection and part has its own copy. A filter of 50,000 stores that 1,000 summaries couldn't apply took 5 s and 2 GB.
+Planning takes time in proportion to the days requested times the summaries. With 100,000 stores, 20 summaries over a year took about 15 ms, and 1,000 over ten years about 0.3 s. So did 16,000 one-day summaries for a plan of 8,000 parts (test/large.stet). Time and memory also grow with a filter's members times the summaries, since each rejection and part has its own copy. A filter of 50,000 stores that 1,000 summaries couldn't apply took 5 s and 2 GB.
 
 Building a catalog of 100,000 stores took 0.15 to 0.4 s. It's slower where a long list of cities has the stores of only some: one region of 10,000 such cities, beside 10,000 districts, took 3 s.
 
@@ -82,7 +86,7 @@ Building a catalog of 100,000 stores took 0.15 to 0.4 s. It's slower where a lon
 The claims are on `Catalog.new` and `Catalog.plan`, and most of their terms are in planning/rules.stet. They cover the calls that return or fail, and don't rule out a panic or a call that never ends.
 
 A catalog holds what you described:
-- Its summaries and measures are the ones that you gave, unchanged.
+- Its summaries and measures are the ones that you gave, unchanged, and no two summaries have the same name.
 - A level nests in another exactly when a chain of your nestings says so.
 - Every group is taken in, and nothing is believed about members that doesn't follow from the groups.
 
@@ -92,21 +96,23 @@ For every plan that's returned:
 - `plan.measures` has the requested measures in order, each with its declared operation.
 - No step combines a measure along a dimension that forbids it, and no summary is chosen whose rows would need that. If time is forbidden, each requested total comes from a single stored period.
 - Each part reads whole stored totals inside its summary's period, and the summary's grain nests in the requested one. Weeks are never used for months, quarters or years, and a period of a grain that nests never straddles two of the other.
-- No step is missing that's needed to reach the requested levels and grain, fiscal ones included. A step only goes by a stored level that nests in the one it's after.
+- No step is missing that's needed to reach the requested levels and grain, fiscal ones included. A step only goes by a stored level that nests in the one it's after. No part has the same step twice.
 - No other way to cover the period with suitable summaries costs less. "Suitable" is `rules.suits`, which is written apart from the code that picks summaries, and has the cautious rules that NOTES.md lists.
-- `plan.rejected` has every unused summary that would have cost less for the whole period, and no other. Each has at least one reason, and every reason is true.
+- `plan.rejected` has every unused summary that would have cost less, for the whole period or for a part of which it holds a day, and no other. Each is there once, with its cost for the whole period if it's cheaper for that, and otherwise for the earliest such part.
+- Each rejection has at least one reason and no reason twice, and every reason is true for the period that it gives.
 
 When there's no plan:
 - A request fails with `Invalid` exactly when it has an unknown measure or level, or an empty filter.
-- It fails with `NoAnswer` only if suitable summaries can't cover it. Every summary is then listed, with true reasons.
+- It fails with `NoAnswer` only if suitable summaries can't cover it. Every summary is then listed for the whole period, with true reasons and no reason twice.
 
 The proofs and the code share one calendar: where a grain's periods start and end, and which grains nest. Apart from what's said above about weeks and straddling, that's only tested.
 
 ## What's only tested
-The made-up catalogs here are 3,000 with one hierarchy, and 3,000 with hierarchies of their own, in which levels branch and groups may be unlisted.
+The made-up catalogs here are 3,000 with one hierarchy, and 3,000 with hierarchies of their own, in which levels branch and groups may be unlisted. The slow model also gets 700 with many short summaries.
 - The calendar, against a plain account of each grain.
 - That the steps are in the right order, and give the right numbers. Plans for the made-up catalogs, and for every pair of grains that nest, are carried out and compared with sums, minimums and maximums of the raw facts.
 - That a rejection gives all of its reasons, the order of the rejections, each part's own cost, the day that a `NoAnswer` is stuck on, and that ties go to fewer parts. These are compared with a slow model on the made-up catalogs.
+- That a step or a reason stays where it first comes. Repeating measures, levels and filters in 2,000 of the made-up catalogs and requests doesn't change the printed answer.
 - Which descriptions `Catalog` accepts and refuses. In 5,000 made-up hierarchies with a member left out or misplaced, it refuses none that could be true, and no summary that lacks a store answers for a group that the store is shown to be in. A few that can't be true are still accepted.
 - Which mistake an `Invalid` names, that a tie between like summaries goes to the first, and the printed text.
 
