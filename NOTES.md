@@ -4,13 +4,14 @@
 None.
 
 ## Rules that must always hold
-1. A measure is never combined along a dimension that forbids it, whether within one summary or between several.
-2. Weeks are never taken to nest in months. No stored total is split, or counted toward a period or a level that it only partly belongs to.
+1. A measure is never combined along a dimension that forbids it, whether within one summary or between several. Rows that have a balance are only combined along time once all but one day's values are blank.
+2. Weeks are never taken to nest in months. No stored total is split, or counted toward a period or a level that it only partly belongs to. A balance's total belongs to just its last day, or its first.
 3. The periods that a plan reads cover the request exactly, with no gap or overlap.
 4. A summary is never used for data that it doesn't hold, and adds no data that the request leaves out.
 5. No suitable summary, or set of summaries, is cheaper than the plan. If there is one at all, the request gets a plan.
 6. Every unused summary that would have cost less, for the whole period or for one part of which it holds a day, is listed exactly once, with at least one reason. Every reason is true for the period that it was priced for.
 7. No part has the same step twice, and no rejection has the same reason twice.
+8. Carrying out a plan gives each balance's value on exactly the requested total's last day, or first. Values from two days are never combined, within a part or between parts, and no nearby day stands in.
 
 ## Other rules
 - Several summaries are used whenever they cost less together, even if one would do.
@@ -20,6 +21,10 @@ None.
 - Of two plans with the same cost, the one with fewer parts wins. Of two summaries that are alike, the one that was listed first does.
 - A summary may be read more than once in a plan, and its overhead is paid each time.
 - Every part has all of the requested measures. Summaries are never joined to get different measures or different regions from each.
+- A request for balances alone needs just the last day of each requested total, or the first, or both. A request with any other measure, or with no measures, needs every day.
+- A part that's read for both kinds of balance prints "at opening and closing", whichever the request names first. Both days of a requested total come from one summary.
+- For balances alone, a summary is rejected for a part if it's cheaper and holds any of the part's days, even one that isn't needed.
+- A measure that can't be combined along time is only a balance if it's declared as one.
 - The calendar decides how time nests, and has no hours or 4-4-5 retail periods. A user's own dimension is believed, and isn't treated as time even if its levels are named "week" and "month".
 - Nesting in time goes by the grains, and not by the dates. Weeks aren't used for a monthly request even if a month is exactly four weeks, and a `:whole` summary only answers a `:whole` request. Weeks can be part of one total over a period.
 - Nothing is combined along a dimension if the request groups by the stored level or a finer one, or filters one of those down to a single member. A city that has only one store still counts as combining stores.
