@@ -21,6 +21,7 @@ pub type Group = levels.Group
 pub type Filter = members.Filter
 pub type Measure = schema.Measure
 pub type Operation = schema.Operation
+pub type Balance = schema.Balance
 pub type Cost = schema.Cost
 pub type Summary = schema.Summary
 pub type Request = schema.Request

@@ -12,6 +12,7 @@ pub type Invalid =
   | incomplete_group(name: Text, missing: Text)
   | no_place(member: Text, group: Text, level: Text)
   | duplicate_measure(Text)
+  | balance_along_time(measure: Text)
   | duplicate_summary(Text)
   | unknown_dimension(Text)
   | unknown_measure(Text)
@@ -32,6 +33,7 @@ pub Invalid is Shown {
       :no_place(member, group, level) =>
         "{member} lies in {group}, but can't be in any {level} that {group} lists"
       :duplicate_measure(name) => "there is already a measure named {name}"
+      :balance_along_time(name) => "{name} is a balance, so it can't be combined along time"
       :duplicate_summary(name) => "there is already a summary named {name}"
       :unknown_dimension(name) => "there is no dimension named {name}"
       :unknown_measure(name) => "there is no measure named {name}"

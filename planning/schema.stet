@@ -2,17 +2,26 @@
 
 import ./calendar { Grain, Period }
 import ./invalid { Invalid }
-import ./levels { Dimension, Levels }
+import ./levels { Dimension, Levels, time_dimension }
 import ./members { Filter, Members }
 
 // A measure has one operation, since two don't commute: the sum of each store's best day isn't the
 // best day's sum.
 pub type Operation = sum | min | max
 
+// A balance's total for a period is its value on the period's first day, or on its last.
+pub type Balance = opening | closing
+
 // Something that is totaled. Two of its totals may be combined only along the dimensions that are
 // named in `along`, which may include "time". A stock level can be summed along place but not time,
 // and a count of distinct customers along nothing.
-pub data Measure { name: Text, along: List<Text>, operation: Operation = :sum }
+pub data Measure {
+  name: Text,
+  along: List<Text>,
+  operation: Operation = :sum,
+  // A balance can't have "time" in `along`.
+  balance: Balance? = none,
+}
 
 // In any unit, such as rows or bytes, as long as all of a catalog's summaries use the same one.
 pub type Cost = Int where 0 <= it
@@ -62,6 +71,10 @@ pub fn Schema.new(dimensions: [Dimension], measures: [Measure]) -> Schema fails 
     if schema.measures.has(measure.name) { fail :duplicate_measure(measure.name) }
     for dimension in measure.along {
       if not schema.levels.has_dimension(dimension) { fail :unknown_dimension(dimension) }
+    }
+
+    if measure.balance is not none and measure.along.has(time_dimension) {
+      fail :balance_along_time(measure.name)
     }
 
     schema.measures[measure.name] = measure

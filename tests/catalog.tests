@@ -1,4 +1,4 @@
-import summaries { Catalog, Dimension, Group, Measure, Nesting, Summary }
+import summaries { Balance, Catalog, Dimension, Group, Measure, Nesting, Summary }
 import ./shop { catalog, dimensions, only, summary }
 
 test "a catalog keeps its summaries in order" {
@@ -23,6 +23,14 @@ test "a measure has a name of its own, and combines along dimensions, not levels
   expect Catalog(dimensions(), [Measure { ..sales, along: ["city"] }], []) fails :unknown_dimension(
     "city"
   )
+}
+
+test "a balance may be combined along any dimension but time" {
+  stock = Measure { name: "stock", along: ["place", "product"], balance: each(Balance.all) }
+  expect Catalog(dimensions(), [stock], []) succeeds
+
+  added_up = Measure { ..stock, along: ["time", "place"] }
+  expect Catalog(dimensions(), [added_up], []) fails :balance_along_time("stock")
 }
 
 // Stores lie in cities and in districts, and both of those lie in regions.

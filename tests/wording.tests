@@ -83,6 +83,7 @@ test wording {
   :incomplete_group("North", "Oslo") => "Oslo lies in North, but isn't among its members"
   :no_place("s2", "North", "city")   => "s2 lies in North, but can't be in any city that North lists"
   :duplicate_measure("sales")        => "there is already a measure named sales"
+  :balance_along_time("stock")       => "stock is a balance, so it can't be combined along time"
   :duplicate_summary("daily")        => "there is already a summary named daily"
   :unknown_dimension("city")         => "there is no dimension named city"
   :unknown_measure("sale")           => "there is no measure named sale"
