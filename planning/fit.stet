@@ -5,7 +5,7 @@ import time { Date }
 import ./calendar { Grain, Period }
 import ./members { Filter }
 import ./rules
-import ./schema { Request, Schema, Summary }
+import ./schema { Balance, Request, Schema, Summary }
 
 // Why a summary can't answer a request by itself.
 pub type Reason =
@@ -51,8 +51,12 @@ pub type Step =
   // Drop this stored level's column. It's redundant, so no rows become alike.
   | drop(level: Text)
   // Drop this dimension's columns, apart from the requested ones, and merge the rows that are then
-  // alike, by each measure's operation. The dimension may be "time".
+  // alike, by each measure's operation. The dimension may be "time". Blanks are skipped, and the
+  // result is blank if there's nothing else.
   | combine(dimension: Text)
+  // Blank this measure in each row whose stored total doesn't end on a requested total's last day,
+  // or for an opening balance, start on its first.
+  | take_at(measure: Text, balance: Balance)
 
 pub Step is Shown {
   fn text(self) -> Text {
@@ -64,6 +68,7 @@ pub Step is Shown {
       :look_up_period(grain) => "turn the dates into {grain}"
       :drop(level) => "drop {level}"
       :combine(dimension) => "combine along {dimension}"
+      :take_at(measure, balance) => "take {measure} at {balance.name}"
     }
   }
 }

@@ -3,6 +3,7 @@
 part proofs/planner
 
 import time { Date, DayNumber }
+import ./balances
 import ./calendar { Period, ends_total, starts_total }
 import ./cover { Goal, Read }
 import ./fit { Reason, Step }
@@ -221,7 +222,8 @@ fn plan_part(
     filters_lose_and_add_nothing(schema, request, result)
   }
 
-  var steps = fit.steps(schema, summary, request)
+  var steps = balances.steps(schema, summary, request, goal, period)
+  steps.append(fit.steps(schema, summary, request))
   if not calendar.nests_in(goal.grain, summary.grain) { steps.push(:look_up_period(goal.grain)) }
 
   if cover.combines_within(summary, goal, period) { steps.push(:combine(time_dimension)) }

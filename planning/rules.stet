@@ -7,7 +7,7 @@ import ./fit { Reason, Step }
 import ./levels { time_dimension }
 import ./members { Fact, Filter, passes }
 import ./planner { Part, Plan, Rejection }
-import ./schema { Request, Schema, Summary }
+import ./schema { Balance, Request, Schema, Summary }
 
 // The parts are in order, and each begins on the day after the last one ended.
 pub spec fn covers_exactly(parts: [Part], period: Period) -> Bool {
@@ -63,9 +63,18 @@ pub spec fn gives_measures(schema: Schema, request: Request, plan: Plan) -> Bool
 pub spec fn allows(schema: Schema, request: Request, dimension: Text) -> Bool {
   opaque
 
-  every name in request.measures {
-    schema.measures.get(name) is some(measure) and measure.along.has(dimension)
-  }
+  every name in request.measures { lets_rows_combine(schema, name, dimension) }
+}
+
+// Rows that have a balance may be combined along time, since only one day's values are left in
+// them.
+spec fn lets_rows_combine(schema: Schema, name: Text, dimension: Text) -> Bool {
+  schema.measures.get(name) is some(measure)
+    and (measure.along.has(dimension) or (dimension == time_dimension and measure.balance != none))
+}
+
+pub spec fn is_balance(schema: Schema, name: Text, balance: Balance) -> Bool {
+  schema.measures.get(name) is some(measure) and measure.balance == balance
 }
 
 pub spec fn are_allowed(schema: Schema, request: Request, steps: [Step]) -> Bool {
@@ -272,6 +281,7 @@ pub spec fn is_sound(schema: Schema, summary: Summary, request: Request, step: S
       and is_fixed(schema, request, level)
     :combine(dimension) =>
       dimension == time_dimension or is_merged(schema, summary, request, dimension)
+    :take_at(name, balance) => request.measures.has(name) and is_balance(schema, name, balance)
   }
 }
 
@@ -440,8 +450,7 @@ spec fn is_true(schema: Schema, summary: Summary, request: Request, reason: Reas
 }
 
 pub spec fn forbids(schema: Schema, request: Request, name: Text, dimension: Text) -> Bool {
-  request.measures.has(name)
-    and not (schema.measures.get(name) is some(measure) and measure.along.has(dimension))
+  request.measures.has(name) and not lets_rows_combine(schema, name, dimension)
 }
 
 pub spec fn is_goal_of(schema: Schema, request: Request, goal: Goal) -> Bool {

@@ -103,8 +103,13 @@ pub fn Schema.measure(self, name: Str) -> Measure {
   @measures.get(name) else panic("measures are checked as they come in")
 }
 
+pub fn Schema.balance_of(self, measure: Str) -> Balance? { (try @measures.get(measure)).balance }
+
+// Whether rows that have this measure may be combined. A balance doesn't stand in the way along
+// time, since a plan first blanks it for every day but one.
 pub fn Schema.may_combine(self, measure: Str, dimension: Str) -> Bool {
-  @measures.get(measure) is some(known) and known.along.has(dimension)
+  @measures.get(measure) is some(known)
+    and (known.along.has(dimension) or (dimension == time_dimension and known.balance is not none))
 }
 
 pub spec fn Schema.is_as_described(self, dimensions: [Dimension], measures: [Measure]) -> Bool {

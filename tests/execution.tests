@@ -1,18 +1,23 @@
 // Carries plans out on stored rows, and compares the answer with one worked out from the raw facts.
-// A row lists the facts that it totals, so a fact that's lost, misplaced or counted twice shows.
+// A value lists the facts that it totals, so a fact that's lost, misplaced or counted twice shows.
 
-import summaries { Filter, Grain, Measure, NoAnswer, Period, Plan, Request, Step, Summary }
+import summaries {
+  Balance, Filter, Grain, Measure, NoAnswer, Operation, Period, Plan, Request, Step, Summary,
+}
 import time { Date }
+import ./balances
 import ./places { Places }
 import ./shop
-import ./world { Hierarchy, dimension_of, items, period_name }
+import ./world { Hierarchy, declared_measures, dimension_of, items, period_name }
 
 // `columns` has the row's member for each level, and its period under "time". `values` has a
-// number for each requested measure.
-type Row { columns: Map<Text, Text>, first: Date, last: Date, facts: List<Text>, values: List<Int> }
+// value or a blank for each requested measure.
+type Row { columns: Map<Text, Text>, first: Date, last: Date, values: List<Value?> }
+type Value { number: Int, facts: List<Text> }
 
-fn declared_measures(request: Request) -> List<Measure> {
-  request.measures.flat_map(name => shop.measures().filter(it => it.name == name))
+// The day that each total takes its balance from.
+fn balance_days(period: Period, grain: Grain, balance: Balance) -> List<Date> {
+  world.totals(period, grain).map(it => if balance is :opening { it.0 } else { it.1 })
 }
 
 // Totals the raw facts, of which there is one for each day, store and item.
@@ -24,17 +29,22 @@ fn total(
   filters: [Filter],
   measures: [Measure],
 ) -> List<Row> {
+  dates = period.first().through(period.last())
+  counted_days = measures.map(it => {
+    Set.of(if it.balance is some(balance) { balance_days(period, grain, balance) } else { dates })
+  })
+
   var rows = List<Row>()
-  for date in period.first().through(period.last()) {
+  for date in dates {
     for store in 0..known.owners["store"].size {
       for i, item in items {
         if not filters.all(it => it.members.has(member(known, it.level, store, item))) { continue }
         var columns = Map.of(levels, level => (level, member(known, level, store, item)))
         columns["time"] = period_name(grain, date)
-        facts: List<Text> = ["{date} {store} {item}"]
-        values =
-          List.filled(measures.size, 1 + (date.day_number() * 37 + store * 11 + i * 53) % 101)
-        rows.push(Row { columns, first: date, last: date, facts, values })
+        number = 1 + (date.day_number() * 37 + store * 11 + i * 53) % 101
+        value = Value { number, facts: ["{date} {store} {item}"] }
+        values = counted_days.map(it => if it.has(date) { some(value) } else { none })
+        rows.push(Row { columns, first: date, last: date, values })
       }
     }
   }
@@ -67,12 +77,9 @@ fn merge_alike(take rows: List<Row>, measures: [Measure]) -> List<Row> {
     if edit merged.get(key) is some(other) {
       other.first = min(other.first, row.first)
       other.last = max(other.last, row.last)
-      other.facts.extend(row.facts)
       for i, measure in measures {
-        other.values[i] = match measure.operation {
-          :sum => other.values[i] + row.values[i]
-          :min => min(other.values[i], row.values[i])
-          :max => max(other.values[i], row.values[i])
+        if row.values[i] is some(value) {
+          add_value(edit other.values[i], value, measure.operation)
         }
       }
     } else {
@@ -83,8 +90,30 @@ fn merge_alike(take rows: List<Row>, measures: [Measure]) -> List<Row> {
   merged.values()
 }
 
+fn add_value(edit so_far: Value?, value: Value, operation: Operation) {
+  if edit so_far is some(it) {
+    it.facts.extend(value.facts)
+    it.number = match operation {
+      :sum => it.number + value.number
+      :min => min(it.number, value.number)
+      :max => max(it.number, value.number)
+    }
+  } else {
+    so_far = value
+  }
+}
+
 fn take_step(edit rows: List<Row>, known: Places, request: Request, plan: Plan, step: Step) {
   match step {
+    :take_at(name, balance) => {
+      wanted = balance_days(request.period, request.grain, balance)
+      for edit row in rows {
+        if wanted.has(if balance is :opening { row.first } else { row.last }) { continue }
+        for i, measure in plan.measures {
+          if measure.name == name { row.values[i] = none }
+        }
+      }
+    }
     :keep(filter, stored) =>
       rows.retain(row => filter.members.has(look_up(known, row, stored, filter.level)))
     :look_up(level, stored) => {
@@ -97,7 +126,7 @@ fn take_step(edit rows: List<Row>, known: Places, request: Request, plan: Plan, 
       for edit row in rows { _ = row.columns.swap_remove(level) }
     }
     :combine(dimension) => {
-      expect world.allows(request, dimension)
+      expect plan.measures.all(it => world.lets_rows_combine(it, dimension))
       for edit row in rows {
         row.columns.retain((name, _) => {
           name == "time" or request.levels.has(name) or dimension_of(name) != dimension
@@ -114,6 +143,7 @@ fn take_step(edit rows: List<Row>, known: Places, request: Request, plan: Plan, 
 }
 
 fn carry_out(known: Places, plan: Plan, request: Request) -> List<Row> {
+  expect plan.measures == declared_measures(request)
   var answer = List<Row>()
   for it in plan.parts {
     stored = it.summary
@@ -137,7 +167,11 @@ fn carry_out(known: Places, plan: Plan, request: Request) -> List<Row> {
 }
 
 fn contents(rows: [Row]) -> List<Text> {
-  rows.map(row => "{label(row)}: {row.values} from {row.facts.sorted()}").sorted()
+  rows.map(row => "{label(row)}: {row.values.map(it => describe(it)).join("; ")}").sorted()
+}
+
+fn describe(value: Value?) -> Text {
+  if value is some(it) { "{it.number} from {it.facts.sorted().join(", ")}" } else { "blank" }
 }
 
 fn expect_right_totals(known: Places, plan: Plan, request: Request) {
@@ -160,6 +194,65 @@ test "carrying out a plan gives the same totals as the raw facts" {
   }
 
   expect answered > 200 and split > 40
+}
+
+test "carrying out a plan gives each balance's value on just the right day" {
+  set_time_limit(120s)
+  hierarchy = each(Hierarchy.all)
+  var answered = 0, split = 0
+  for seed in 0..3_000 {
+    case = world.with_balances(world.make_case(hierarchy, u64(seed)), u64(seed))
+    plan = case.catalog().plan(case.request) catch NoAnswer(_) { continue }
+    expect_right_totals(case.places, plan, case.request)
+    answered += 1
+    if plan.parts.size > 1 { split += 1 }
+  }
+
+  expect answered > 200 and split > 40
+}
+
+// A stored row with sales of 1, and this stock.
+fn stock_row(region: Str, first: Str, last: Str, stock: Int) -> Row {
+  period = shop.days(first, last)
+  Row {
+    columns: Map<Text, Text>.of_pairs([("region", region), ("time", first)]),
+    first: period.first(),
+    last: period.last(),
+    values: [Value { number: 1, facts: [last] }, Value { number: stock, facts: [last] }],
+  }
+}
+
+test "a region with no row on the last day has its sales, and no closing stock" {
+  request = balances.ask(["sales", "stock"], "2026-01-01", "2026-12-10", :year)
+  plan = balances.catalog().plan(request)
+  var stored: List<List<Row>> = [
+    [
+      stock_row("South", "2026-01-01", "2026-01-31", 20),
+      stock_row("South", "2026-11-01", "2026-11-30", 15),
+      stock_row("North", "2026-11-01", "2026-11-30", 70),
+    ],
+    [
+      stock_row("South", "2026-12-01", "2026-12-01", 12),
+      stock_row("North", "2026-12-10", "2026-12-10", 55),
+      stock_row("South", "2026-12-04", "2026-12-04", 9),
+    ],
+  ]
+
+  for i, it in plan.parts {
+    for step in it.steps {
+      take_step(edit stored[i], places.of_shop(), request, plan, step)
+    }
+  }
+
+  var answer = stored[0] + stored[1]
+  for step in plan.final_steps {
+    take_step(edit answer, places.of_shop(), request, plan, step)
+  }
+
+  expect contents(answer) == [
+    "region=North time=from 2026-01-01: 2 from 2026-11-30, 2026-12-10; 55 from 2026-12-10",
+    "region=South time=from 2026-01-01: 4 from 2026-01-31, 2026-11-30, 2026-12-01, 2026-12-04; blank",
+  ]
 }
 
 test "each grain is made from every grain that nests in it, and from no other" {

@@ -3,7 +3,7 @@
 import summaries { Filter, Grain, NoAnswer, Period, Plan, Reason, Rejection, Request, Summary }
 import time { Date }
 import ./places { Places }
-import ./world { Case, Hierarchy, allows, dimension_of, grain_nests, period_name }
+import ./world { Case, Hierarchy, allows, dimension_of, grain_nests, totals }
 
 fn is_within(known: Places, filters: [Filter], outer: Filter) -> Bool {
   filters.any(inner => if inner.level == "item" or outer.level == "item" {
@@ -70,12 +70,6 @@ fn refusals(request: Request, dimension: Text) -> List<Reason> {
   request.measures
     .filter(measure => not allows(Request { ..request, measures: [measure] }, dimension))
     .map(measure => Reason.cannot_combine(measure, dimension))
-}
-
-// The first and last day of each total.
-fn totals(period: Period, grain: Grain) -> List<(Date, Date)> {
-  dates = period.first().through(period.last())
-  dates.chunks_by(date => period_name(grain, date)).map(run => (run[0], run[run.size - 1]))
 }
 
 // For each day that some reads lead up to, returns their least cost and then their fewest parts.

@@ -51,6 +51,15 @@ pub fn measures() -> List<Measure> {
   ]
 }
 
+// The shop's own stock isn't declared as a balance, and its summaries don't hold these.
+pub fn balances() -> List<Measure> {
+  [
+    Measure { name: "inventory", along: ["place", "product"], balance: :closing },
+    Measure { name: "cash", along: ["place", "product"], balance: :opening },
+    Measure { name: "emptiest shelf", along: ["product"], operation: :min, balance: :closing },
+  ]
+}
+
 pub fn catalog(take stored: List<Summary>) -> Catalog { Catalog(dimensions(), measures(), stored) }
 
 // Has every measure, for all of 2026.

@@ -2,7 +2,7 @@
 // of this calls the package's own rules.
 
 import random
-import summaries { Catalog, Filter, Grain, Period, Request, Summary, Weekday }
+import summaries { Catalog, Filter, Grain, Measure, Period, Request, Summary, Weekday }
 import time { Date }
 import ./places { Places }
 import ./shop
@@ -65,8 +65,24 @@ pub fn period_name(grain: Grain, date: Date) -> Text {
   "from {start}"
 }
 
+// The first and last day of each total.
+pub fn totals(period: Period, grain: Grain) -> List<(Date, Date)> {
+  dates = period.first().through(period.last())
+  dates.chunks_by(date => period_name(grain, date)).map(run => (run[0], run[run.size - 1]))
+}
+
+const all_measures: List<Measure> = shop.measures() + shop.balances()
+
+pub fn declared_measures(request: Request) -> List<Measure> {
+  request.measures.flat_map(name => all_measures.filter(it => it.name == name))
+}
+
 pub fn allows(request: Request, dimension: Str) -> Bool {
-  shop.measures().all(it => not request.measures.has(it.name) or it.along.has(dimension))
+  declared_measures(request).all(it => lets_rows_combine(it, dimension))
+}
+
+pub fn lets_rows_combine(measure: Measure, dimension: Str) -> Bool {
+  measure.along.has(dimension) or (dimension == "time" and measure.balance is not none)
 }
 
 // Where a case's stores are: in the shop's own hierarchy, or in one that's made up for the case.
@@ -75,7 +91,7 @@ pub type Hierarchy = shop | made_up
 pub data Case { places: Places, stored: List<Summary>, request: Request }
 
 pub fn Case.catalog(self) -> Catalog {
-  Catalog([@places.dimension(), shop.dimensions()[1]], shop.measures(), @stored)
+  Catalog([@places.dimension(), shop.dimensions()[1]], all_measures, @stored)
 }
 
 pub fn make_case(hierarchy: Hierarchy, seed: u64) -> Case {
@@ -139,6 +155,22 @@ pub fn make_patchwork(seed: u64) -> Case {
     if rng.below(4) == 0 { patch.grain = make_grain(edit rng) }
     if patch.cost > 3 { patch.measures = [] }
     case.stored.push(patch)
+  }
+
+  case
+}
+
+// Has the case ask for some balances too, which most of its summaries hold.
+pub fn with_balances(take case: Case, seed: u64) -> Case {
+  var rng = random.new(~seed)
+  names = shop.balances().map(it => it.name)
+  case.request.measures.push(names[rng.below(2)])
+  case.request.measures.append(some_of(edit rng, names, 3))
+  rng.shuffle(edit case.request.measures)
+  for edit summary in case.stored {
+    if summary.measures.is_empty() { continue }
+    left_out = some_of(edit rng, names, 16)
+    summary.measures.append(names.filter(name => not left_out.has(name)))
   }
 
   case
