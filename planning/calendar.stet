@@ -140,6 +140,19 @@ pub fn ends_total(period: Period, grain: Grain, day: DayNumber) -> Bool {
   day == period.last_day or (period.first_day <= day < period.last_day and turns(grain, day))
 }
 
+// Returns the days of the total that this day is in, when `period` is divided by `grain`.
+pub fn total_with(period: Period, grain: Grain, day: DayNumber) -> Period {
+  require period.has_day(day)
+
+  // Any other total is at most a year long, but this one could take long to go through.
+  if grain is :whole { return period }
+
+  var first = day, last = day
+  while not starts_total(period, grain, first) { first -= 1 }
+  while not ends_total(period, grain, last) { last += 1 }
+  between(first, last)
+}
+
 // Whether the next day is in a new period.
 fn turns(grain: Grain, day: DayNumber) -> Bool { ordinal(grain, day) != ordinal(grain, day + 1) }
 

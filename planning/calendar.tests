@@ -67,3 +67,12 @@ test "a period that starts and ends in mid-month has a short total at each end" 
   expect "{ends}" == "[2024-01-31, 2024-02-29, 2024-03-10]"
   expect count(:month, period) == 3
 }
+
+test "the total that a day is in stops at the ends of the period" {
+  period = Period.parse("2024-01-15", "2024-03-10")
+  expect "{total_with(period, :month, day("2024-01-31"))}" == "2024-01-15 to 2024-01-31"
+  expect "{total_with(period, :month, day("2024-02-10"))}" == "2024-02-01 to 2024-02-29"
+  expect "{total_with(period, :month, day("2024-03-01"))}" == "2024-03-01 to 2024-03-10"
+  expect "{total_with(period, :day, day("2024-03-01"))}" == "2024-03-01 to 2024-03-01"
+  expect total_with(period, each(Grain.year, Grain.whole), day("2024-02-10")) == period
+}
