@@ -2,6 +2,7 @@
 
 pub module
 
+import ./planning/balances
 import ./planning/calendar
 import ./planning/fit
 import ./planning/invalid
@@ -27,6 +28,7 @@ pub type Summary = schema.Summary
 pub type Request = schema.Request
 pub type Plan = planner.Plan
 pub type Part = planner.Part
+pub type Need = balances.Need
 pub type Step = fit.Step
 pub type Rejection = planner.Rejection
 pub type Reason = fit.Reason

@@ -1,10 +1,27 @@
 // Opening and closing balances, whose total for a period is their value on one of its days.
 
-import time { DayNumber }
-import ./calendar { Grain, Period, ends_total, starts_total }
+import time { Date, DayNumber }
+import ./calendar { Grain, Period, ends_total, ordinal, starts_total }
 import ./cover { Goal }
-import ./fit { Step }
+import ./fit { Reason, Step }
 import ./schema { Balance, Request, Schema, Summary }
+
+// Which days of each requested total are needed. Only balances can do with less than every day.
+pub type Need = every_day | opening | closing | opening_and_closing
+
+pub fn need_of(schema: Schema, request: Request) -> Need {
+  if request.measures.any(name => schema.balance_of(name) is none) { return :every_day }
+  match (has_balance(schema, request, :opening), has_balance(schema, request, :closing)) {
+    (true, true) => :opening_and_closing
+    (true, false) => :opening
+    (false, true) => :closing
+    (false, false) => :every_day
+  }
+}
+
+fn has_balance(schema: Schema, request: Request, balance: Balance) -> Bool {
+  request.measures.any(name => schema.balance_of(name) == balance)
+}
 
 // Whether some total takes its balance from this day, when `period` is divided by `grain`.
 fn is_taken_on(period: Period, grain: Grain, balance: Balance, day: DayNumber) -> Bool {
@@ -14,20 +31,98 @@ fn is_taken_on(period: Period, grain: Grain, balance: Balance, day: DayNumber) -
   }
 }
 
-fn has_balance(schema: Schema, request: Request, balance: Balance) -> Bool {
-  request.measures.any(name => schema.balance_of(name) == balance)
+// Whether a request for balances alone needs this kind of balance for this day.
+fn needs(goal: Goal, balance: Balance, day: DayNumber) -> Bool {
+  (goal.need, balance) is (:opening, :opening) | (:closing, :closing) | (:opening_and_closing, _)
+    and is_taken_on(goal.period, goal.grain, balance, day)
+}
+
+fn is_needed(goal: Goal, day: DayNumber) -> Bool {
+  needs(goal, :opening, day) or needs(goal, :closing, day)
+}
+
+// Whether this balance is needed for this day, and none of the summary's totals has it.
+pub fn misses(summary: Summary, goal: Goal, balance: Balance, day: DayNumber) -> Bool {
+  needs(goal, balance, day) and not is_taken_on(summary.period, summary.grain, balance, day)
+}
+
+// Whether a read that began on `first` has to fetch another of this grain's periods for this day.
+// It only looks back as far as the last needed day, so asking about each day takes linear time.
+pub fn fetches(grain: Grain, goal: Goal, first: DayNumber, day: DayNumber) -> Bool {
+  if not is_needed(goal, day) { return false }
+  for earlier in reverse first..day {
+    if is_needed(goal, earlier) { return ordinal(grain, earlier) != ordinal(grain, day) }
+  }
+
+  true
+}
+
+// How many of a grain's periods have a needed day of this period.
+pub fn count(grain: Grain, goal: Goal, period: Period) -> Int {
+  var found = 0
+  for day in period.first_day..period.last_day + 1 {
+    if fetches(grain, goal, period.first_day, day) { found += 1 }
+  }
+
+  found
+}
+
+// Returns the stored totals that have this period's needed days, none of which may be missed.
+pub fn totals(summary: Summary, goal: Goal, period: Period) -> List<Period> {
+  var found = List<Period>()
+  for day in period.first_day..period.last_day + 1 {
+    if fetches(summary.grain, goal, period.first_day, day) {
+      found.push(calendar.total_with(summary.period, summary.grain, day))
+    }
+  }
+
+  found
+}
+
+// Whether two of these stored totals, which are in order, are read for the same requested one.
+pub fn share_a_total(goal: Goal, stored: [Period]) -> Bool {
+  for i in 1..stored.size {
+    if ordinal(goal.grain, stored[i - 1].last_day) == ordinal(goal.grain, stored[i].first_day) {
+      return true
+    }
+  }
+
+  false
+}
+
+// Returns the reasons why this summary can't give the balances for all of the needed days.
+pub fn obstacles(summary: Summary, goal: Goal) -> List<Reason> {
+  var lacks_days = false, start: DayNumber? = none, end: DayNumber? = none
+  for day in goal.period.first_day..goal.period.last_day + 1 {
+    if not is_needed(goal, day) { continue }
+    if summary.period.has_day(day) {
+      if start is none and misses(summary, goal, :opening, day) { start = day }
+      if end is none and misses(summary, goal, :closing, day) { end = day }
+    } else {
+      lacks_days = true
+    }
+  }
+
+  var reasons = List<Reason>()
+  if lacks_days { reasons.push(:lacks_days(summary.period)) }
+  if start is some(day) { reasons.push(:cannot_start_on(Date.from_day_number(day))) }
+  if end is some(day) { reasons.push(:cannot_end_on(Date.from_day_number(day))) }
+  reasons
 }
 
 // Returns a step for each requested balance that a part would otherwise give for a wrong day.
+// `stored` has the totals that the part reads, unless it reads every day.
 pub fn steps(
   schema: Schema,
   summary: Summary,
   request: Request,
   goal: Goal,
   period: Period,
+  stored: [Period],
 ) -> List<Step> {
   to_blank = Balance.all.filter(balance => {
-    has_balance(schema, request, balance) and reads_a_wrong_day(summary, goal, period, balance)
+    has_balance(schema, request, balance)
+      and reads_a_wrong_day(summary, goal, period, stored, balance)
   })
 
   request.measures.filter_map(name => {
@@ -36,7 +131,20 @@ pub fn steps(
   })
 }
 
-fn reads_a_wrong_day(summary: Summary, goal: Goal, period: Period, balance: Balance) -> Bool {
+fn reads_a_wrong_day(
+  summary: Summary,
+  goal: Goal,
+  period: Period,
+  stored: [Period],
+  balance: Balance,
+) -> Bool {
+  if goal.need is not :every_day {
+    return stored.any(total => {
+      day = if balance is :opening { total.first_day } else { total.last_day }
+      not is_taken_on(goal.period, goal.grain, balance, day)
+    })
+  }
+
   for day in period.first_day..period.last_day + 1 {
     if is_taken_on(summary.period, summary.grain, balance, day)
         and not is_taken_on(goal.period, goal.grain, balance, day) {

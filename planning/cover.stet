@@ -1,4 +1,5 @@
-// Finds the cheapest way to cover a period exactly, with whole stored totals.
+// Finds the cheapest way to cover a period exactly, with whole stored totals. For balances alone,
+// it's covered with runs of whole requested totals.
 //
 // It goes through the days once. For each day it records the cheapest route that covers everything
 // before that day, and for each summary it remembers the best day to have started reading it. The
@@ -7,11 +8,12 @@
 part proofs/cover
 
 import time { DayNumber }
+import ./balances { Need }
 import ./calendar { Grain, Period, ends_total, ordinal, starts_total }
 import ./schema { Summary }
 
 // What a request needs in the time dimension.
-pub data Goal { period: Period, grain: Grain, may_combine: Bool }
+pub data Goal { period: Period, grain: Grain, may_combine: Bool, need: Need = :every_day }
 
 // `source` is an index into the summaries.
 pub data Read { source: Size, period: Period }
@@ -20,10 +22,16 @@ pub data Read { source: Size, period: Period }
 pub data Stuck { day: DayNumber }
 
 // Costs are added up in an i128, where even the largest for every day of the calendar will fit.
-pub fn cost_of(summary: Summary, period: Period) -> i128 {
+pub fn cost_of(summary: Summary, goal: Goal, period: Period) -> i128 {
   claim result == price(summary, period.first_day, period.last_day)
 
-  summary.overhead + i128(summary.cost) * calendar.count(summary.grain, period)
+  count = if goal.need is :every_day {
+    calendar.count(summary.grain, period)
+  } else {
+    balances.count(summary.grain, goal, period)
+  }
+
+  summary.overhead + i128(summary.cost) * count
 }
 
 // Whether a stored total starts on this day and a requested one doesn't, so that the stored total
@@ -48,6 +56,7 @@ pub fn combines_within(summary: Summary, goal: Goal, period: Period) -> Bool {
 
 // Unless totals may be combined, a read that stops inside a requested total leads nowhere.
 fn can_end(summary: Summary, goal: Goal, day: DayNumber) -> Bool {
+  if goal.need is not :every_day { return ends_total(goal.period, goal.grain, day) }
   ends_total(summary.period, summary.grain, day)
     and (goal.may_combine or ends_total(goal.period, goal.grain, day))
 }
@@ -63,7 +72,8 @@ fn Score.beats(self, other: Score) -> Bool {
 type Route { score: Score, source: Size, from: DayNumber }
 
 // A read that has started. Its cost is reckoned back to the grain's period number 0, so that starts
-// on different days can be compared without knowing where the read will end.
+// on different days can be compared without knowing where the read will end. For balances alone,
+// it's simply the cost so far.
 type Start { score: Score, day: DayNumber }
 
 // Returns the reads in order of time. Each summary's grain has to nest in the goal's.
@@ -131,12 +141,20 @@ fn cover_day(
   for source, summary in summaries {
     invariant every i in 0..source { is_unbeaten(summaries[i], goal, routes, day, best) }
 
-    starts[source] = best_start(summary, goal, day, routes, starts[source])
+    starts[source] = if goal.need is :every_day {
+      best_start(summary, goal, day, routes, starts[source])
+    } else {
+      best_start_for_balances(summary, goal, day, routes, starts[source])
+    }
+
     start = starts[source] else continue
     if not can_end(summary, goal, day) { continue }
 
-    cost = start.score.cost + i128(summary.cost) * (ordinal(summary.grain, day) + 1)
-    score = Score { cost, reads: start.score.reads }
+    var score = start.score
+    if goal.need is :every_day {
+      score.cost += i128(summary.cost) * (ordinal(summary.grain, day) + 1)
+    }
+
     if best is some(other) and not score.beats(other.score) { continue }
     best = Route { score, source, from: start.day }
   }
@@ -163,7 +181,36 @@ fn best_start(
   route = routes[day - goal.period.first_day] else return so_far
   cost = route.score.cost + summary.overhead - i128(summary.cost) * ordinal(summary.grain, day)
   score = Score { cost, reads: route.score.reads + 1 }
-  if so_far is some(other) and not score.beats(other.score) { so_far } else { Start { score, day } }
+  better_start(so_far, Start { score, day })
+}
+
+fn best_start_for_balances(
+  summary: Summary,
+  goal: Goal,
+  day: DayNumber,
+  routes: [Route?],
+  so_far: Start?,
+) -> Start? {
+  if balances.misses(summary, goal, :opening, day)
+      or balances.misses(summary, goal, :closing, day) {
+    return none
+  }
+
+  // No stored total serves two requested ones, so from here on an earlier start would pay the same.
+  var best = so_far
+  if routes[day - goal.period.first_day] is some(route)
+      and starts_total(goal.period, goal.grain, day) {
+    score = Score { cost: route.score.cost + summary.overhead, reads: route.score.reads + 1 }
+    best = better_start(so_far, Start { score, day })
+  }
+
+  var start = try best
+  if balances.fetches(summary.grain, goal, start.day, day) { start.score.cost += summary.cost }
+  start
+}
+
+fn better_start(so_far: Start?, start: Start) -> Start {
+  if so_far is some(other) and not start.score.beats(other.score) { other } else { start }
 }
 
 fn trace_back(summaries: [Summary], goal: Goal, routes: [Route?]) -> List<Read> {

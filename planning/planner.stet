@@ -3,7 +3,7 @@
 part proofs/planner
 
 import time { Date, DayNumber }
-import ./balances
+import ./balances { Need }
 import ./calendar { Period, ends_total, starts_total }
 import ./cover { Goal, Read }
 import ./fit { Reason, Step }
@@ -14,7 +14,16 @@ import ./schema { Measure, Request, Schema, Summary }
 
 // Read the summary's rows for this period, and take the steps in order. They leave the rows with
 // just the requested grain and levels.
-pub data Part { summary: Summary, period: Period, steps: List<Step>, cost: i128 }
+pub data Part {
+  summary: Summary,
+  period: Period,
+  need: Need = :every_day,
+  // For balances alone, read just these stored totals instead. They're in order, and may reach
+  // outside the period. This is empty if every day is needed.
+  totals: List<Period> = [],
+  steps: List<Step>,
+  cost: i128,
+}
 
 pub data Plan {
   // In order of time. Together they cover the requested period, and no day twice.
@@ -52,7 +61,7 @@ pub Plan is Shown {
   fn text(self) -> Text {
     var lines = List<Text>()
     for it in @parts {
-      lines.push("read {it.summary.name} for {it.period} (cost {it.cost})")
+      lines.push("read {it.summary.name}{when_read(it.need)} for {it.period} (cost {it.cost})")
       for step in it.steps { lines.push("  {step}") }
     }
 
@@ -61,6 +70,13 @@ pub Plan is Shown {
     for rejection in @rejected { lines.push("{rejection}") }
     lines.join("\n")
   }
+}
+
+table when_read(need: Need) -> Str {
+  :every_day           => ""
+  :opening             => " at opening"
+  :closing             => " at closing"
+  :opening_and_closing => " at opening and closing"
 }
 
 pub Rejection is Shown {
@@ -160,7 +176,8 @@ fn goal_of(schema: Schema, request: Request) -> Goal {
   claim rules.is_goal_of(schema, request, result)
 
   may_combine = request.measures.all(measure => schema.may_combine(measure, time_dimension))
-  Goal { period: request.period, grain: request.grain, may_combine }
+  need = balances.need_of(schema, request)
+  Goal { period: request.period, grain: request.grain, may_combine, need }
 }
 
 // Returns the summaries that could answer the request for some days.
@@ -222,12 +239,25 @@ fn plan_part(
     filters_lose_and_add_nothing(schema, request, result)
   }
 
-  var steps = balances.steps(schema, summary, request, goal, period)
+  totals = if goal.need is :every_day {
+    List<Period>()
+  } else {
+    balances.totals(summary, goal, period)
+  }
+
+  var steps = balances.steps(schema, summary, request, goal, period, totals)
   steps.append(fit.steps(schema, summary, request))
   if not calendar.nests_in(goal.grain, summary.grain) { steps.push(:look_up_period(goal.grain)) }
 
-  if cover.combines_within(summary, goal, period) { steps.push(:combine(time_dimension)) }
-  Part { summary, period, steps: without_repeats(steps), cost: cover.cost_of(summary, period) }
+  combines = if goal.need is :every_day {
+    cover.combines_within(summary, goal, period)
+  } else {
+    balances.share_a_total(goal, totals)
+  }
+
+  if combines { steps.push(:combine(time_dimension)) }
+  cost = cover.cost_of(summary, goal, period)
+  Part { summary, period, need: goal.need, totals, steps: without_repeats(steps), cost }
 }
 
 // The parts' rows have to be combined if some requested total is shared between two parts.
@@ -293,21 +323,21 @@ fn reject_if_cheaper(
     it.summary == summary.name and rules.explains_passed_over(schema, summary, request, parts, it)
   }
 
-  if cover.cost_of(summary, request.period) < cost {
+  if cover.cost_of(summary, goal, request.period) < cost {
     return rejection_of(schema, summary, request, goal)
   }
 
-  at = try parts.find_where(it => undercuts(summary, it))
+  at = try parts.find_where(it => undercuts(summary, goal, it))
   period = parts[at].period
   rejection = rejection_of(schema, summary, Request { ..request, period }, Goal { ..goal, period })
   Rejection { ..rejection, is_for_part: true }
 }
 
-// This is asked of every summary for every part, so it mustn't go through the part's days.
-fn undercuts(summary: Summary, it: Part) -> Bool {
+// This is asked of every summary for every part, so it mustn't go through other parts' days.
+fn undercuts(summary: Summary, goal: Goal, it: Part) -> Bool {
   summary.period.first_day <= it.period.last_day
     and it.period.first_day <= summary.period.last_day
-    and cover.cost_of(summary, it.period) < it.cost
+    and cover.cost_of(summary, goal, it.period) < it.cost
 }
 
 fn reject(schema: Schema, summaries: [Summary], request: Request, goal: Goal) -> List<Rejection> {
@@ -329,7 +359,7 @@ fn rejection_of(schema: Schema, summary: Summary, request: Request, goal: Goal) 
   Rejection {
     summary: summary.name,
     period: goal.period,
-    cost: cover.cost_of(summary, goal.period),
+    cost: cover.cost_of(summary, goal, goal.period),
     reasons: without_repeats(reasons),
   }
 }
@@ -341,6 +371,8 @@ fn time_obstacles(schema: Schema, summary: Summary, request: Request, goal: Goal
   claim result.is_empty()
     == cover.can_read(summary, goal, goal.period.first_day, goal.period.last_day)
   claim rules.are_true(schema, summary, request, result)
+
+  if goal.need is not :every_day { return balances.obstacles(summary, goal) }
 
   held = summary.period
   wanted = goal.period

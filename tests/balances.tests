@@ -69,3 +69,108 @@ test "a part takes each balance once, in the request's order, and only if that b
     "[take cash at opening, turn the dates into quarters]",
   ]
 }
+
+test "a closing balance is read from the totals that end on each last day" {
+  request = ask(["stock"], "2026-01-22", "2026-12-10")
+  plan = catalog().plan(request)
+  expect "{plan}" == """
+    read monthly at closing for 2026-01-22 to 2026-11-30 (cost 22)
+    read daily at closing for 2026-12-01 to 2026-12-10 (cost 40)
+      turn the dates into months
+    total cost 62
+    rejected weekly (cost 12): weeks don't nest in months; none of its totals ends on 2026-01-31
+    """
+  expect plan.parts[0].totals.size == 11
+  expect plan.parts[0].totals[0] == days("2026-01-01", "2026-01-31")
+  expect plan.parts[1].totals == [days("2026-12-10", "2026-12-10")]
+
+  north = Summary { ..daily(), name: "north", cost: 6, filters: [shop.only("region", ["North"])] }
+  expect "{Catalog(shop.dimensions(), measures(), stored() + [north]).plan(request)}" == """
+    {plan}
+    rejected north for 2026-12-01 to 2026-12-10 (cost 6): it only covers region in (North)
+    """
+}
+
+test "an opening balance is read from the totals that start on each first day" {
+  expect "{catalog().plan(ask(["cash"], "2026-01-22", "2026-12-10"))}" == """
+    read daily at opening for 2026-01-22 to 2026-01-31 (cost 40)
+      turn the dates into months
+    read monthly at opening for 2026-02-01 to 2026-11-30 (cost 20)
+    read daily at opening for 2026-12-01 to 2026-12-10 (cost 40)
+      turn the dates into months
+    total cost 100
+    rejected weekly (cost 12): weeks don't nest in months; none of its totals starts on 2026-01-22
+    """
+}
+
+fn quarterly_stock() -> Request {
+  Request { measures: ["stock"], period: shop.year_2026(), grain: :quarter }
+}
+
+test "November's stock doesn't stand in for the last quarter's" {
+  expect "{catalog().plan(quarterly_stock())}" == """
+    read monthly at closing for 2026-01-01 to 2026-09-30 (cost 6)
+      combine along place
+      turn the dates into quarters
+    read daily at closing for 2026-10-01 to 2026-12-31 (cost 40)
+      combine along place
+      turn the dates into quarters
+    total cost 46
+    rejected weekly (cost 4): weeks don't nest in quarters; none of its totals ends on 2026-03-31
+    """
+}
+
+test "a balance is combined only along the dimensions that it names" {
+  var declared = measures()
+  declared[0].along = []
+  rejected = refusal(Catalog(shop.dimensions(), declared, stored()), quarterly_stock()).rejected
+  expect "{rejected[2]}" == "rejected daily (cost 160): stock can't be combined along place"
+}
+
+test "a summary needn't hold the days that aren't needed" {
+  plan = catalog().plan(ask(["stock"], "2025-06-01", "2026-05-31", :whole))
+  expect plan.parts[0].totals == [days("2026-05-25", "2026-05-31")]
+  expect "{plan}" == """
+    read weekly at closing for 2025-06-01 to 2026-05-31 (cost 1)
+      drop the dates
+    total cost 1
+    """
+}
+
+test "a week doesn't answer for a month, even if they end on the same day" {
+  expect "{catalog().plan(ask(["stock"], "2026-05-01", "2026-05-31"))}" == """
+    read monthly at closing for 2026-05-01 to 2026-05-31 (cost 2)
+    total cost 2
+    rejected weekly (cost 1): weeks don't nest in months
+    """
+}
+
+test "a total that gives both an opening and a closing balance is read once" {
+  plan = catalog().plan(ask(["cash", "stock"], "2026-11-01", "2026-12-10"))
+  expect "{plan}" == """
+    read monthly at opening and closing for 2026-11-01 to 2026-11-30 (cost 2)
+    read daily at opening and closing for 2026-12-01 to 2026-12-10 (cost 80)
+      take cash at opening
+      take stock at closing
+      turn the dates into months
+      combine along time
+    total cost 82
+    rejected weekly (cost 3): weeks don't nest in months; none of its totals starts on 2026-11-01; none of its totals ends on 2026-11-30
+    """
+  expect plan.parts.map(it => "{it.totals}")
+    == ["[2026-11-01 to 2026-11-30]", "[2026-12-01 to 2026-12-01, 2026-12-10 to 2026-12-10]"]
+}
+
+test "a refusal is stuck on the first day of the earliest total that no summary can give" {
+  expect "{refusal(catalog(), ask(["stock"], "2026-11-01", "2027-01-15"))}" == """
+    no plan covers the request, and none gets as far as 2027-01-01
+    rejected weekly (cost 3): weeks don't nest in months; it only covers 2026-01-01 to 2026-12-31; none of its totals ends on 2026-11-30
+    rejected monthly (cost 6): it only covers 2026-01-01 to 2026-11-30
+    rejected daily (cost 120): it only covers 2026-01-01 to 2026-12-31
+    """
+}
+
+test "a request with no measures isn't one for balances alone" {
+  plan = catalog().plan(ask([], "2026-12-01", "2026-12-10"))
+  expect plan.cost == 400 and plan.parts[0].need is :every_day and plan.parts[0].totals == []
+}
