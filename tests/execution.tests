@@ -156,7 +156,14 @@ fn carry_out(known: Places, plan: Plan, request: Request) -> List<Row> {
       stored.filters,
       declared_measures(request),
     )
-    rows.retain(row => it.period.first() <= row.first and row.last <= it.period.last())
+    if world.is_for_balances(request) {
+      rows = it.totals.flat_map(listed => {
+        rows.filter(row => row.first == listed.first() and row.last == listed.last())
+      })
+    } else {
+      rows.retain(row => it.period.first() <= row.first and row.last <= it.period.last())
+    }
+
     expect Set.of(it.steps.map(step => "{step}")).size == it.steps.size
     for step in it.steps { take_step(edit rows, known, request, plan, step) }
     answer.append(rows)
@@ -198,10 +205,11 @@ test "carrying out a plan gives the same totals as the raw facts" {
 
 test "carrying out a plan gives each balance's value on just the right day" {
   set_time_limit(120s)
+  are_alone = each(false, true)
   hierarchy = each(Hierarchy.all)
   var answered = 0, split = 0
   for seed in 0..3_000 {
-    case = world.with_balances(world.make_case(hierarchy, u64(seed)), u64(seed))
+    case = world.with_balances(world.make_case(hierarchy, u64(seed)), u64(seed), are_alone)
     plan = case.catalog().plan(case.request) catch NoAnswer(_) { continue }
     expect_right_totals(case.places, plan, case.request)
     answered += 1
@@ -265,6 +273,25 @@ test "each grain is made from every grain that nests in it, and from no other" {
     catalog = shop.catalog([Summary { ..shop.summary("stored", stored, 1), period, filters }])
     for grain in world.every_grain() {
       request = Request { measures: ["sales", "smallest sale"], period, grain, filters }
+      if world.grain_nests(stored, grain) {
+        expect_right_totals(places.of_shop(), catalog.plan(request), request)
+      } else {
+        expect catalog.plan(request) fails NoAnswer { .. }
+      }
+    }
+  }
+}
+
+test "balances for each grain come from every grain that nests in it, and from no other" {
+  set_time_limit(120s)
+  period = shop.days("2027-12-30", "2028-12-02")
+  filters: List<Filter> = [shop.only("store", ["s1"]), shop.only("item", ["tea"])]
+  measures: List<Text> = ["inventory", "cash"]
+  for stored in world.every_grain() {
+    summary = Summary { ..shop.summary("stored", stored, 1), measures, period, filters }
+    catalog = summaries.Catalog(shop.dimensions(), shop.balances(), [summary])
+    for grain in world.every_grain() {
+      request = Request { measures, period, grain, filters }
       if world.grain_nests(stored, grain) {
         expect_right_totals(places.of_shop(), catalog.plan(request), request)
       } else {

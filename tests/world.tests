@@ -77,6 +77,10 @@ pub fn declared_measures(request: Request) -> List<Measure> {
   request.measures.flat_map(name => all_measures.filter(it => it.name == name))
 }
 
+pub fn is_for_balances(request: Request) -> Bool {
+  not request.measures.is_empty() and declared_measures(request).all(it => it.balance is not none)
+}
+
 pub fn allows(request: Request, dimension: Str) -> Bool {
   declared_measures(request).all(it => lets_rows_combine(it, dimension))
 }
@@ -160,8 +164,9 @@ pub fn make_patchwork(seed: u64) -> Case {
   case
 }
 
-// Has the case ask for some balances too, which most of its summaries hold.
-pub fn with_balances(take case: Case, seed: u64) -> Case {
+// Has the case ask for some balances, which most of its summaries hold.
+pub fn with_balances(take case: Case, seed: u64, are_alone: Bool) -> Case {
+  if are_alone { case.request.measures.clear() }
   var rng = random.new(~seed)
   names = shop.balances().map(it => it.name)
   case.request.measures.push(names[rng.below(2)])
