@@ -2,23 +2,18 @@
 // A value lists the facts that it totals, so a fact that's lost, misplaced or counted twice shows.
 
 import summaries {
-  Balance, Filter, Grain, Measure, NoAnswer, Operation, Period, Plan, Request, Step, Summary,
+  Filter, Grain, Measure, NoAnswer, Operation, Period, Plan, Request, Step, Summary,
 }
 import time { Date }
 import ./balances
 import ./places { Places }
 import ./shop
-import ./world { Hierarchy, declared_measures, dimension_of, items, period_name }
+import ./world { Hierarchy, balance_days, declared_measures, dimension_of, items, period_name }
 
 // `columns` has the row's member for each level, and its period under "time". `values` has a
 // value or a blank for each requested measure.
 type Row { columns: Map<Text, Text>, first: Date, last: Date, values: List<Value?> }
 type Value { number: Int, facts: List<Text> }
-
-// The day that each total takes its balance from.
-fn balance_days(period: Period, grain: Grain, balance: Balance) -> List<Date> {
-  world.totals(period, grain).map(it => if balance is :opening { it.0 } else { it.1 })
-}
 
 // Totals the raw facts, of which there is one for each day, store and item.
 fn total(

@@ -1,6 +1,8 @@
 // Compares the planner with a slow version that tries every summary for every run of days.
 
-import summaries { Filter, Grain, NoAnswer, Period, Plan, Reason, Rejection, Request, Summary }
+import summaries {
+  Balance, Filter, Grain, NoAnswer, Part, Period, Plan, Reason, Rejection, Request, Step, Summary,
+}
 import time { Date }
 import ./places { Places }
 import ./world { Case, Hierarchy, allows, dimension_of, grain_nests, totals }
@@ -48,8 +50,34 @@ fn obstacles(known: Places, summary: Summary, request: Request) -> List<Reason> 
   found
 }
 
+// The days that a request for balances alone needs for this kind of balance.
+fn days_for(request: Request, balance: Balance) -> List<Date> {
+  if not world.declared_measures(request).any(it => it.balance == balance) { return [] }
+  world.balance_days(request.period, request.grain, balance)
+}
+
+fn needed_days(request: Request) -> List<Date> {
+  days_for(request, :opening) + days_for(request, :closing)
+}
+
+fn balance_obstacles(summary: Summary, request: Request) -> List<Reason> {
+  rows = totals(summary.period, summary.grain)
+  var found = List<Reason>()
+  if needed_days(request).any(day => day < summary.period.first() or summary.period.last() < day) {
+    found.push(:lacks_days(summary.period))
+  }
+
+  firsts = days_for(request, :opening).filter(day => rows.any(row => row.0 < day <= row.1))
+  lasts = days_for(request, :closing).filter(day => rows.any(row => row.0 <= day < row.1))
+  if firsts.min() is some(day) { found.push(:cannot_start_on(day)) }
+  if lasts.min() is some(day) { found.push(:cannot_end_on(day)) }
+  found
+}
+
 // The reasons why it can't be read for the whole period.
 fn time_obstacles(summary: Summary, request: Request) -> List<Reason> {
+  if world.is_for_balances(request) { return balance_obstacles(summary, request) }
+
   (first, last) = (request.period.first(), request.period.last())
   rows = totals(summary.period, summary.grain)
   var found = List<Reason>()
@@ -72,19 +100,54 @@ fn refusals(request: Request, dimension: Text) -> List<Reason> {
     .map(measure => Reason.cannot_combine(measure, dimension))
 }
 
-// For each day that some reads lead up to, returns their least cost and then their fewest parts.
-fn best_scores(known: Places, stored: [Summary], request: Request) -> Map<Int, (Int, Int)> {
+// The first day, last day and price of each run of stored totals that could be a part.
+fn runs_of_stored(summary: Summary, request: Request) -> List<(Date, Date, Int)> {
   wanted = totals(request.period, request.grain)
+  rows = totals(summary.period, summary.grain)
+  may_combine = allows(request, "time")
   var reads = List<(Date, Date, Int)>()
-  for summary in stored.filter(it => obstacles(known, it, request).is_empty()) {
-    rows = totals(summary.period, summary.grain)
-    for from in 0..rows.size {
-      for to in from..rows.size {
-        if not allows(request, "time") and not wanted.has(rows[to]) { break }
-        reads.push((rows[from].0, rows[to].1, summary.overhead + summary.cost * (to - from + 1)))
-      }
+  for from in 0..rows.size {
+    for to in from..rows.size {
+      if not may_combine and not wanted.has(rows[to]) { break }
+      reads.push((rows[from].0, rows[to].1, summary.overhead + summary.cost * (to - from + 1)))
     }
   }
+
+  reads
+}
+
+// The same for balances alone, where a part is a run of requested totals.
+fn runs_of_requested(summary: Summary, request: Request) -> List<(Date, Date, Int)> {
+  wanted = totals(request.period, request.grain)
+  singles = wanted.map(it => Request { ..request, period: Period.of(it.0, it.1) })
+  can_give = singles.map(it => balance_obstacles(summary, it).is_empty())
+  names = singles.map(it => needed_periods(summary, it))
+  var reads = List<(Date, Date, Int)>()
+  for from in 0..wanted.size {
+    var fetched = Set<Text>()
+    for to in from..wanted.size {
+      if not can_give[to] { break }
+      fetched.add_all(names[to])
+      reads.push((wanted[from].0, wanted[to].1, summary.overhead + summary.cost * fetched.size))
+    }
+  }
+
+  reads
+}
+
+fn needed_periods(summary: Summary, request: Request) -> Set<Text> {
+  Set.of(needed_days(request).map(day => world.period_name(summary.grain, day)))
+}
+
+// For each day that some reads lead up to, returns their least cost and then their fewest parts.
+fn best_scores(known: Places, stored: [Summary], request: Request) -> Map<Int, (Int, Int)> {
+  reads = stored.filter(it => obstacles(known, it, request).is_empty()).flat_map(it => {
+    if world.is_for_balances(request) {
+      runs_of_requested(it, request)
+    } else {
+      runs_of_stored(it, request)
+    }
+  })
 
   var before = Map<Int, (Int, Int)>.of_pairs([(request.period.first().day_number(), (0, 0))])
   for (first, last, price) in reads.sorted_by(it => it.0) {
@@ -98,7 +161,12 @@ fn best_scores(known: Places, stored: [Summary], request: Request) -> Map<Int, (
   before
 }
 
-fn cost_of(summary: Summary, period: Period) -> Int {
+fn cost_of(case: Case, summary: Summary, period: Period) -> Int {
+  if world.is_for_balances(case.request) {
+    needed = needed_periods(summary, Request { ..case.request, period })
+    return summary.overhead + summary.cost * needed.size
+  }
+
   summary.overhead + summary.cost * totals(period, summary.grain).size
 }
 
@@ -106,10 +174,10 @@ fn cost_of(summary: Summary, period: Period) -> Int {
 fn rejections(case: Case, period: Period, rejected: [Summary]) -> List<Text> {
   request = Request { ..case.request, period }
   days = if period == case.request.period { "" } else { " for {period}" }
-  rejected.sorted_by(it => cost_of(it, period)).map(it => {
+  rejected.sorted_by(it => cost_of(case, it, period)).map(it => {
     reasons = obstacles(case.places, it, request) + time_obstacles(it, request)
     expect not reasons.is_empty()
-    heading = "rejected {it.name}{days} (cost {cost_of(it, period)})"
+    heading = "rejected {it.name}{days} (cost {cost_of(case, it, period)})"
     describe(heading, period, Set.of(reasons).keys())
   })
 }
@@ -126,13 +194,13 @@ fn described(rejected: [Rejection]) -> List<Text> {
 fn rejections_in(case: Case, plan: Plan) -> List<Text> {
   whole = case.request.period
   var left = case.stored.filter(it => not plan.parts.any(each => each.summary == it))
-  var found = rejections(case, whole, left.filter(it => cost_of(it, whole) < plan.cost))
-  left.retain(it => cost_of(it, whole) >= plan.cost)
+  var found = rejections(case, whole, left.filter(it => cost_of(case, it, whole) < plan.cost))
+  left.retain(it => cost_of(case, it, whole) >= plan.cost)
   for each in plan.parts {
     dates = each.period.first().through(each.period.last())
     cheaper = left.filter(it => {
       dates.any(date => it.period.first() <= date <= it.period.last())
-        and cost_of(it, each.period) < each.cost
+        and cost_of(case, it, each.period) < each.cost
     })
 
     found.append(rejections(case, each.period, cheaper))
@@ -140,6 +208,32 @@ fn rejections_in(case: Case, plan: Plan) -> List<Text> {
   }
 
   found
+}
+
+fn expect_reads_and_time_steps(request: Request, it: Part) {
+  var rows = totals(it.summary.period, it.summary.grain)
+  if world.is_for_balances(request) {
+    needed = needed_days(Request { ..request, period: it.period })
+    rows.retain(row => needed.any(day => row.0 <= day <= row.1))
+    expect it.totals.map(total => (total.first(), total.last())) == rows
+  } else {
+    rows.retain(row => it.period.first() <= row.0 and row.1 <= it.period.last())
+    expect it.totals == [] and it.need is :every_day
+  }
+
+  var takes = List<Step>()
+  for measure in world.declared_measures(request) {
+    balance = measure.balance else continue
+    kept = days_for(request, balance)
+    if rows.any(row => not kept.has(if balance is :opening { row.0 } else { row.1 })) {
+      takes.push_unique(:take_at(measure.name, balance))
+    }
+  }
+
+  expect it.steps == takes + it.steps.filter(step => step is not :take_at(_, _))
+  expect it.steps.has(:combine("time")) == totals(request.period, request.grain).any(wanted => {
+    rows.count(row => row.0 <= wanted.1 and wanted.0 <= row.1) > 1
+  })
 }
 
 // Returns the case's plan, if it has one.
@@ -153,7 +247,8 @@ fn expect_as_modeled(case: Case) -> Plan? {
   }
 
   expect best == (Int(plan.cost), plan.parts.size)
-  expect plan.parts.all(it => it.cost == cost_of(it.summary, it.period))
+  expect plan.parts.all(it => it.cost == cost_of(case, it.summary, it.period))
+  for it in plan.parts { expect_reads_and_time_steps(case.request, it) }
   expect described(plan.rejected) == rejections_in(case, plan)
   plan
 }
@@ -180,4 +275,30 @@ test "a plan of many parts explains each summary that's cheaper for one of them"
   }
 
   expect for_parts > 500
+}
+
+test "a plan for balances is the cheapest that there is, and explains each cheaper summary" {
+  set_time_limit(120s)
+  hierarchy = each(Hierarchy.all)
+  are_alone = each(false, true)
+  var answered = 0, refused = 0
+  for seed in 0..3_000 {
+    case = world.with_balances(world.make_case(hierarchy, u64(seed)), u64(seed), are_alone)
+    if expect_as_modeled(case) is none { refused += 1 } else { answered += 1 }
+  }
+
+  expect answered > 500 and refused > 500
+}
+
+test "a plan for balances in many parts explains each summary that's cheaper for one of them" {
+  set_time_limit(120s)
+  are_alone = each(false, true)
+  var for_parts = 0
+  for seed in 0..1_000 {
+    case = world.with_balances(world.make_patchwork(u64(seed)), u64(seed), are_alone)
+    plan = expect_as_modeled(case) else continue
+    for_parts += plan.rejected.count(it => it.is_for_part)
+  }
+
+  expect for_parts > 300
 }

@@ -2,7 +2,7 @@
 // of this calls the package's own rules.
 
 import random
-import summaries { Catalog, Filter, Grain, Measure, Period, Request, Summary, Weekday }
+import summaries { Balance, Catalog, Filter, Grain, Measure, Period, Request, Summary, Weekday }
 import time { Date }
 import ./places { Places }
 import ./shop
@@ -69,6 +69,11 @@ pub fn period_name(grain: Grain, date: Date) -> Text {
 pub fn totals(period: Period, grain: Grain) -> List<(Date, Date)> {
   dates = period.first().through(period.last())
   dates.chunks_by(date => period_name(grain, date)).map(run => (run[0], run[run.size - 1]))
+}
+
+// The day that each total takes its balance from.
+pub fn balance_days(period: Period, grain: Grain, balance: Balance) -> List<Date> {
+  totals(period, grain).map(it => if balance is :opening { it.0 } else { it.1 })
 }
 
 const all_measures: List<Measure> = shop.measures() + shop.balances()
