@@ -17,7 +17,7 @@ fn groups(level: Str, parent: Str, count: Size) -> Nesting {
   Nesting { level, parent, groups }
 }
 
-// Has 100,000 stores. Every summary suits every request here, so the search has to try them all.
+// Has 100,000 stores. The search has to try every summary whose grain nests in the request's.
 fn large_catalog(summary_count: Size) -> Catalog {
   place = Dimension {
     name: "place",
@@ -30,7 +30,7 @@ fn large_catalog(summary_count: Size) -> Catalog {
   stored = List.filled_by(summary_count, i => {
     Summary {
       name: "summary {i}",
-      measures: ["sales"],
+      measures: ["sales", "cash", "stock"],
       grain: grains[i % 4],
       levels: ["store"],
       period: all_time,
@@ -39,7 +39,10 @@ fn large_catalog(summary_count: Size) -> Catalog {
     }
   })
 
-  Catalog([place], [Measure { name: "sales", along: ["time", "place"] }], stored)
+  sales = Measure { name: "sales", along: ["time", "place"] }
+  cash = Measure { name: "cash", along: ["place"], balance: :opening }
+  stock = Measure { name: "stock", along: ["place"], balance: :closing }
+  Catalog([place], [sales, cash, stock], stored)
 }
 
 fn time_plan(summary_count: Size, period: Period, expected_cost: Int) {
@@ -53,9 +56,19 @@ fn time_plan(summary_count: Size, period: Period, expected_cost: Int) {
   if plan.cost != expected_cost { panic("the plan costs {plan.cost}, and not {expected_cost}") }
 }
 
+fn time_balances(summary_count: Size, period: Period, grain: Grain, expected_cost: Int) {
+  region = Filter { level: "region", members: ["region 0"] }
+  catalog = large_catalog(summary_count)
+  started = Clock.monotonic()
+  plan = catalog.plan(Request { measures: ["cash", "stock"], period, grain, filters: [region] })
+  Console.print("{summary_count} summaries, balances by {grain}, {period}")
+  Console.print("  the plan took {Clock.monotonic() - started}")
+  if plan.cost != expected_cost { panic("the plan costs {plan.cost}, and not {expected_cost}") }
+}
+
 // Each day has a summary of its own, and so a part. Every other day is dear, and has a rival that
 // lacks the measure and is cheaper for just that part.
-fn time_one_day_parts(day_count: Size) {
+fn time_one_day_parts(day_count: Size, measure: Measure, grain: Grain) {
   century = Period.parse("2000-01-01", "2099-12-31")
   dates = copy century.first().through(century.last())[..day_count]
   var stored = List<Summary>()
@@ -63,7 +76,7 @@ fn time_one_day_parts(day_count: Size) {
     day = Period.of(date, date)
     own = Summary {
       name: "{date}",
-      measures: ["sales"],
+      measures: [measure.name],
       grain: :day,
       period: day,
       cost: i % 2 * 10,
@@ -73,18 +86,18 @@ fn time_one_day_parts(day_count: Size) {
     stored.push(Summary { ..own, name: "rival {date}", measures: [], cost: 6 })
   }
 
-  catalog = Catalog([], [Measure { name: "sales", along: ["time"] }], stored)
-  request = Request { measures: ["sales"], period: Period.of(dates[0], dates[day_count - 1]) }
+  catalog = Catalog([], [measure], stored)
+  period = Period.of(dates[0], dates[day_count - 1])
+  request = Request { measures: [measure.name], period, grain }
   started = Clock.monotonic()
   plan = catalog.plan(request)
-  Console.print("{stored.size} one-day summaries, {request.period}")
+  Console.print("{stored.size} one-day summaries of {measure.name}, {period}")
   Console.print("  the plan took {Clock.monotonic() - started}")
   if plan.parts.size != day_count { panic("the plan has {plan.parts.size} parts") }
 
   dear = plan.parts.filter(it => it.cost > 0)
-  expected = dear.map(
-    it => "rejected rival {it.period.first()} for {it.period} (cost 6): it doesn't hold sales"
-  )
+  reason = "it doesn't hold {measure.name}"
+  expected = dear.map(it => "rejected rival {it.period.first()} for {it.period} (cost 6): {reason}")
   if plan.rejected.map(it => "{it}") != expected { panic("the wrong rivals were rejected") }
 }
 
@@ -93,6 +106,15 @@ fn main() {
   time_plan(20, Period.parse("2026-01-01", "2026-12-31"), 4)
   time_plan(1_000, Period.parse("2017-01-01", "2026-12-31"), 40)
   time_plan(20, Period.parse("0000-01-01", "9999-12-31"), 40_000)
-  time_one_day_parts(4_000)
-  time_one_day_parts(8_000)
+  sales = Measure { name: "sales", along: ["time"] }
+  time_one_day_parts(4_000, sales, :whole)
+  time_one_day_parts(8_000, sales, :whole)
+  time_one_day_parts(8_000, Measure { name: "stock", along: [], balance: :closing }, :day)
+
+  // The best plan reads one stored total for each day or month, and two for each longer period.
+  decade = Period.parse("2017-01-01", "2026-12-31")
+  time_balances(1_000, decade, :day, 3_652)
+  time_balances(1_000, decade, :month, 120)
+  time_balances(1_000, decade, :whole, 2)
+  time_balances(4, Period.parse("0000-01-01", "9999-12-31"), :year, 20_000)
 }
