@@ -50,6 +50,12 @@ pub fn Catalog.new(
     result.summaries == summaries and result.schema.is_as_described(dimensions, measures)
   }
 
+  claim if succeeds {
+    every it in measures {
+      it.balance is none or not it.along.has(levels.time_dimension)
+    }
+  }
+
   schema = Schema(dimensions, measures)
   var names = Set<Text>()
   for summary in summaries {
@@ -64,6 +70,8 @@ pub fn Catalog.new(
 // Returns the cheapest way to answer the request, from one summary or from several that cover
 // separate periods.
 pub fn Catalog.plan(self, request: Request) -> Plan fails Invalid | NoAnswer {
+  spec goal = rules.goal_of(@schema, request)
+
   claim if succeeds { rules.covers_exactly(result.parts, request.period) }
   claim if succeeds {
     every it in result.parts { rules.has_just_the_requested_data(@schema, request, it) }
@@ -75,7 +83,15 @@ pub fn Catalog.plan(self, request: Request) -> Plan fails Invalid | NoAnswer {
   claim if succeeds { rules.combines_only_as_allowed(@schema, request, result) }
   claim if succeeds {
     every it in result.parts {
-      @summaries.has(it.summary) and rules.splits_no_total(it, request)
+      @summaries.has(it.summary) and rules.splits_no_total(it, goal)
+    }
+  }
+
+  claim if succeeds {
+    every it in result.parts {
+      rules.lists_its_totals(goal, it)
+        and rules.takes_just_what_it_has_to(@schema, request, it)
+        and rules.gives_just_the_right_days(@schema, request, it)
     }
   }
 
@@ -86,11 +102,11 @@ pub fn Catalog.plan(self, request: Request) -> Plan fails Invalid | NoAnswer {
     rules.would_answer(@schema, @summaries, request, result.parts)
   }
 
-  claim if succeeds { result.cost == rules.total_price(result.parts) }
+  claim if succeeds { result.cost == rules.total_price(goal, result.parts) }
   claim every other: [Part] {
     if rules.is_valid(@schema, request)
         and rules.would_answer(@schema, @summaries, request, other) {
-      succeeds and result.cost <= rules.total_price(other)
+      succeeds and result.cost <= rules.total_price(goal, other)
     }
   }
 

@@ -1,15 +1,20 @@
 // Opening and closing balances, whose total for a period is their value on one of its days.
 
+part proofs/balances
+
 import time { Date, DayNumber }
 import ./calendar { Grain, Period, ends_total, ordinal, starts_total }
 import ./cover { Goal }
 import ./fit { Reason, Step }
+import ./rules
 import ./schema { Balance, Request, Schema, Summary }
 
 // Which days of each requested total are needed. Only balances can do with less than every day.
 pub type Need = every_day | opening | closing | opening_and_closing
 
 pub fn need_of(schema: Schema, request: Request) -> Need {
+  claim result == rules.need_of(schema, request.measures)
+
   if request.measures.any(name => schema.balance_of(name) is none) { return :every_day }
   match (has_balance(schema, request, :opening), has_balance(schema, request, :closing)) {
     (true, true) => :opening_and_closing
@@ -38,20 +43,38 @@ fn needs(goal: Goal, balance: Balance, day: DayNumber) -> Bool {
 }
 
 fn is_needed(goal: Goal, day: DayNumber) -> Bool {
+  claim result == rules.is_needed(goal, day)
+
   needs(goal, :opening, day) or needs(goal, :closing, day)
 }
 
 // Whether this balance is needed for this day, and none of the summary's totals has it.
 pub fn misses(summary: Summary, goal: Goal, balance: Balance, day: DayNumber) -> Bool {
+  claim result == rules.lacks_balance(summary, goal, balance, day)
+
   needs(goal, balance, day) and not is_taken_on(summary.period, summary.grain, balance, day)
 }
 
 // Whether a read that began on `first` has to fetch another of this grain's periods for this day.
 // It only looks back as far as the last needed day, so asking about each day takes linear time.
 pub fn fetches(grain: Grain, goal: Goal, first: DayNumber, day: DayNumber) -> Bool {
+  claim result == rules.is_first_needed(grain, goal, first, day)
+
   if not is_needed(goal, day) { return false }
   for earlier in reverse first..day {
-    if is_needed(goal, earlier) { return ordinal(grain, earlier) != ordinal(grain, day) }
+    invariant every other: DayNumber {
+      if earlier <= other < day { not rules.is_needed(goal, other) }
+    }
+
+    if not is_needed(goal, earlier) { continue }
+    proof calendar.ordinals_rise(grain, earlier, day)
+    prove every other: DayNumber {
+      if other <= earlier { ordinal(grain, other) <= ordinal(grain, earlier) }
+    } by {
+      calendar.ordinals_rise(grain, other, earlier)
+    }
+
+    return ordinal(grain, earlier) != ordinal(grain, day)
   }
 
   true
@@ -59,20 +82,39 @@ pub fn fetches(grain: Grain, goal: Goal, first: DayNumber, day: DayNumber) -> Bo
 
 // How many of a grain's periods have a needed day of this period.
 pub fn count(grain: Grain, goal: Goal, period: Period) -> Int {
+  claim result == rules.periods_needed(grain, goal, period.first_day, period.last_day + 1)
+
   var found = 0
   for day in period.first_day..period.last_day + 1 {
+    invariant found == rules.periods_needed(grain, goal, period.first_day, day)
+
     if fetches(grain, goal, period.first_day, day) { found += 1 }
   }
 
   found
 }
 
-// Returns the stored totals that have this period's needed days, none of which may be missed.
+// Returns the stored totals that have this period's needed days.
 pub fn totals(summary: Summary, goal: Goal, period: Period) -> List<Period> {
+  proved require rules.can_give(summary, goal, period)
+
+  claim rules.are_needed_totals(summary, goal, period.first_day, period.last_day + 1, result)
+
   var found = List<Period>()
   for day in period.first_day..period.last_day + 1 {
+    invariant rules.are_needed_totals(summary, goal, period.first_day, day, found)
+
+    prove if rules.is_needed(goal, day) { summary.period.has_day(day) }
+    proof is_listed_or_later(summary, goal, period.first_day, day, found)
     if fetches(summary.grain, goal, period.first_day, day) {
-      found.push(calendar.total_with(summary.period, summary.grain, day))
+      total = calendar.total_with(summary.period, summary.grain, day)
+      prove every it in found { it.last_day < total.first_day } by {
+        if total.first_day <= it.last_day {
+          calendar.ordinals_rise(summary.grain, total.first_day, it.last_day)
+        }
+      }
+
+      found.push(total)
     }
   }
 
@@ -81,6 +123,8 @@ pub fn totals(summary: Summary, goal: Goal, period: Period) -> List<Period> {
 
 // Whether two of these stored totals, which are in order, are read for the same requested one.
 pub fn share_a_total(goal: Goal, stored: [Period]) -> Bool {
+  claim result == rules.share_a_period(goal.grain, stored)
+
   for i in 1..stored.size {
     if ordinal(goal.grain, stored[i - 1].last_day) == ordinal(goal.grain, stored[i].first_day) {
       return true
@@ -92,8 +136,18 @@ pub fn share_a_total(goal: Goal, stored: [Period]) -> Bool {
 
 // Returns the reasons why this summary can't give the balances for all of the needed days.
 pub fn obstacles(summary: Summary, goal: Goal) -> List<Reason> {
+  claim result.is_empty() == rules.can_give(summary, goal, goal.period)
+  claim every reason in result { rules.is_true_of_needed_days(summary, goal, reason) }
+
   var lacks_days = false, start: DayNumber? = none, end: DayNumber? = none
   for day in goal.period.first_day..goal.period.last_day + 1 {
+    invariant lacks_days == any earlier: DayNumber {
+      earlier < day and rules.is_needed(goal, earlier) and not summary.period.has_day(earlier)
+    }
+
+    invariant is_first_miss(summary, goal, :opening, day, start)
+    invariant is_first_miss(summary, goal, :closing, day, end)
+
     if not is_needed(goal, day) { continue }
     if summary.period.has_day(day) {
       if start is none and misses(summary, goal, :opening, day) { start = day }
@@ -120,6 +174,19 @@ pub fn steps(
   period: Period,
   stored: [Period],
 ) -> List<Step> {
+  claim every step in result {
+    step is :take_at(_, _) and rules.is_sound(schema, summary, request, step)
+  }
+
+  claim every name: Text {
+    every balance: Balance {
+      result.has(:take_at(name, balance))
+        == (request.measures.has(name)
+          and rules.is_balance(schema, name, balance)
+          and rules.has_to_blank(summary, goal, period, stored, balance))
+    }
+  }
+
   to_blank = Balance.all.filter(balance => {
     has_balance(schema, request, balance)
       and reads_a_wrong_day(summary, goal, period, stored, balance)
@@ -138,6 +205,8 @@ fn reads_a_wrong_day(
   stored: [Period],
   balance: Balance,
 ) -> Bool {
+  claim result == rules.has_to_blank(summary, goal, period, stored, balance)
+
   if goal.need is not :every_day {
     return stored.any(total => {
       day = if balance is :opening { total.first_day } else { total.last_day }

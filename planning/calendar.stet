@@ -144,17 +144,36 @@ pub fn ends_total(period: Period, grain: Grain, day: DayNumber) -> Bool {
 pub fn total_with(period: Period, grain: Grain, day: DayNumber) -> Period {
   require period.has_day(day)
 
+  claim is_total(period, grain, result) and result.has_day(day)
+
   // Any other total is at most a year long, but this one could take long to go through.
   if grain is :whole { return period }
 
   var first = day, last = day
-  while not starts_total(period, grain, first) { first -= 1 }
-  while not ends_total(period, grain, last) { last += 1 }
+  while not starts_total(period, grain, first) {
+    invariant period.first_day <= first <= day and ordinal(grain, first) == ordinal(grain, day)
+
+    first -= 1
+  }
+
+  while not ends_total(period, grain, last) {
+    invariant day <= last <= period.last_day and ordinal(grain, last) == ordinal(grain, day)
+
+    last += 1
+  }
+
   between(first, last)
 }
 
 // Whether the next day is in a new period.
 fn turns(grain: Grain, day: DayNumber) -> Bool { ordinal(grain, day) != ordinal(grain, day + 1) }
+
+// These days are exactly one total, when `period` is divided by `grain`.
+pub spec fn is_total(period: Period, grain: Grain, days: Period) -> Bool {
+  starts_total(period, grain, days.first_day)
+    and ends_total(period, grain, days.last_day)
+    and ordinal(grain, days.first_day) == ordinal(grain, days.last_day)
+}
 
 pub spec fn is_weekly(grain: Grain) -> Bool { grain is :week | :week_from(_) }
 
@@ -167,4 +186,13 @@ pub proof fn nesting_never_straddles(fine: Grain, coarse: Grain, a: DayNumber, b
   require nests_in(fine, coarse), ordinal(fine, a) == ordinal(fine, b)
 
   claim ordinal(coarse, a) == ordinal(coarse, b)
+}
+
+// A period that has ended never comes back.
+pub proof fn ordinals_rise(grain: Grain, a: DayNumber, b: DayNumber) {
+  require a <= b
+
+  claim ordinal(grain, a) <= ordinal(grain, b)
+
+  prove month_number(a) <= month_number(b)
 }

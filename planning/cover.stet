@@ -10,6 +10,7 @@ part proofs/cover
 import time { DayNumber }
 import ./balances { Need }
 import ./calendar { Grain, Period, ends_total, ordinal, starts_total }
+import ./rules
 import ./schema { Summary }
 
 // What a request needs in the time dimension.
@@ -23,7 +24,7 @@ pub data Stuck { day: DayNumber }
 
 // Costs are added up in an i128, where even the largest for every day of the calendar will fit.
 pub fn cost_of(summary: Summary, goal: Goal, period: Period) -> i128 {
-  claim result == price(summary, period.first_day, period.last_day)
+  claim result == price(summary, goal, period.first_day, period.last_day)
 
   count = if goal.need is :every_day {
     calendar.count(summary.grain, period)
@@ -76,12 +77,14 @@ type Route { score: Score, source: Size, from: DayNumber }
 // it's simply the cost so far.
 type Start { score: Score, day: DayNumber }
 
-// Returns the reads in order of time. Each summary's grain has to nest in the goal's.
+// Returns the reads in order of time.
 pub fn cheapest(summaries: [Summary], goal: Goal) -> List<Read> fails Stuck {
+  proved require every it in summaries { calendar.nests_in(it.grain, goal.grain) }
+
   claim if succeeds { is_cover(summaries, goal, result) }
   claim every other: [Read] {
     if is_cover(summaries, goal, other) {
-      succeeds and total_price(summaries, result) <= total_price(summaries, other)
+      succeeds and total_price(summaries, goal, result) <= total_price(summaries, goal, other)
     }
   }
 
@@ -104,7 +107,8 @@ pub fn cheapest(summaries: [Summary], goal: Goal) -> List<Read> fails Stuck {
 
   prove every other: [Read] {
     if is_cover(summaries, goal, other) {
-      routes[routes.size - 1] is some(route) and route.score.cost <= total_price(summaries, other)
+      routes[routes.size - 1] is some(route)
+        and route.score.cost <= total_price(summaries, goal, other)
     }
   } by {
     no_reads_beat_routes(summaries, goal, routes, other)
@@ -124,6 +128,7 @@ fn cover_day(
   edit starts: List<Start?>,
 ) -> Route? {
   proved require goal.period.has_day(day) and routes.size == day - goal.period.first_day + 1
+  proved require every it in summaries { calendar.nests_in(it.grain, goal.grain) }
   proved require starts.size == summaries.size
   proved require every i in 0..summaries.size {
     is_best_start(summaries[i], goal, routes, day, starts[i])
@@ -170,6 +175,7 @@ fn best_start(
   routes: [Route?],
   so_far: Start?,
 ) -> Start? {
+  proved require goal.need is :every_day
   proved require goal.period.has_day(day) and routes.size == day - goal.period.first_day + 1
   proved require is_best_start(summary, goal, routes, day, so_far)
 
@@ -191,12 +197,19 @@ fn best_start_for_balances(
   routes: [Route?],
   so_far: Start?,
 ) -> Start? {
+  proved require goal.need is not :every_day and calendar.nests_in(summary.grain, goal.grain)
+  proved require goal.period.has_day(day) and routes.size == day - goal.period.first_day + 1
+  proved require is_best_start(summary, goal, routes, day, so_far)
+
+  claim is_best_start(summary, goal, routes, day + 1, result)
+
   if balances.misses(summary, goal, :opening, day)
       or balances.misses(summary, goal, :closing, day) {
     return none
   }
 
   // No stored total serves two requested ones, so from here on an earlier start would pay the same.
+  proof every_start_pays_the_same(summary, goal, routes, day)
   var best = so_far
   if routes[day - goal.period.first_day] is some(route)
       and starts_total(goal.period, goal.grain, day) {
@@ -219,7 +232,7 @@ fn trace_back(summaries: [Summary], goal: Goal, routes: [Route?]) -> List<Read> 
 
   claim is_cover(summaries, goal, result)
   claim routes[routes.size - 1] is some(whole)
-    and total_price(summaries, result) == whole.score.cost
+    and total_price(summaries, goal, result) == whole.score.cost
 
   first_day = goal.period.first_day
   var reads = List<Read>(), end = goal.period.last_day + 1
@@ -236,7 +249,7 @@ fn trace_back(summaries: [Summary], goal: Goal, routes: [Route?]) -> List<Read> 
         and reads[reads.size - 1].period.first_day == end
     }
 
-    invariant total_price(summaries, reads) + cost_at(routes, end - first_day)
+    invariant total_price(summaries, goal, reads) + cost_at(routes, end - first_day)
       == cost_at(routes, routes.size - 1)
 
     route = routes[end - first_day] else panic("a read starts where a route ends")
@@ -270,26 +283,37 @@ spec fn are_readable(summaries: [Summary], goal: Goal, reads: [Read]) -> Bool {
   }
 }
 
-// These days are whole totals of the summary, and need no combining unless that's allowed.
+// These days are whole totals of the summary, and need no combining unless that's allowed. For
+// balances alone, they're whole requested totals, whose balances the summary has.
 pub spec fn can_read(summary: Summary, goal: Goal, first: DayNumber, last: DayNumber) -> Bool {
   can_read_until(summary, goal, first, last + 1) and can_end(summary, goal, last)
 }
 
 spec fn can_read_until(summary: Summary, goal: Goal, first: DayNumber, end: Int) -> Bool {
+  if goal.need is not :every_day {
+    return starts_total(goal.period, goal.grain, first)
+      and rules.has_balances(summary, goal, first, end)
+  }
+
   starts_total(summary.period, summary.grain, first)
     and (goal.may_combine or every day: DayNumber {
       if first <= day < end { not needs_combining(summary, goal, day) }
     })
 }
 
-pub spec fn price(summary: Summary, first: DayNumber, last: DayNumber) -> Int {
+pub spec fn price(summary: Summary, goal: Goal, first: DayNumber, last: DayNumber) -> Int {
+  if goal.need is not :every_day {
+    return summary.overhead
+      + summary.cost * rules.periods_needed(summary.grain, goal, first, last + 1)
+  }
+
   summary.overhead
     + summary.cost * (ordinal(summary.grain, last) - ordinal(summary.grain, first) + 1)
 }
 
-pub spec fn total_price(summaries: [Summary], reads: [Read]) -> Int {
+pub spec fn total_price(summaries: [Summary], goal: Goal, reads: [Read]) -> Int {
   reads.sum(it => if it.source < summaries.size {
-    price(summaries[it.source], it.period.first_day, it.period.last_day)
+    price(summaries[it.source], goal, it.period.first_day, it.period.last_day)
   } else {
     0
   })

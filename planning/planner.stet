@@ -10,7 +10,7 @@ import ./fit { Reason, Step }
 import ./levels { time_dimension }
 import ./members { Fact, Filter, passes }
 import ./rules
-import ./schema { Measure, Request, Schema, Summary }
+import ./schema { Balance, Measure, Request, Schema, Summary }
 
 // Read the summary's rows for this period, and take the steps in order. They leave the rows with
 // just the requested grain and levels.
@@ -96,6 +96,8 @@ pub NoAnswer is Shown {
 
 // The request's names have to have been checked.
 pub fn plan(schema: Schema, summaries: [Summary], request: Request) -> Plan fails NoAnswer {
+  spec wanted = rules.goal_of(schema, request)
+
   claim if succeeds { rules.covers_exactly(result.parts, request.period) }
   claim if succeeds {
     every it in result.parts { rules.has_just_the_requested_data(schema, request, it) }
@@ -107,15 +109,19 @@ pub fn plan(schema: Schema, summaries: [Summary], request: Request) -> Plan fail
   claim if succeeds { rules.combines_only_as_allowed(schema, request, result) }
   claim if succeeds {
     every it in result.parts {
-      summaries.has(it.summary) and rules.splits_no_total(it, request)
+      summaries.has(it.summary) and rules.splits_no_total(it, wanted)
     }
   }
 
-  claim if succeeds { result.cost == rules.total_price(result.parts) }
+  claim if succeeds {
+    every it in result.parts { reads_balances_rightly(schema, request, it) }
+  }
+
+  claim if succeeds { result.cost == rules.total_price(wanted, result.parts) }
   claim if succeeds { rules.would_answer(schema, summaries, request, result.parts) }
   claim every other: [Part] {
     if rules.would_answer(schema, summaries, request, other) {
-      succeeds and result.cost <= rules.total_price(other)
+      succeeds and result.cost <= rules.total_price(wanted, other)
     }
   }
 
@@ -136,7 +142,8 @@ pub fn plan(schema: Schema, summaries: [Summary], request: Request) -> Plan fail
   prove every other: [Part] {
     if rules.would_answer(schema, summaries, request, other) {
       cover.is_cover(usable, goal, as_reads(usable, other))
-        and cover.total_price(usable, as_reads(usable, other)) == rules.total_price(other)
+        and cover.total_price(usable, goal, as_reads(usable, other))
+          == rules.total_price(goal, other)
     }
   } by {
     every_answer_is_searched(schema, usable, request, goal, other)
@@ -145,8 +152,8 @@ pub fn plan(schema: Schema, summaries: [Summary], request: Request) -> Plan fail
   prove every summary in summaries {
     if can_answer_alone(schema, summary, request, goal) {
       cover.is_cover(usable, goal, read_alone(usable, summary, goal))
-        and cover.total_price(usable, read_alone(usable, summary, goal))
-          == rules.price_alone(summary, request)
+        and cover.total_price(usable, goal, read_alone(usable, summary, goal))
+          == rules.price_alone(summary, goal)
     }
   }
 
@@ -200,21 +207,26 @@ fn plan_parts(
   proved require every summary in usable { rules.suits(schema, summary, request) }
 
   claim rules.covers_exactly(result, request.period)
-  claim every it in result {
-    usable.has(it.summary) and rules.splits_no_total(it, request)
-  }
+  claim every it in result { usable.has(it.summary) and rules.splits_no_total(it, goal) }
 
   claim every it in result { rules.has_just_the_requested_data(schema, request, it) }
   claim every it in result { rules.part_has_right_steps(schema, request, it) }
+  claim every it in result { reads_balances_rightly(schema, request, it) }
   claim rules.repeats_no_step(result)
   claim every it in result { rules.part_combines_only_as_allowed(schema, request, it) }
   claim every it in result {
-    it.cost == cover.price(it.summary, it.period.first_day, it.period.last_day)
+    it.cost == cover.price(it.summary, goal, it.period.first_day, it.period.last_day)
   }
 
   claim goal.may_combine
     or every it in result { starts_total(goal.period, goal.grain, it.period.first_day) }
-  claim rules.total_price(result) == cover.total_price(usable, reads)
+  claim rules.total_price(goal, result) == cover.total_price(usable, goal, reads)
+
+  prove every at, it in reads {
+    goal.period.has_day(it.period.first_day) and goal.period.has_day(it.period.last_day)
+  } by {
+    cover.reads_lie_inside(usable, goal, reads, at)
+  }
 
   reads.map(it => plan_part(schema, usable[it.source], request, goal, it.period))
 }
@@ -228,13 +240,20 @@ fn plan_part(
 ) -> Part {
   proved require rules.is_goal_of(schema, request, goal)
   proved require rules.suits(schema, summary, request)
+  proved require goal.period.has_day(period.first_day) and goal.period.has_day(period.last_day)
   proved require cover.can_read(summary, goal, period.first_day, period.last_day)
 
   claim result.summary == summary and result.period == period
-  claim result.cost == cover.price(summary, period.first_day, period.last_day)
+  claim result.cost == cover.price(summary, goal, period.first_day, period.last_day)
   claim rules.part_combines_only_as_allowed(schema, request, result)
   claim rules.part_has_right_steps(schema, request, result)
   claim result.steps.all_distinct(step => step)
+  claim rules.lists_its_totals(goal, result)
+  claim rules.takes_just_what_it_has_to(schema, request, result)
+  claim rules.gives_just_the_right_days(schema, request, result) by {
+    only_the_right_days_are_left(schema, request, goal, result)
+  }
+
   claim rules.has_just_the_requested_data(schema, request, result) by {
     filters_lose_and_add_nothing(schema, request, result)
   }
@@ -275,9 +294,9 @@ fn reject_cheaper(
   parts: [Part],
   cost: i128,
 ) -> List<Rejection> {
-  proved require rules.is_goal_of(schema, request, goal) and cost == rules.total_price(parts)
+  proved require rules.is_goal_of(schema, request, goal) and cost == rules.total_price(goal, parts)
   proved require every it in parts {
-    it.cost == cover.price(it.summary, it.period.first_day, it.period.last_day)
+    it.cost == cover.price(it.summary, goal, it.period.first_day, it.period.last_day)
   }
 
   proved require every summary in summaries {
@@ -310,15 +329,15 @@ fn reject_if_cheaper(
   parts: [Part],
   cost: i128,
 ) -> Rejection? {
-  proved require rules.is_goal_of(schema, request, goal) and cost == rules.total_price(parts)
+  proved require rules.is_goal_of(schema, request, goal) and cost == rules.total_price(goal, parts)
   proved require every it in parts {
-    it.cost == cover.price(it.summary, it.period.first_day, it.period.last_day)
+    it.cost == cover.price(it.summary, goal, it.period.first_day, it.period.last_day)
   }
 
   proved require not rules.is_used(summary, parts)
   proved require cannot_do_better(schema, summary, request, goal, parts)
 
-  claim (result is not none) == rules.is_passed_over(summary, request, parts)
+  claim (result is not none) == rules.is_passed_over(summary, goal, parts)
   claim if result is some(it) {
     it.summary == summary.name and rules.explains_passed_over(schema, summary, request, parts, it)
   }

@@ -1,7 +1,10 @@
 // What a plan promises, in the terms that the claims on planning use. None of this is ever run.
 
+part balance_rules
+
 import time { DayNumber }
-import ./calendar { Period, ends_total, ordinal, starts_total }
+import ./balances { Need }
+import ./calendar { Grain, Period, ends_total, ordinal, starts_total }
 import ./cover { Goal }
 import ./fit { Reason, Step }
 import ./levels { time_dimension }
@@ -46,12 +49,19 @@ proof fn chain_reads_each_day_once(parts: [Part], day: DayNumber) {
 }
 
 // The part reads whole totals that its summary holds, each of which lies in one requested total.
-pub spec fn splits_no_total(it: Part, request: Request) -> Bool {
+// For balances alone, it's just a stored total's first or last day that has to lie in one.
+pub spec fn splits_no_total(it: Part, goal: Goal) -> Bool {
   stored = it.summary
-  starts_total(stored.period, stored.grain, it.period.first_day)
-    and ends_total(stored.period, stored.grain, it.period.last_day)
-    and calendar.nests_in(stored.grain, request.grain)
-    and not (calendar.is_weekly(stored.grain) and calendar.is_made_of_months(request.grain))
+  lines_up = if goal.need is :every_day {
+    starts_total(stored.period, stored.grain, it.period.first_day)
+      and ends_total(stored.period, stored.grain, it.period.last_day)
+  } else {
+    can_give(stored, goal, it.period)
+  }
+
+  lines_up
+    and calendar.nests_in(stored.grain, goal.grain)
+    and not (calendar.is_weekly(stored.grain) and calendar.is_made_of_months(goal.grain))
 }
 
 // The plan has the requested measures, in order, just as they were declared.
@@ -71,10 +81,6 @@ pub spec fn allows(schema: Schema, request: Request, dimension: Text) -> Bool {
 spec fn lets_rows_combine(schema: Schema, name: Text, dimension: Text) -> Bool {
   schema.measures.get(name) is some(measure)
     and (measure.along.has(dimension) or (dimension == time_dimension and measure.balance != none))
-}
-
-pub spec fn is_balance(schema: Schema, name: Text, balance: Balance) -> Bool {
-  schema.measures.get(name) is some(measure) and measure.balance == balance
 }
 
 pub spec fn are_allowed(schema: Schema, request: Request, steps: [Step]) -> Bool {
@@ -199,7 +205,7 @@ pub spec fn would_answer(
   covers_exactly(parts, request.period) and every it in parts {
     summaries.has(it.summary)
       and suits(schema, it.summary, request)
-      and splits_no_total(it, request)
+      and splits_no_total(it, goal_of(schema, request))
       and (allows(schema, request, time_dimension) or needs_no_time_combined(it, request))
   }
 }
@@ -268,7 +274,15 @@ pub spec fn part_has_right_steps(schema: Schema, request: Request, it: Part) -> 
     and reaches_levels(schema, it.summary, request, it.steps)
     and (it.steps.has(:look_up_period(request.grain))
       or calendar.nests_in(request.grain, it.summary.grain))
-    and (it.steps.has(:combine(time_dimension)) or not spans_totals(it.summary, request, it.period))
+    and (it.steps.has(:combine(time_dimension)) or not reads_several_for_one(request, it))
+}
+
+spec fn reads_several_for_one(request: Request, it: Part) -> Bool {
+  if it.need is :every_day {
+    spans_totals(it.summary, request, it.period)
+  } else {
+    share_a_period(request.grain, it.totals)
+  }
 }
 
 pub spec fn is_sound(schema: Schema, summary: Summary, request: Request, step: Step) -> Bool {
@@ -322,16 +336,16 @@ pub spec fn is_used(summary: Summary, parts: [Part]) -> Bool {
   any it in parts { it.summary.name == summary.name }
 }
 
-pub spec fn price_alone(summary: Summary, request: Request) -> Int {
-  cover.price(summary, request.period.first_day, request.period.last_day)
+pub spec fn price_alone(summary: Summary, goal: Goal) -> Int {
+  cover.price(summary, goal, goal.period.first_day, goal.period.last_day)
 }
 
 // The summary holds a day of the part, and would cost less if it could be read for all of them.
-pub spec fn undercuts(summary: Summary, it: Part) -> Bool {
+pub spec fn undercuts(summary: Summary, goal: Goal, it: Part) -> Bool {
   max(summary.period.first_day, it.period.first_day)
       <= min(summary.period.last_day, it.period.last_day)
-    and cover.price(summary, it.period.first_day, it.period.last_day)
-      < cover.price(it.summary, it.period.first_day, it.period.last_day)
+    and cover.price(summary, goal, it.period.first_day, it.period.last_day)
+      < cover.price(it.summary, goal, it.period.first_day, it.period.last_day)
 }
 
 // Each unused summary that's cheaper for the whole period or for a part is rejected, and no other
@@ -346,7 +360,7 @@ pub spec fn explains_cheaper(
   opaque
 
   (every summary in summaries {
-    if is_passed_over(summary, request, parts) {
+    if is_passed_over(summary, goal_of(schema, request), parts) {
       any it in rejected { it.summary == summary.name }
     }
   })
@@ -355,10 +369,10 @@ pub spec fn explains_cheaper(
     }
 }
 
-pub spec fn is_passed_over(summary: Summary, request: Request, parts: [Part]) -> Bool {
+pub spec fn is_passed_over(summary: Summary, goal: Goal, parts: [Part]) -> Bool {
   not is_used(summary, parts)
-    and (price_alone(summary, request) < total_price(parts)
-      or any it in parts { undercuts(summary, it) })
+    and (price_alone(summary, goal) < total_price(goal, parts)
+      or any it in parts { undercuts(summary, goal, it) })
 }
 
 pub spec fn explains_passed_over(
@@ -368,8 +382,9 @@ pub spec fn explains_passed_over(
   parts: [Part],
   it: Rejection,
 ) -> Bool {
+  goal = goal_of(schema, request)
   not is_used(summary, parts)
-    and if price_alone(summary, request) < total_price(parts) {
+    and if price_alone(summary, goal) < total_price(goal, parts) {
       not it.is_for_part and explains(schema, summary, request, it)
     } else {
       it.is_for_part and explains_for_part(schema, summary, request, parts, it)
@@ -384,9 +399,10 @@ pub spec fn explains_for_part(
   parts: [Part],
   it: Rejection,
 ) -> Bool {
+  goal = goal_of(schema, request)
   any i in 0..parts.size {
-    undercuts(summary, parts[i])
-      and (every earlier in 0..i { not undercuts(summary, parts[earlier]) })
+    undercuts(summary, goal, parts[i])
+      and (every earlier in 0..i { not undercuts(summary, goal, parts[earlier]) })
       and explains(schema, summary, Request { ..request, period: parts[i].period }, it)
   }
 }
@@ -410,7 +426,7 @@ pub spec fn explains(schema: Schema, summary: Summary, request: Request, it: Rej
 
   it.summary == summary.name
     and it.period == request.period
-    and it.cost == price_alone(summary, request)
+    and it.cost == price_alone(summary, goal_of(schema, request))
     and it.reasons.size > 0
     and it.reasons.all_distinct(reason => reason)
     and are_true(schema, summary, request, it.reasons)
@@ -427,6 +443,7 @@ pub spec fn are_true(
 
 spec fn is_true(schema: Schema, summary: Summary, request: Request, reason: Reason) -> Bool {
   wanted = request.period
+  goal = goal_of(schema, request)
   match reason {
     :lacks_measure(name) => request.measures.has(name) and not summary.measures.has(name)
     :lacks_level(level) => request.levels.has(level) and not can_tell(schema, summary, level)
@@ -440,6 +457,8 @@ spec fn is_true(schema: Schema, summary: Summary, request: Request, reason: Reas
     :cannot_combine(name, dimension) => forbids(schema, request, name, dimension)
       and (is_merged(schema, summary, request, dimension)
         or (dimension == time_dimension and spans_totals(summary, request, wanted)))
+    :lacks_days(_) | :cannot_start_on(_) | :cannot_end_on(_) if goal.need is not :every_day =>
+      is_true_of_needed_days(summary, goal, reason)
     :lacks_days(held) => held == summary.period
       and (wanted.first_day < held.first_day or held.last_day < wanted.last_day)
     :cannot_start_on(date) =>
@@ -453,12 +472,19 @@ pub spec fn forbids(schema: Schema, request: Request, name: Text, dimension: Tex
   request.measures.has(name) and not lets_rows_combine(schema, name, dimension)
 }
 
-pub spec fn is_goal_of(schema: Schema, request: Request, goal: Goal) -> Bool {
-  goal.period == request.period
-    and goal.grain == request.grain
-    and goal.may_combine == allows(schema, request, time_dimension)
+pub spec fn goal_of(schema: Schema, request: Request) -> Goal {
+  Goal {
+    period: request.period,
+    grain: request.grain,
+    may_combine: allows(schema, request, time_dimension),
+    need: need_of(schema, request.measures),
+  }
 }
 
-pub spec fn total_price(parts: [Part]) -> Int {
-  parts.sum(it => cover.price(it.summary, it.period.first_day, it.period.last_day))
+pub spec fn is_goal_of(schema: Schema, request: Request, goal: Goal) -> Bool {
+  goal == goal_of(schema, request)
+}
+
+pub spec fn total_price(goal: Goal, parts: [Part]) -> Int {
+  parts.sum(it => cover.price(it.summary, goal, it.period.first_day, it.period.last_day))
 }

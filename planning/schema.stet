@@ -61,6 +61,9 @@ pub type Schema {
 
 pub fn Schema.new(dimensions: [Dimension], measures: [Measure]) -> Schema fails Invalid {
   claim if succeeds { result.is_as_described(dimensions, measures) }
+  claim if succeeds {
+    every it in measures { it.balance is none or not it.along.has(time_dimension) }
+  }
 
   levels = Levels(dimensions)
   members = Members(dimensions, levels)

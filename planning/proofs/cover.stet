@@ -28,7 +28,8 @@ spec fn is_real(
     and is_reached(goal, routes, route.from)
     and can_read(summaries[route.source], goal, route.from, last)
     and route.score.cost
-      == cost_before(goal, routes, route.from) + price(summaries[route.source], route.from, last)
+      == cost_before(goal, routes, route.from)
+        + price(summaries[route.source], goal, route.from, last)
 }
 
 spec fn are_real(summaries: [Summary], goal: Goal, routes: [Route?]) -> Bool {
@@ -51,7 +52,7 @@ spec fn is_unbeaten(
   every first: DayNumber {
     if first <= last and is_reached(goal, routes, first) and can_read(summary, goal, first, last) {
       best is some(route)
-        and route.score.cost <= cost_before(goal, routes, first) + price(summary, first, last)
+        and route.score.cost <= cost_before(goal, routes, first) + price(summary, goal, first, last)
     }
   }
 }
@@ -75,8 +76,36 @@ spec fn can_start(
   first < end and is_reached(goal, routes, first) and can_read_until(summary, goal, first, end)
 }
 
-spec fn start_cost(summary: Summary, goal: Goal, routes: [Route?], first: DayNumber) -> Int {
-  cost_before(goal, routes, first) + summary.overhead - summary.cost * ordinal(summary.grain, first)
+spec fn start_cost(
+  summary: Summary,
+  goal: Goal,
+  routes: [Route?],
+  first: DayNumber,
+  end: Int,
+) -> Int {
+  paid = cost_before(goal, routes, first) + summary.overhead
+  if goal.need is :every_day {
+    paid - summary.cost * ordinal(summary.grain, first)
+  } else {
+    paid + summary.cost * rules.periods_needed(summary.grain, goal, first, end)
+  }
+}
+
+// For balances alone, what a day adds to a read doesn't depend on where the read started.
+proof fn every_start_pays_the_same(summary: Summary, goal: Goal, routes: [Route?], day: DayNumber) {
+  require goal.need is not :every_day and calendar.nests_in(summary.grain, goal.grain)
+
+  spec pays = rules.is_first_needed(summary.grain, goal, goal.period.first_day, day)
+
+  claim every first: DayNumber {
+    if first <= day and starts_total(goal.period, goal.grain, first) {
+      rules.is_first_needed(summary.grain, goal, first, day) == pays
+        and start_cost(summary, goal, routes, first, day + 1)
+          == start_cost(summary, goal, routes, first, day) + if pays { summary.cost } else { 0 }
+    }
+  } by {
+    balances.earlier_totals_are_apart(summary.grain, goal, first, day)
+  }
 }
 
 // Of the reads of this summary that can go on until `end`, this is the one that started best.
@@ -89,13 +118,13 @@ spec fn is_best_start(
 ) -> Bool {
   (if best is some(start) {
     can_start(summary, goal, routes, start.day, end)
-      and start.score.cost == start_cost(summary, goal, routes, start.day)
+      and start.score.cost == start_cost(summary, goal, routes, start.day, end)
   } else {
     true
   })
     and every first: DayNumber {
       if can_start(summary, goal, routes, first, end) {
-        best is some(start) and start.score.cost <= start_cost(summary, goal, routes, first)
+        best is some(start) and start.score.cost <= start_cost(summary, goal, routes, first, end)
       }
     }
 }
@@ -108,9 +137,16 @@ proof fn no_reads_beat_routes(summaries: [Summary], goal: Goal, routes: [Route?]
 
   claim is_reached(goal, routes, reads[reads.size - 1].period.last_day + 1)
   claim cost_before(goal, routes, reads[reads.size - 1].period.last_day + 1)
-    <= total_price(summaries, reads)
+    <= total_price(summaries, goal, reads)
 
   if reads.size > 1 {
     no_reads_beat_routes(summaries, goal, routes, reads[..reads.size - 1])
   }
+}
+
+pub proof fn reads_lie_inside(summaries: [Summary], goal: Goal, reads: [Read], at: Int) {
+  require is_cover(summaries, goal, reads) and 0 <= at < reads.size
+
+  claim goal.period.first_day <= reads[at].period.first_day
+  claim reads[at].period.last_day <= goal.period.last_day
 }

@@ -27,7 +27,7 @@ proof fn every_answer_is_searched(
     and rules.would_answer(schema, usable, request, parts)
 
   claim cover.is_cover(usable, goal, as_reads(usable, parts))
-  claim cover.total_price(usable, as_reads(usable, parts)) == rules.total_price(parts)
+  claim cover.total_price(usable, goal, as_reads(usable, parts)) == rules.total_price(goal, parts)
 
   prove every i, it in parts {
     cover.can_read(it.summary, goal, it.period.first_day, it.period.last_day)
@@ -59,6 +59,50 @@ proof fn filters_lose_and_add_nothing(schema: Schema, request: Request, it: Part
   }
 }
 
+spec fn reads_balances_rightly(schema: Schema, request: Request, it: Part) -> Bool {
+  rules.lists_its_totals(rules.goal_of(schema, request), it)
+    and rules.takes_just_what_it_has_to(schema, request, it)
+    and rules.gives_just_the_right_days(schema, request, it)
+}
+
+proof fn only_the_right_days_are_left(schema: Schema, request: Request, goal: Goal, it: Part) {
+  require rules.is_goal_of(schema, request, goal) and rules.splits_no_total(it, goal)
+  require rules.lists_its_totals(goal, it) and rules.takes_just_what_it_has_to(schema, request, it)
+  require goal.period.has_day(it.period.first_day) and goal.period.has_day(it.period.last_day)
+
+  claim rules.gives_just_the_right_days(schema, request, it)
+
+  prove every day: DayNumber {
+    if it.period.first_day < day
+        and calendar.ordinal(it.summary.grain, day - 1) == calendar.ordinal(it.summary.grain, day) {
+      calendar.ordinal(goal.grain, day - 1) == calendar.ordinal(goal.grain, day)
+    }
+  } by {
+    calendar.nesting_never_straddles(it.summary.grain, goal.grain, day - 1, day)
+  }
+
+  prove every balance: Balance {
+    every day: DayNumber {
+      if goal.need is :every_day
+          and it.period.has_day(day)
+          and rules.is_balance_day(goal.period, goal.grain, balance, day) {
+        rules.is_balance_day(it.summary.period, it.summary.grain, balance, day)
+      }
+    }
+  }
+
+  prove every balance: Balance {
+    every day: DayNumber {
+      if rules.wants(goal, balance, day) {
+        rules.reads_day(it.summary, goal.need, it.period, it.totals, balance, day)
+          == it.period.has_day(day)
+      }
+    }
+  } by {
+    balances.own_days_are_read(it.summary, goal, it.period, it.totals, balance, day)
+  }
+}
+
 spec fn can_answer_alone(schema: Schema, summary: Summary, request: Request, goal: Goal) -> Bool {
   rules.suits(schema, summary, request)
     and cover.can_read(summary, goal, goal.period.first_day, goal.period.last_day)
@@ -71,9 +115,10 @@ spec fn read_alone(usable: [Summary], summary: Summary, goal: Goal) -> [Read] {
 }
 
 spec fn is_cheapest(schema: Schema, summaries: [Summary], request: Request, parts: [Part]) -> Bool {
+  goal = rules.goal_of(schema, request)
   every other: [Part] {
     if rules.would_answer(schema, summaries, request, other) {
-      rules.total_price(parts) <= rules.total_price(other)
+      rules.total_price(goal, parts) <= rules.total_price(goal, other)
     }
   }
 }
@@ -88,10 +133,10 @@ spec fn cannot_do_better(
 ) -> Bool {
   opaque
 
-  (rules.price_alone(summary, request) >= rules.total_price(parts)
+  (rules.price_alone(summary, goal) >= rules.total_price(goal, parts)
       or not can_answer_alone(schema, summary, request, goal))
     and every it in parts {
-      if rules.undercuts(summary, it) {
+      if rules.undercuts(summary, goal, it) {
         not can_answer_alone(
           schema,
           summary,
@@ -114,7 +159,7 @@ proof fn cheapest_is_not_bettered(
   require rules.is_goal_of(schema, request, goal) and summaries.has(summary)
   require rules.would_answer(schema, summaries, request, parts)
     and is_cheapest(schema, summaries, request, parts)
-  require rules.price_alone(summary, request) >= rules.total_price(parts)
+  require rules.price_alone(summary, goal) >= rules.total_price(goal, parts)
     or not can_answer_alone(schema, summary, request, goal)
 
   claim cannot_do_better(schema, summary, request, goal, parts)
@@ -126,7 +171,7 @@ proof fn cheapest_is_not_bettered(
       Request { ..request, period: it.period },
       Goal { ..goal, period: it.period },
     ) {
-      not rules.undercuts(summary, it)
+      not rules.undercuts(summary, goal, it)
     }
   } by {
     can_stand_in(schema, summaries, request, goal, parts, at, summary)
@@ -158,10 +203,10 @@ proof fn can_stand_in(
   )
 
   claim rules.would_answer(schema, summaries, request, swapped)
-  claim rules.total_price(swapped)
-    == rules.total_price(parts)
-      - cover.price(it.summary, it.period.first_day, it.period.last_day)
-      + cover.price(summary, it.period.first_day, it.period.last_day)
+  claim rules.total_price(goal, swapped)
+    == rules.total_price(goal, parts)
+      - cover.price(it.summary, goal, it.period.first_day, it.period.last_day)
+      + cover.price(summary, goal, it.period.first_day, it.period.last_day)
 
   parts_lie_inside(parts, request.period, at)
   prove rules.suits(schema, summary, request)
