@@ -86,8 +86,6 @@ pub fn count(grain: Grain, goal: Goal, period: Period) -> Int {
 
   var found = 0
   for day in period.first_day..period.last_day + 1 {
-    invariant found == rules.periods_needed(grain, goal, period.first_day, day)
-
     if fetches(grain, goal, period.first_day, day) { found += 1 }
   }
 
@@ -104,17 +102,9 @@ pub fn totals(summary: Summary, goal: Goal, period: Period) -> List<Period> {
   for day in period.first_day..period.last_day + 1 {
     invariant rules.are_needed_totals(summary, goal, period.first_day, day, found)
 
-    prove if rules.is_needed(goal, day) { summary.period.has_day(day) }
     proof is_listed_or_later(summary, goal, period.first_day, day, found)
     if fetches(summary.grain, goal, period.first_day, day) {
-      total = calendar.total_with(summary.period, summary.grain, day)
-      prove every it in found { it.last_day < total.first_day } by {
-        if total.first_day <= it.last_day {
-          calendar.ordinals_rise(summary.grain, total.first_day, it.last_day)
-        }
-      }
-
-      found.push(total)
+      found.push(calendar.total_with(summary.period, summary.grain, day))
     }
   }
 

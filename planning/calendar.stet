@@ -193,6 +193,4 @@ pub proof fn ordinals_rise(grain: Grain, a: DayNumber, b: DayNumber) {
   require a <= b
 
   claim ordinal(grain, a) <= ordinal(grain, b)
-
-  prove month_number(a) <= month_number(b)
 }

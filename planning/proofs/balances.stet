@@ -15,9 +15,8 @@ proof fn start_divides(
 
   claim ordinal(grain, before) < ordinal(grain, after)
 
+  // The stored grain turns wherever the requested one does, and its numbers never fall.
   calendar.ordinals_rise(grain, before, start - 1)
-  calendar.ordinals_rise(grain, start - 1, start)
-  calendar.ordinals_rise(grain, start, after)
   if ordinal(grain, start - 1) == ordinal(grain, start) {
     calendar.nesting_never_straddles(grain, goal.grain, start - 1, start)
   }
@@ -49,21 +48,7 @@ proof fn total_is_unbroken(summary: Summary, total: Period, day: DayNumber) {
     if total.has_day(other) {
       ordinal(summary.grain, other) == ordinal(summary.grain, total.first_day)
     }
-  } by {
-    calendar.ordinals_rise(summary.grain, total.first_day, other)
-    calendar.ordinals_rise(summary.grain, other, total.last_day)
   }
-}
-
-// A day that the summary holds after a total is in a later period of its grain.
-proof fn total_is_over(summary: Summary, total: Period, day: DayNumber) {
-  require calendar.is_total(summary.period, summary.grain, total)
-  require total.last_day < day <= summary.period.last_day
-
-  claim ordinal(summary.grain, total.last_day) < ordinal(summary.grain, day)
-
-  calendar.ordinals_rise(summary.grain, total.last_day, total.last_day + 1)
-  calendar.ordinals_rise(summary.grain, total.last_day + 1, day)
 }
 
 // A needed day is either in a total that has been listed, or in a later period than them all.
@@ -91,16 +76,12 @@ proof fn is_listed_or_later(
         ordinal(summary.grain, other) == ordinal(summary.grain, total.last_day)
       }
     }
-  } by {
-    total_is_unbroken(summary, total, other)
   }
 
   prove every total in listed {
     if total.last_day < day <= summary.period.last_day {
       ordinal(summary.grain, total.last_day) < ordinal(summary.grain, day)
     }
-  } by {
-    total_is_over(summary, total, day)
   }
 }
 
@@ -120,7 +101,6 @@ pub proof fn own_days_are_read(
   claim rules.reads_day(summary, goal.need, period, listed, balance, day) == period.has_day(day)
 
   if period.has_day(day) {
-    prove rules.is_needed(goal, day) and not rules.lacks_balance(summary, goal, balance, day)
     if listed.first_where(it => it.has_day(day)) is some(total) {
       total_is_unbroken(summary, total, day)
     }

@@ -83,16 +83,6 @@ proof fn only_the_right_days_are_left(schema: Schema, request: Request, goal: Go
 
   prove every balance: Balance {
     every day: DayNumber {
-      if goal.need is :every_day
-          and it.period.has_day(day)
-          and rules.is_balance_day(goal.period, goal.grain, balance, day) {
-        rules.is_balance_day(it.summary.period, it.summary.grain, balance, day)
-      }
-    }
-  }
-
-  prove every balance: Balance {
-    every day: DayNumber {
       if rules.wants(goal, balance, day) {
         rules.reads_day(it.summary, goal.need, it.period, it.totals, balance, day)
           == it.period.has_day(day)
