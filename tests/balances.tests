@@ -174,3 +174,22 @@ test "a request with no measures isn't one for balances alone" {
   plan = catalog().plan(ask([], "2026-12-01", "2026-12-10"))
   expect plan.cost == 400 and plan.parts[0].need is :every_day and plan.parts[0].totals == []
 }
+
+test "a part is read at opening and closing in either order, and its steps go by the request's" {
+  plan = catalog().plan(ask(["stock", "cash", "stock"], "2026-12-01", "2026-12-10"))
+  expect "{plan}".lines()[..4] == [
+    "read daily at opening and closing for 2026-12-01 to 2026-12-10 (cost 80)",
+    "  take stock at closing",
+    "  take cash at opening",
+    "  turn the dates into months",
+  ]
+}
+
+test "balances can be read at both ends of the calendar, at the largest cost" {
+  most = Int.max_value()
+  all = Summary { ..daily(), period: days("0000-01-01", "9999-12-31"), cost: most, overhead: most }
+  (first, last) = each(("0000-01-01", "0000-01-09"), ("9999-12-20", "9999-12-31"))
+  plan = Catalog(shop.dimensions(), measures(), [all]).plan(ask(["cash", "stock"], first, last))
+  expect plan.parts[0].totals == [days(first, first), days(last, last)]
+  expect plan.cost == i128(most) * 3
+}
