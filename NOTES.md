@@ -16,7 +16,7 @@ None.
 ## Other rules
 - Several summaries are used whenever they cost less together, even if one would do.
 - The summaries that are cheaper for the whole period are listed first, cheapest first. Then come those that are only cheaper for a part, each for the earliest such part: by part, then cheapest first. Ties go in the catalog's order.
-- A summary is priced for all of a part's days, overhead included, even if it holds only some. A tie with the part isn't cheaper. Its reasons are those that it would get if the request asked for just those days.
+- A summary is priced for all of a part's needed days, overhead included, even if it holds only some. A tie with the part isn't cheaper. Its reasons are those that it would get if the request asked for just those days.
 - Every rejection gives the period that it was priced for, but prints it only if that's a part's.
 - Of two plans with the same cost, the one with fewer parts wins. Of two summaries that are alike, the one that was listed first does.
 - A summary may be read more than once in a plan, and its overhead is paid each time.

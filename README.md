@@ -45,12 +45,43 @@ rejected weekly (cost 30): weeks don't nest in months
 ```
 demo/main.stet is a longer program, with filters and a request that's refused.
 
+## Month-end stock
+Stock, cash and headcount are never added up over time. Declare such a measure as a `:closing` or an `:opening` balance. Its total for a period, stored or requested, is then its value on that period's last day, or its first. This is demo/month_end.stet:
+
+```stet
+import reports/summaries { Catalog, Measure, Period, Request, Summary }
+
+fn main() {
+  stock = Measure { name: "stock", along: [], balance: :closing }
+  so_far = Period.parse("2026-01-01", "2026-04-10")
+  closed = Period.parse("2026-01-01", "2026-02-28")
+  daily = Summary { name: "daily", measures: ["stock"], grain: :day, period: so_far, cost: 4 }
+  monthly = Summary { ..daily, name: "monthly", grain: :month, period: closed, cost: 2 }
+  catalog = Catalog([], [stock], [daily, monthly])
+
+  plan = catalog.plan(Request { measures: ["stock"], period: so_far, grain: :month })
+  Console.print("{plan}")
+  for it in plan.parts { Console.print("from {it.summary.name}, fetch {it.totals}") }
+}
+```
+```text
+read monthly at closing for 2026-01-01 to 2026-02-28 (cost 4)
+read daily at closing for 2026-03-01 to 2026-04-10 (cost 8)
+  turn the dates into months
+total cost 12
+from monthly, fetch [2026-01-01 to 2026-01-31, 2026-02-01 to 2026-02-28]
+from daily, fetch [2026-03-31 to 2026-03-31, 2026-04-10 to 2026-04-10]
+```
+A request for balances alone needs just those days. Each part is a run of whole requested totals, and its summary needs a total that ends on each last day, or starts on each first. Those totals may reach outside the request, and the summary needn't hold the other days. It's priced for each period of its grain that has a needed day. Weeks still never answer for months.
+
+A request that has any other measure needs every day. A step such as `take stock at closing` then blanks the balance for the other days, before anything is combined.
+
 ## Describing your summaries
 | Type | What it says |
 |-|-|
 | `Dimension` | Its levels, and a `Nesting` for each level that lies inside another. They may branch, as when stores lie in both cities and sales districts. Every level needs a name of its own. |
 | `Group` | Optional, in a `Nesting`: that North is made up of Oslo and Bergen. It lets a summary of the North answer for Oslo. **List all of a group's members,** or a summary of just those you listed will be taken to cover the group. |
-| `Measure` | The dimensions that it may be combined `along`, which can include `"time"`, and whether by `:sum` (the default), `:min` or `:max`. Every other dimension is forbidden. For an average, store a sum and a count. |
+| `Measure` | The dimensions that it may be combined `along`, which can include `"time"`, and whether by `:sum` (the default), `:min` or `:max`. Every other dimension is forbidden. For an average, store a sum and a count. Its optional `balance` is `:opening` or `:closing`. |
 | `Grain` | `:day`, `:week` (from Monday), `:month`, `:quarter`, `:year`, `:week_from(:sunday)`, the fiscal `:quarter_from(2)` and `:year_from(4)`, or `:whole` for one total. Time is built in, and the calendar decides what nests. |
 | `Period` | A first and a last day, both included, from `Period.parse` or `Period.of`. |
 | `Filter` | A level and some of its members. Data has to pass every filter in a list. The members' names aren't checked, so a misspelled one just matches no data. |
@@ -60,17 +91,18 @@ demo/main.stet is a longer program, with filters and a request that's refused.
 A summary's period may start or end in the middle of a month, say. Its total for that month is then taken to be for just the days inside the period. The same goes for a request.
 
 ## Using a plan
-`Catalog(dimensions, measures, summaries)` fails with `Invalid` if a name is unknown or repeated, levels nest in a circle, or it finds that the groups contradict each other, as when a store is in a region but can't be in any of its cities. `catalog.plan(request)` returns a `Plan`, or fails with `Invalid` or `NoAnswer`. All three can be printed, and are also plain data.
+`Catalog(dimensions, measures, summaries)` fails with `Invalid` if a name is unknown or repeated, levels nest in a circle, a balance has `"time"` in its `along`, or it finds that the groups contradict each other, as when a store is in a region but can't be in any of its cities. `catalog.plan(request)` returns a `Plan`, or fails with `Invalid` or `NoAnswer`. All three can be printed, and are also plain data.
 
-For each of `plan.parts`, read the rows of its `summary` for its `period`, and take its `steps` in order. Put the rows together, and take `plan.final_steps`.
+For each of `plan.parts`, read the rows of its `summary` for its `period`, and take its `steps` in order. If its `need` isn't `:every_day`, the request is for balances alone, so read just the stored totals whose periods are in its `totals` instead. Put the rows together, and take `plan.final_steps`.
 
 | Step | What to do |
 |-|-|
+| `:take_at(measure, balance)` | Blank the measure in each row whose stored total doesn't end on a requested total's last day, or for `:opening`, start on its first. Go by the date: a store with no row on that day has no balance. |
 | `:keep(filter, stored)` | Keep the rows whose member of the level `stored` is, or lies in, one of the filter's. |
 | `:look_up(level, stored)` | Add a column for `level`, by looking it up from `stored`. |
 | `:look_up_period(grain)` | Replace each row's period with the one of this grain that it lies in. |
 | `:drop(level)` | Drop a redundant column. |
-| `:combine(dimension)` | Drop that dimension's columns that weren't requested, and merge the rows that are then alike. `plan.measures` has each measure's operation. |
+| `:combine(dimension)` | Drop that dimension's columns that weren't requested, and merge the rows that are then alike. `plan.measures` has each measure's operation. Skip blanks, and give a blank if there's nothing else. |
 
 `plan.rejected` has each unused summary that would have been cheaper for the whole period, with its reasons. After those comes each other unused summary that holds a day of some part, and would have been cheaper for that part's days. It's listed once, for the earliest such part:
 ```text
@@ -80,13 +112,15 @@ Every `Rejection` has the `period` that it was priced for, and `is_for_part` say
 
 Planning takes time in proportion to the days requested times the summaries. With 100,000 stores, 20 summaries over a year took about 15 ms, and 1,000 over ten years about 0.3 s. So did 16,000 one-day summaries for a plan of 8,000 parts (test/large.stet). Time and memory also grow with a filter's members times the summaries, since each rejection and part has its own copy. A filter of 50,000 stores that 1,000 summaries couldn't apply took 5 s and 2 GB.
 
+Balances alone take several times as long, since each summary is also priced day by day. Opening and closing balances by month, from 1,000 summaries over ten years, took about 0.6 s.
+
 Building a catalog of 100,000 stores took 0.15 to 0.4 s. It's slower where a long list of cities has the stores of only some: one region of 10,000 such cities, beside 10,000 districts, took 3 s.
 
 ## What's proved
-The claims are on `Catalog.new` and `Catalog.plan`, and most of their terms are in planning/rules.stet. They cover the calls that return or fail, and don't rule out a panic or a call that never ends.
+The claims are on `Catalog.new` and `Catalog.plan`, and most of their terms are in planning/rules.stet and planning/balance_rules.stet. They cover the calls that return or fail, and don't rule out a panic or a call that never ends.
 
 A catalog holds what you described:
-- Its summaries and measures are the ones that you gave, unchanged, and no two summaries have the same name.
+- Its summaries and measures are the ones that you gave, unchanged, and no two summaries have the same name. No balance has `"time"` in its `along`.
 - A level nests in another exactly when a chain of your nestings says so.
 - Every group is taken in, and nothing is believed about members that doesn't follow from the groups.
 
@@ -94,12 +128,14 @@ For every plan that's returned:
 - The parts cover the requested period exactly. Each of its days is in one part, and no other day is in any.
 - Each part's summary holds every requested measure. Its filters and `:keep` steps together let through just the data that the request asks for, for any data that agrees with your groups. Data from a store that a list wrongly leaves out isn't covered.
 - `plan.measures` has the requested measures in order, each with its declared operation.
-- No step combines a measure along a dimension that forbids it, and no summary is chosen whose rows would need that. If time is forbidden, each requested total comes from a single stored period.
+- No step combines a measure along a dimension that forbids it, and no summary is chosen whose rows would need that. If a measure that isn't a balance forbids time, each requested total comes from a single stored period.
+- Rows that have a balance may be combined along time, but only one day's values are left in them. For each requested total, exactly one part reads a stored total that ends on its last day, or starts on its first. That one isn't blanked, and every other that's read is. A part has a `:take_at` step just when it has something to blank. That those steps come first is only tested.
+- For balances alone, each part is a run of whole requested totals. Its `totals` are exactly the stored ones that have one of its needed days, in order and each once.
 - Each part reads whole stored totals inside its summary's period, and the summary's grain nests in the requested one. Weeks are never used for months, quarters or years, and a period of a grain that nests never straddles two of the other.
 - No step is missing that's needed to reach the requested levels and grain, fiscal ones included. A step only goes by a stored level that nests in the one it's after. No part has the same step twice.
 - No other way to cover the period with suitable summaries costs less. "Suitable" is `rules.suits`, which is written apart from the code that picks summaries, and has the cautious rules that NOTES.md lists.
 - `plan.rejected` has every unused summary that would have cost less, for the whole period or for a part of which it holds a day, and no other. Each is there once, with its cost for the whole period if it's cheaper for that, and otherwise for the earliest such part.
-- Each rejection has at least one reason and no reason twice, and every reason is true for the period that it gives.
+- Each rejection has at least one reason and no reason twice, and every reason is true for the period that it gives. None says that a balance can't be combined along time. For balances alone, a day that a reason names is the earliest that it's true of, among the needed days that the summary holds.
 
 When there's no plan:
 - A request fails with `Invalid` exactly when it has an unknown measure or level, or an empty filter.
@@ -108,9 +144,10 @@ When there's no plan:
 The proofs and the code share one calendar: where a grain's periods start and end, and which grains nest. Apart from what's said above about weeks and straddling, that's only tested.
 
 ## What's only tested
-The made-up catalogs here are 3,000 with one hierarchy, and 3,000 with hierarchies of their own, in which levels branch and groups may be unlisted. The slow model also gets 700 with many short summaries.
+The made-up catalogs here are 3,000 with one hierarchy, and 3,000 with hierarchies of their own, in which levels branch and groups may be unlisted. The slow model also gets 700 with many short summaries. Plans are carried out and modeled again with balances added to each request, and with balances alone.
 - The calendar, against a plain account of each grain.
-- That the steps are in the right order, and give the right numbers. Plans for the made-up catalogs, and for every pair of grains that nest, are carried out and compared with sums, minimums and maximums of the raw facts.
+- That the steps are in the right order, and give the right numbers. Plans for the made-up catalogs, and for every pair of grains that nest, are carried out and compared with sums, minimums and maximums of the raw facts. A balance is compared with the facts of its one day.
+- That a part combines along time only if it reads several stored totals for one requested total.
 - That a rejection gives all of its reasons, the order of the rejections, each part's own cost, the day that a `NoAnswer` is stuck on, and that ties go to fewer parts. These are compared with a slow model on the made-up catalogs.
 - That a step or a reason stays where it first comes. Repeating measures, levels and filters in 2,000 of the made-up catalogs and requests doesn't change the printed answer.
 - Which descriptions `Catalog` accepts and refuses. In 5,000 made-up hierarchies with a member left out or misplaced, it refuses none that could be true, and no summary that lacks a store answers for a group that the store is shown to be in. A few that can't be true are still accepted.
