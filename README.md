@@ -112,7 +112,7 @@ Every `Rejection` has the `period` that it was priced for, and `is_for_part` say
 
 Planning takes time in proportion to the days requested times the summaries. With 100,000 stores, 20 summaries over a year took about 15 ms, and 1,000 over ten years about 0.3 s. So did 16,000 one-day summaries for a plan of 8,000 parts (test/large.stet). Time and memory also grow with a filter's members times the summaries, since each rejection and part has its own copy. A filter of 50,000 stores that 1,000 summaries couldn't apply took 5 s and 2 GB.
 
-Balances alone take several times as long, since each summary is also priced day by day. Opening and closing balances by month, from 1,000 summaries over ten years, took about 0.6 s.
+Balances alone take up to about ten times as long, since each summary is also priced day by day. Opening and closing balances by month, from 1,000 summaries over ten years, took about 0.6 s.
 
 Building a catalog of 100,000 stores took 0.15 to 0.4 s. It's slower where a long list of cities has the stores of only some: one region of 10,000 such cities, beside 10,000 districts, took 3 s.
 
