@@ -1,7 +1,7 @@
 # Notes
 
 ## Open questions about the spec
-None.
+- **What should a batch do when its size would cut a stored total in two?** The ticket for batches gives each one exactly the size's days. But 30 days of a monthly summary end on January 30, so a caller would fetch January's total twice or not at all, which breaks rule 2. So there, and only there, a batch stops early, at the end of the last stored total that fits. If not even one fits, the batch is that one total, and is longer than the size. Is that what's wanted? Running on to the end of the total would give fewer queries, but more of them would be longer than the caller asked for.
 
 ## Rules that must always hold
 1. A measure is never combined along a dimension that forbids it, whether within one summary or between several. Rows that have a balance are only combined along time once all but one day's values are blank.
@@ -12,6 +12,8 @@ None.
 6. Every unused summary that would have cost less, for the whole period or for one part of which it holds a day, is listed exactly once, with at least one reason. Every reason is true for the period that it was priced for.
 7. No part has the same step twice, and no rejection has the same reason twice.
 8. Carrying out a plan gives each balance's value on exactly the requested total's last day, or first. Values from two days are never combined, within a part or between parts, and no nearby day stands in.
+9. If a part has batches, each of its days is in exactly one of them, and no other day is in any. By rule 2, so is each stored total that it reads.
+10. Giving a batch size of 1 or more never changes a plan's parts, steps, costs or rejections, or a refusal.
 
 ## Other rules
 - Several summaries are used whenever they cost less together, even if one would do.
@@ -24,6 +26,8 @@ None.
 - A request for balances alone needs just the last day of each requested total, or the first, or both. A request with any other measure, or with no measures, needs every day.
 - A part that's read for both kinds of balance prints "at opening and closing", whichever the request names first. Both days of a requested total come from one summary.
 - For balances alone, a summary is rejected for a part if it's cheaper and holds any of the part's days, even one that isn't needed.
+- A batch's days are counted from its own first day, so one that stops early moves those after it. A `:whole` summary's part is always one batch.
+- A batch size below 1 is invalid even if no summary could answer. If the request also has a wrong name or an empty filter, that's the mistake that's named.
 - A measure that can't be combined along time is only a balance if it's declared as one.
 - The calendar decides how time nests, and has no hours or 4-4-5 retail periods. A user's own dimension is believed, and isn't treated as time even if its levels are named "week" and "month".
 - Nesting in time goes by the grains, and not by the dates. Weeks aren't used for a monthly request even if a month is exactly four weeks, and a `:whole` summary only answers a `:whole` request. Weeks can be part of one total over a period.
