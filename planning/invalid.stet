@@ -17,6 +17,7 @@ pub type Invalid =
   | unknown_dimension(Text)
   | unknown_measure(Text)
   | empty_filter(level: Text)
+  | empty_batch
 
 pub Invalid is Shown {
   fn text(self) -> Text {
@@ -38,6 +39,7 @@ pub Invalid is Shown {
       :unknown_dimension(name) => "there is no dimension named {name}"
       :unknown_measure(name) => "there is no measure named {name}"
       :empty_filter(level) => "the filter on {level} has no members"
+      :empty_batch => "a batch must have at least one day"
     }
   }
 }

@@ -4,6 +4,7 @@ part proofs/planner
 
 import time { Date, DayNumber }
 import ./balances { Need }
+import ./batches
 import ./calendar { Period, ends_total, starts_total }
 import ./cover { Goal, Read }
 import ./fit { Reason, Step }
@@ -21,6 +22,9 @@ pub data Part {
   // For balances alone, read just these stored totals instead. They're in order, and may reach
   // outside the period. This is empty if every day is needed.
   totals: List<Period> = [],
+  // If the request gave a batch size, read the rows for each of these instead, put them together,
+  // and take the steps once. They're in order. This is empty for balances alone.
+  batches: List<Period> = [],
   steps: List<Step>,
   cost: i128,
 }
@@ -62,6 +66,10 @@ pub Plan is Shown {
     var lines = List<Text>()
     for it in @parts {
       lines.push("read {it.summary.name}{when_read(it.need)} for {it.period} (cost {it.cost})")
+      if it.batches.size > 1 {
+        for batch in it.batches { lines.push("  fetch {batch}") }
+      }
+
       for step in it.steps { lines.push("  {step}") }
     }
 
@@ -94,7 +102,7 @@ pub NoAnswer is Shown {
   }
 }
 
-// The request's names have to have been checked.
+// The request's names and batch size have to have been checked.
 pub fn plan(schema: Schema, summaries: [Summary], request: Request) -> Plan fails NoAnswer {
   spec wanted = rules.goal_of(schema, request)
 
@@ -275,8 +283,21 @@ fn plan_part(
   }
 
   if combines { steps.push(:combine(time_dimension)) }
-  cost = cover.cost_of(summary, goal, period)
-  Part { summary, period, need: goal.need, totals, steps: without_repeats(steps), cost }
+  Part {
+    summary,
+    period,
+    need: goal.need,
+    totals,
+    batches: batches_of(summary, request, goal, period),
+    steps: without_repeats(steps),
+    cost: cover.cost_of(summary, goal, period),
+  }
+}
+
+// For balances alone, a part's totals already say what to fetch.
+fn batches_of(summary: Summary, request: Request, goal: Goal, period: Period) -> List<Period> {
+  size = request.batch_days else return []
+  if goal.need is :every_day { batches.cut(period, summary.grain, size) } else { [] }
 }
 
 // The parts' rows have to be combined if some requested total is shared between two parts.

@@ -51,6 +51,8 @@ pub data Request {
   grain: Grain = :whole,
   levels: List<Text> = [],
   filters: List<Filter> = [],
+  // Has each part give batches of this many days, to fetch one at a time. It has to be at least 1.
+  batch_days: Int? = none,
 }
 
 pub type Schema {

@@ -88,4 +88,5 @@ test wording {
   :unknown_dimension("city")         => "there is no dimension named city"
   :unknown_measure("sale")           => "there is no measure named sale"
   :empty_filter("city")              => "the filter on city has no members"
+  :empty_batch                       => "a batch must have at least one day"
 }
