@@ -215,7 +215,7 @@ fn expect_reads_and_time_steps(request: Request, it: Part) {
   if world.is_for_balances(request) {
     needed = needed_days(Request { ..request, period: it.period })
     rows.retain(row => needed.any(day => row.0 <= day <= row.1))
-    expect it.totals.map(total => (total.first(), total.last())) == rows
+    expect ends_of(it.totals) == rows
   } else {
     rows.retain(row => it.period.first() <= row.0 and row.1 <= it.period.last())
     expect it.totals == [] and it.need is :every_day
@@ -236,6 +236,36 @@ fn expect_reads_and_time_steps(request: Request, it: Part) {
   })
 }
 
+// Counts off the size's days again and again, whatever is stored.
+fn even_batches(period: Period, size: Int) -> List<(Date, Date)> {
+  dates = period.first().through(period.last())
+  dates.chunks(size).map(run => (run[0], run[run.size - 1]))
+}
+
+// The batches are even unless that would split a stored total. Then each total joins the batch
+// before it if there's room.
+fn batches_for(request: Request, it: Part) -> List<(Date, Date)> {
+  size = request.batch_days else return []
+  if world.is_for_balances(request) { return [] }
+
+  rows = totals(it.summary.period, it.summary.grain)
+  even = even_batches(it.period, size)
+  if even.all(batch => rows.any(row => row.1 == batch.1)) { return even }
+
+  var packed = List<(Date, Date)>()
+  for row in rows.filter(row => it.period.first() <= row.0 and row.1 <= it.period.last()) {
+    if packed.last() is some(batch) and batch.0.through(row.1).size <= size {
+      packed[packed.size - 1].1 = row.1
+    } else {
+      packed.push(row)
+    }
+  }
+
+  packed
+}
+
+fn ends_of(periods: [Period]) -> List<(Date, Date)> { periods.map(it => (it.first(), it.last())) }
+
 // Returns the case's plan, if it has one.
 fn expect_as_modeled(case: Case) -> Plan? {
   scores = best_scores(case.places, case.stored, case.request)
@@ -249,6 +279,7 @@ fn expect_as_modeled(case: Case) -> Plan? {
   expect best == (Int(plan.cost), plan.parts.size)
   expect plan.parts.all(it => it.cost == cost_of(case, it.summary, it.period))
   for it in plan.parts { expect_reads_and_time_steps(case.request, it) }
+  for it in plan.parts { expect ends_of(it.batches) == batches_for(case.request, it) }
   expect described(plan.rejected) == rejections_in(case, plan)
   plan
 }
@@ -301,4 +332,42 @@ test "a plan for balances in many parts explains each summary that's cheaper for
   }
 
   expect for_parts > 300
+}
+
+test "a part's batches are even, unless that would split a stored total" {
+  set_time_limit(120s)
+  var even = 0, uneven = 0
+  for seed in 0..3_000 {
+    case = world.with_batches(world.make_case(:shop, u64(seed)), u64(seed))
+    size = case.request.batch_days else panic("the case has a size")
+    plan = expect_as_modeled(case) else continue
+    for it in plan.parts.filter(it => it.batches.size > 1) {
+      if ends_of(it.batches) == even_batches(it.period, size) { even += 1 } else { uneven += 1 }
+    }
+  }
+
+  expect even > 100 and uneven > 50
+}
+
+test "a batch size changes nothing in a plan but its batches, and nothing in a refusal" {
+  set_time_limit(120s)
+  is_patchwork = each(false, true)
+  for seed in 0..2_000 {
+    made = if is_patchwork {
+      world.make_patchwork(u64(seed))
+    } else {
+      world.make_case(:made_up, u64(seed))
+    }
+
+    case = world.with_batches(made, u64(seed))
+    catalog = case.catalog()
+    plain = catalog.plan(Request { ..case.request, batch_days: none }) catch NoAnswer(refusal) {
+      expect catalog.plan(case.request) fails NoAnswer(other) and other == refusal
+      continue
+    }
+
+    var plan = catalog.plan(case.request)
+    for edit it in plan.parts { it.batches.clear() }
+    expect plan == plain
+  }
 }

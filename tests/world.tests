@@ -186,6 +186,14 @@ pub fn with_balances(take case: Case, seed: u64, are_alone: Bool) -> Case {
   case
 }
 
+// Has the case ask for batches, from a day to about as long as its period. Every fourth asks for
+// balances too, and every eighth for nothing else.
+pub fn with_batches(take case: Case, seed: u64) -> Case {
+  var rng = random.new(seed +% 1_000_000)
+  case.request.batch_days = 1 + rng.below([3, 15, 40, 95][rng.below(4)])
+  if seed % 4 == 0 { with_balances(case, seed, seed % 8 == 0) } else { case }
+}
+
 // Picks each of the choices one time in `odds`.
 fn some_of(edit rng: random.Rng, choices: [Text], odds: Int) -> List<Text> {
   var picked = List<Text>()
