@@ -156,7 +156,10 @@ fn carry_out(known: Places, plan: Plan, request: Request) -> List<Row> {
         rows.filter(row => row.first == listed.first() and row.last == listed.last())
       })
     } else {
-      rows.retain(row => it.period.first() <= row.first and row.last <= it.period.last())
+      periods: List<Period> = if it.batches.is_empty() { [it.period] } else { it.batches }
+      rows = periods.flat_map(period => {
+        rows.filter(row => period.first() <= row.first and row.last <= period.last())
+      })
     }
 
     expect Set.of(it.steps.map(step => "{step}")).size == it.steps.size
@@ -212,6 +215,34 @@ test "carrying out a plan gives each balance's value on just the right day" {
   }
 
   expect answered > 200 and split > 40
+}
+
+test "fetching each part in batches gives the same totals as the raw facts" {
+  set_time_limit(120s)
+  var daily = 0, longer = 0
+  for seed in 0..3_000 {
+    case = world.with_batches(world.make_case(:shop, u64(seed)), u64(seed))
+    plan = case.catalog().plan(case.request) catch NoAnswer(_) { continue }
+    expect_right_totals(case.places, plan, case.request)
+    for it in plan.parts.filter(it => it.batches.size > 1) {
+      if it.summary.grain is :day { daily += 1 } else { longer += 1 }
+    }
+  }
+
+  expect daily > 100 and longer > 50
+}
+
+test "a summary of any grain can be fetched in batches without losing or repeating a total" {
+  set_time_limit(120s)
+  period = shop.days("2027-12-30", "2028-12-02")
+  filters: List<Filter> = [shop.only("store", ["s1"]), shop.only("item", ["tea"])]
+  for stored in world.every_grain() {
+    catalog = shop.catalog([Summary { ..shop.summary("stored", stored, 1), period, filters }])
+    for size in [1, 7, 30, 100, 338] {
+      request = Request { measures: ["sales"], period, filters, batch_days: size }
+      expect_right_totals(places.of_shop(), catalog.plan(request), request)
+    }
+  }
 }
 
 // A stored row with sales of 1, and this stock.
