@@ -101,6 +101,21 @@ fn time_one_day_parts(day_count: Size, measure: Measure, grain: Grain) {
   if plan.rejected.map(it => "{it}") != expected { panic("the wrong rivals were rejected") }
 }
 
+// The one part reads the whole calendar.
+fn time_batches(grain: Grain, batch_days: Int, expected_count: Int) {
+  period = Period.parse("0000-01-01", "9999-12-31")
+  stored = Summary { name: "stored", measures: ["sales"], grain, period, cost: 1 }
+  catalog = Catalog([], [Measure { name: "sales", along: ["time"] }], [stored])
+  started = Clock.monotonic()
+  plan = catalog.plan(Request { measures: ["sales"], period, batch_days })
+  planned = Clock.monotonic()
+  printed = "{plan}".count("fetch")
+  Console.print("{grain} with a batch size of {batch_days}, {period}")
+  Console.print("  the plan took {planned - started}, and its text {Clock.monotonic() - planned}")
+  count = plan.parts[0].batches.size
+  if count != expected_count or printed != count { panic("{printed} of {count} were printed") }
+}
+
 fn main() {
   // The best plan reads each quarter once, at a cost of 1.
   time_plan(20, Period.parse("2026-01-01", "2026-12-31"), 4)
@@ -117,4 +132,9 @@ fn main() {
   time_balances(1_000, decade, :month, 120)
   time_balances(1_000, decade, :whole, 2)
   time_balances(4, Period.parse("0000-01-01", "9999-12-31"), :year, 20_000)
+
+  // Each day or year is a batch, and the last size leaves one day over.
+  time_batches(:day, 1, 3_652_425)
+  time_batches(:year, 1, 10_000)
+  time_batches(:day, 3_652_424, 2)
 }
