@@ -95,6 +95,10 @@ pub fn Catalog.plan(self, request: Request) -> Plan fails Invalid | NoAnswer {
     }
   }
 
+  claim if succeeds {
+    every it in result.parts { rules.has_right_batches(request, it) }
+  }
+
   // The plan answers the request, and nothing else that would is cheaper. If anything would, a
   // valid request gets a plan.
   claim (fails Invalid) == not rules.is_valid(@schema, request)

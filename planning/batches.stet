@@ -2,15 +2,27 @@
 
 import time { DayNumber }
 import ./calendar { Grain, Period }
+import ./rules
 
 // Returns batches of `size` days, in order, for a period that's stored by this grain. A stored
 // total that two batches shared would be fetched twice or not at all, so a batch stops early
 // rather than end inside one. A total that's longer than the size is a batch of its own.
 pub fn cut(period: Period, grain: Grain, size: Int) -> List<Period> {
-  require size >= 1
+  proved require size >= 1
+
+  claim rules.are_batches(period, grain, size, result)
 
   var found = List<Period>(), first: Int = period.first_day
   while first <= period.last_day {
+    invariant every it in found { rules.is_batch(period, grain, size, it) }
+    invariant if found.is_empty() {
+      first == period.first_day
+    } else {
+      rules.follow_on(found)
+        and found[0].first_day == period.first_day
+        and found[found.size - 1].last_day + 1 == first
+    }
+
     batch = batch_from(period, grain, size, first)
     found.push(batch)
     first = batch.last_day + 1
@@ -20,6 +32,10 @@ pub fn cut(period: Period, grain: Grain, size: Int) -> List<Period> {
 }
 
 fn batch_from(period: Period, grain: Grain, size: Int, first: DayNumber) -> Period {
+  proved require size >= 1 and calendar.starts_total(period, grain, first)
+
+  claim result.first_day == first and rules.is_batch(period, grain, size, result)
+
   // This comes first, since adding a huge size to a day would overflow.
   if period.last_day - first < size { return calendar.between(first, period.last_day) }
 

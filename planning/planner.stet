@@ -104,6 +104,8 @@ pub NoAnswer is Shown {
 
 // The request's names and batch size have to have been checked.
 pub fn plan(schema: Schema, summaries: [Summary], request: Request) -> Plan fails NoAnswer {
+  proved require rules.has_valid_batch_size(request)
+
   spec wanted = rules.goal_of(schema, request)
 
   claim if succeeds { rules.covers_exactly(result.parts, request.period) }
@@ -123,6 +125,10 @@ pub fn plan(schema: Schema, summaries: [Summary], request: Request) -> Plan fail
 
   claim if succeeds {
     every it in result.parts { reads_balances_rightly(schema, request, it) }
+  }
+
+  claim if succeeds {
+    every it in result.parts { rules.has_right_batches(request, it) }
   }
 
   claim if succeeds { result.cost == rules.total_price(wanted, result.parts) }
@@ -213,6 +219,7 @@ fn plan_parts(
 ) -> List<Part> {
   proved require rules.is_goal_of(schema, request, goal) and cover.is_cover(usable, goal, reads)
   proved require every summary in usable { rules.suits(schema, summary, request) }
+  proved require rules.has_valid_batch_size(request)
 
   claim rules.covers_exactly(result, request.period)
   claim every it in result { usable.has(it.summary) and rules.splits_no_total(it, goal) }
@@ -220,6 +227,7 @@ fn plan_parts(
   claim every it in result { rules.has_just_the_requested_data(schema, request, it) }
   claim every it in result { rules.part_has_right_steps(schema, request, it) }
   claim every it in result { reads_balances_rightly(schema, request, it) }
+  claim every it in result { rules.has_right_batches(request, it) }
   claim rules.repeats_no_step(result)
   claim every it in result { rules.part_combines_only_as_allowed(schema, request, it) }
   claim every it in result {
@@ -247,7 +255,7 @@ fn plan_part(
   period: Period,
 ) -> Part {
   proved require rules.is_goal_of(schema, request, goal)
-  proved require rules.suits(schema, summary, request)
+  proved require rules.suits(schema, summary, request) and rules.has_valid_batch_size(request)
   proved require goal.period.has_day(period.first_day) and goal.period.has_day(period.last_day)
   proved require cover.can_read(summary, goal, period.first_day, period.last_day)
 
@@ -257,6 +265,7 @@ fn plan_part(
   claim rules.part_has_right_steps(schema, request, result)
   claim result.steps.all_distinct(step => step)
   claim rules.lists_its_totals(goal, result)
+  claim rules.has_right_batches(request, result)
   claim rules.takes_just_what_it_has_to(schema, request, result)
   claim rules.gives_just_the_right_days(schema, request, result) by {
     only_the_right_days_are_left(schema, request, goal, result)
@@ -296,6 +305,8 @@ fn plan_part(
 
 // For balances alone, a part's totals already say what to fetch.
 fn batches_of(summary: Summary, request: Request, goal: Goal, period: Period) -> List<Period> {
+  proved require rules.has_valid_batch_size(request)
+
   size = request.batch_days else return []
   if goal.need is :every_day { batches.cut(period, summary.grain, size) } else { [] }
 }

@@ -1,6 +1,6 @@
 // What a plan promises, in the terms that the claims on planning use. None of this is ever run.
 
-part balance_rules
+part balance_rules, batch_rules
 
 import time { DayNumber }
 import ./balances { Need }
@@ -210,10 +210,12 @@ pub spec fn would_answer(
   }
 }
 
-// The request names only declared measures and levels, and none of its filters is empty.
+// The request names only declared measures and levels, none of its filters is empty, and any batch
+// size is at least 1.
 pub spec fn is_valid(schema: Schema, request: Request) -> Bool {
   (every name in request.measures { schema.measures.has(name) })
     and (every level in request.levels { schema.levels.has(level) })
+    and has_valid_batch_size(request)
     and every filter in request.filters {
       schema.levels.has(filter.level) and filter.members.size > 0
     }
