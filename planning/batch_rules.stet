@@ -109,6 +109,5 @@ pub proof fn no_batch_splits_a_total(
   if batch.last_day < total.last_day {
     calendar.ordinals_rise(grain, total.first_day, batch.last_day)
     calendar.ordinals_rise(grain, batch.last_day, batch.last_day + 1)
-    calendar.ordinals_rise(grain, batch.last_day + 1, total.last_day)
   }
 }
