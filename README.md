@@ -76,6 +76,38 @@ A request for balances alone needs just those days. Each part is a run of whole 
 
 A request that has any other measure needs every day. A step such as `take stock at closing` then blanks the balance for the other days, before anything is combined.
 
+## Fetching a long part in batches
+If one query for a whole part could time out, give the request a `batch_days` of 1 or more. Each part then has `batches`, which are periods in order of time. Read the summary's rows for each, put them all together, and take the part's steps once. This is demo/batches.stet:
+
+```stet
+import reports/summaries { Catalog, Measure, Period, Request, Summary }
+
+fn main() {
+  sales = Measure { name: "sales", along: ["time"] }
+  so_far = Period.parse("2026-01-01", "2026-03-10")
+  daily = Summary { name: "daily", measures: ["sales"], grain: :day, period: so_far, cost: 40 }
+  catalog = Catalog([], [sales], [daily])
+
+  request = Request { measures: ["sales"], period: so_far, grain: :month, batch_days: 30 }
+  plan = catalog.plan(request)
+  Console.print("{plan}")
+  for it in plan.parts { Console.print("{it.summary.name} takes {it.batches.size} queries") }
+}
+```
+```text
+read daily for 2026-01-01 to 2026-03-10 (cost 2760)
+  fetch 2026-01-01 to 2026-01-30
+  fetch 2026-01-31 to 2026-03-01
+  fetch 2026-03-02 to 2026-03-10
+  turn the dates into months
+  combine along time
+total cost 2760
+daily takes 3 queries
+```
+Each batch has that many days, and the last has whatever is left. A part that's no longer than the size is one batch, and prints no `fetch` line. Batches are free, and change nothing else in a plan. A request with no size has none, and nor does one for balances alone, whose `totals` already say what to fetch.
+
+**A batch never splits a stored total,** which would then be fetched twice or not at all. So a batch of a weekly summary, say, stops early at the end of the last week that fits, and a size of 30 gives four weeks. A stored total that's longer than the size is a batch of its own, so a monthly summary with that size is fetched a month at a time.
+
 ## Describing your summaries
 | Type | What it says |
 |-|-|
@@ -86,14 +118,14 @@ A request that has any other measure needs every day. A step such as `take stock
 | `Period` | A first and a last day, both included, from `Period.parse` or `Period.of`. |
 | `Filter` | A level and some of its members. Data has to pass every filter in a list. The members' names aren't checked, so a misspelled one just matches no data. |
 | `Summary` | Its measures, grain and levels, and the period and filters that it covers. `cost` is for each day, week or month of it that's read, in any unit, such as rows. `overhead` is added for each part that reads it. For a flat price, give only an overhead and a cost of 0. |
-| `Request` | The measures and period, and optionally a grain, levels and filters. |
+| `Request` | The measures and period, and optionally a grain, levels, filters and `batch_days`. |
 
 A summary's period may start or end in the middle of a month, say. Its total for that month is then taken to be for just the days inside the period. The same goes for a request.
 
 ## Using a plan
 `Catalog(dimensions, measures, summaries)` fails with `Invalid` if a name is unknown or repeated, levels nest in a circle, a balance has `"time"` in its `along`, or it finds that the groups contradict each other, as when a store is in a region but can't be in any of its cities. `catalog.plan(request)` returns a `Plan`, or fails with `Invalid` or `NoAnswer`. All three can be printed, and are also plain data.
 
-For each of `plan.parts`, read the rows of its `summary` for its `period`, and take its `steps` in order. If its `need` isn't `:every_day`, the request is for balances alone, so read just the stored totals whose periods are in its `totals` instead. Put the rows together, and take `plan.final_steps`.
+For each of `plan.parts`, read the rows of its `summary` for its `period`, and take its `steps` in order. If it has `batches`, read the rows for each of those instead, and take the steps once, on all of them. If its `need` isn't `:every_day`, the request is for balances alone, so read just the stored totals whose periods are in its `totals` instead. Put the rows together, and take `plan.final_steps`.
 
 | Step | What to do |
 |-|-|
@@ -114,10 +146,12 @@ Planning takes time in proportion to the days requested times the summaries. Wit
 
 Balances alone take up to about ten times as long, since each summary is also priced day by day. Opening and closing balances by month, from 1,000 summaries over ten years, took about 0.6 s.
 
+Batches add time in proportion to the days at most. The whole calendar in 3.7 million one-day batches took about 0.1 s to plan, and 0.3 s to print.
+
 Building a catalog of 100,000 stores took 0.15 to 0.4 s. It's slower where a long list of cities has the stores of only some: one region of 10,000 such cities, beside 10,000 districts, took 3 s.
 
 ## What's proved
-The claims are on `Catalog.new` and `Catalog.plan`, and most of their terms are in planning/rules.stet and planning/balance_rules.stet. They cover the calls that return or fail, and don't rule out a panic or a call that never ends.
+The claims are on `Catalog.new` and `Catalog.plan`, and most of their terms are in planning/rules.stet, planning/balance_rules.stet and planning/batch_rules.stet. They cover the calls that return or fail, and don't rule out a panic or a call that never ends.
 
 A catalog holds what you described:
 - Its summaries and measures are the ones that you gave, unchanged, and no two summaries have the same name. No balance has `"time"` in its `along`.
@@ -132,23 +166,26 @@ For every plan that's returned:
 - Rows that have a balance may be combined along time, but only one day's values are left in them. For each requested total, exactly one part reads a stored total that ends on its last day, or starts on its first. That one isn't blanked, and every other that's read is. A part has a `:take_at` step just when it has something to blank. That those steps come first is only tested.
 - For balances alone, each part is a run of whole requested totals. Its `totals` are exactly the stored ones that have one of its needed days, in order and each once.
 - Each part reads whole stored totals inside its summary's period, and the summary's grain nests in the requested one. Weeks are never used for months, quarters or years, and a period of a grain that nests never straddles two of the other.
+- A part has batches just when the request gives a size and isn't for balances alone. They're in order, each of the part's days is in exactly one, and no other day is in any. None splits a stored total.
+- A batch has exactly the size's days, or what's left of the part, unless that would split a stored total. Then it has as many whole totals as fit, or one if none does.
 - No step is missing that's needed to reach the requested levels and grain, fiscal ones included. A step only goes by a stored level that nests in the one it's after. No part has the same step twice.
 - No other way to cover the period with suitable summaries costs less. "Suitable" is `rules.suits`, which is written apart from the code that picks summaries, and has the cautious rules that NOTES.md lists.
 - `plan.rejected` has every unused summary that would have cost less, for the whole period or for a part of which it holds a day, and no other. Each is there once, with its cost for the whole period if it's cheaper for that, and otherwise for the earliest such part.
 - Each rejection has at least one reason and no reason twice, and every reason is true for the period that it gives. None says that a balance can't be combined along time. For balances alone, a day that a reason names is the earliest that it's true of, among the needed days that the summary holds.
 
 When there's no plan:
-- A request fails with `Invalid` exactly when it has an unknown measure or level, or an empty filter.
+- A request fails with `Invalid` exactly when it has an unknown measure or level, an empty filter, or a batch size below 1.
 - It fails with `NoAnswer` only if suitable summaries can't cover it. Every summary is then listed for the whole period, with true reasons and no reason twice.
 
 The proofs and the code share one calendar: where a grain's periods start and end, and which grains nest. Apart from what's said above about weeks and straddling, that's only tested.
 
 ## What's only tested
-The made-up catalogs here are 3,000 with one hierarchy, and 3,000 with hierarchies of their own, in which levels branch and groups may be unlisted. The slow model also gets 700 with many short summaries. Plans are carried out and modeled again with balances added to each request, and with balances alone.
+The made-up catalogs here are 3,000 with one hierarchy, and 3,000 with hierarchies of their own, in which levels branch and groups may be unlisted. The slow model also gets 700 with many short summaries. Plans are carried out and modeled again with balances added to each request, and with balances alone. Those with one hierarchy are also carried out and modeled in batches.
 - The calendar, against a plain account of each grain.
 - That the steps are in the right order, and give the right numbers. Plans for the made-up catalogs, and for every pair of grains that nest, are carried out and compared with sums, minimums and maximums of the raw facts. A balance is compared with the facts of its one day.
 - That a part combines along time only if it reads several stored totals for one requested total.
 - That a rejection gives all of its reasons, the order of the rejections, each part's own cost, the day that a `NoAnswer` is stuck on, and that ties go to fewer parts. These are compared with a slow model on the made-up catalogs.
+- That a batch size changes nothing but the batches. The rules above are proved with or without one, and 4,000 made-up requests get the very same plan or refusal both ways.
 - That a step or a reason stays where it first comes. Repeating measures, levels and filters in 2,000 of the made-up catalogs and requests doesn't change the printed answer.
 - Which descriptions `Catalog` accepts and refuses. In 5,000 made-up hierarchies with a member left out or misplaced, it refuses none that could be true, and no summary that lacks a store answers for a group that the store is shown to be in. A few that can't be true are still accepted.
 - Which mistake an `Invalid` names, that a tie between like summaries goes to the first, and the printed text.
