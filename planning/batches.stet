@@ -11,6 +11,7 @@ pub fn cut(period: Period, grain: Grain, size: Int) -> List<Period> {
   proved require size >= 1
 
   claim rules.are_batches(period, grain, size, result)
+  claim terminates
 
   var found = List<Period>(), first: Int = period.first_day
   while first <= period.last_day {
