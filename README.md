@@ -91,7 +91,9 @@ fn main() {
   request = Request { measures: ["sales"], period: so_far, grain: :month, batch_days: 30 }
   plan = catalog.plan(request)
   Console.print("{plan}")
-  for it in plan.parts { Console.print("{it.summary.name} takes {it.batches.size} queries") }
+  for it in plan.parts {
+    Console.print("{it.summary.name} takes {it.batches.size} queries")
+  }
 }
 ```
 ```text
