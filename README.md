@@ -158,28 +158,32 @@ The claims are on `Catalog.new` and `Catalog.plan`, and most of their terms are 
 A catalog holds what you described:
 - Its summaries and measures are the ones that you gave, unchanged, and no two summaries have the same name. No balance has `"time"` in its `along`.
 - A level nests in another exactly when a chain of your nestings says so.
-- Every group is taken in, and nothing is believed about members that doesn't follow from the groups.
+- It knows every group that you listed, and assumes nothing about members that doesn't follow from those lists.
 
 For every plan that's returned:
 - The parts cover the requested period exactly. Each of its days is in one part, and no other day is in any.
 - Each part's summary holds every requested measure. Its filters and `:keep` steps together let through just the data that the request asks for, for any data that agrees with your groups. Data from a store that a list wrongly leaves out isn't covered.
 - `plan.measures` has the requested measures in order, each with its declared operation.
 - No step combines a measure along a dimension that forbids it, and no summary is chosen whose rows would need that. If a measure that isn't a balance forbids time, each requested total comes from a single stored period.
-- Rows that have a balance may be combined along time, but only one day's values are left in them. For each requested total, exactly one part reads a stored total that ends on its last day, or starts on its first. That one isn't blanked, and every other that's read is. A part has a `:take_at` step just when it has something to blank. That those steps come first is only tested.
-- For balances alone, each part is a run of whole requested totals. Its `totals` are exactly the stored ones that have one of its needed days, in order and each once.
-- Each part reads whole stored totals inside its summary's period, and the summary's grain nests in the requested one. Weeks are never used for months, quarters or years, and a period of a grain that nests never straddles two of the other.
+- A balance comes from exactly the last day of each requested total, or for an opening balance, the first. One part reads that day's value, and every other day's value that's read is blanked. A part has a `:take_at` step just when it has something to blank.
+- For balances alone, each part is a run of whole requested totals. Its `totals` lists just the stored totals that have a day it needs, in order and each once.
+- Each part reads whole stored totals inside its summary's period, and the summary's grain nests in the requested one. So no stored total straddles two requested ones, and weeks are never used for months, quarters or years.
 - A part has batches just when the request gives a size and isn't for balances alone. They're in order, each of the part's days is in exactly one, and no other day is in any. None splits a stored total.
 - A batch has exactly the size's days, or what's left of the part, unless that would split a stored total. Then it has as many whole totals as fit, or one if none does.
-- No step is missing that's needed to reach the requested levels and grain, fiscal ones included. A step only goes by a stored level that nests in the one it's after. No part has the same step twice.
-- No other way to cover the period with suitable summaries costs less. "Suitable" is `rules.suits`, which is written apart from the code that picks summaries, and has the cautious rules that NOTES.md lists.
+- No step is missing that's needed to reach the requested levels and grain, fiscal ones included. A level is only looked up or filtered by way of a stored level that nests in it. No part has the same step twice.
+- The plan is the cheapest of those that are allowed (see "Where the proofs stop").
 - `plan.rejected` has every unused summary that would have cost less, for the whole period or for a part of which it holds a day, and no other. Each is there once, with its cost for the whole period if it's cheaper for that, and otherwise for the earliest such part.
-- Each rejection has at least one reason and no reason twice, and every reason is true for the period that it gives. None says that a balance can't be combined along time. For balances alone, a day that a reason names is the earliest that it's true of, among the needed days that the summary holds.
+- Each rejection has at least one reason and no reason twice, and every reason is true for the period that it gives. None says that a balance can't be combined along time. For balances alone, a reason such as "none of its totals ends on 2026-03-31" names the earliest such day that's needed and in the summary's period.
 
 When there's no plan:
 - A request fails with `Invalid` exactly when it has an unknown measure or level, an empty filter, or a batch size below 1.
-- It fails with `NoAnswer` only if suitable summaries can't cover it. Every summary is then listed for the whole period, with true reasons and no reason twice.
+- It fails with `NoAnswer` only if there's no allowed plan. Every summary is then listed for the whole period, with true reasons and no reason twice.
 
-The proofs and the code share one calendar: where a grain's periods start and end, and which grains nest. Apart from what's said above about weeks and straddling, that's only tested.
+Where the proofs stop:
+- **Not every plan that would work is allowed,** so you may get a dearer one, or none. Summaries are only joined period by period, never to get different regions or measures from each. For balances alone, a total's opening and closing values have to come from one summary. Grains, levels and filters are compared by the cautious rules in NOTES.md, and a rejection's reasons go by those too. `rules.would_answer` has the exact terms.
+- **A row has to be labeled by its month, week or other period of the grain,** even if it holds only some of those days. No step relabels a monthly summary's April 1 to 10 as April. If you label it by its days, it won't merge with the rest of April from another part.
+- **The order of the steps is only tested,** such as that a balance is blanked before anything is combined.
+- **The calendar is only tested,** apart from what's said above about weeks and straddling. The proofs take it from the code: where a grain's periods start and end, and which grains nest.
 
 ## What's only tested
 The made-up catalogs here are 3,000 with one hierarchy, and 3,000 with hierarchies of their own, in which levels branch and groups may be unlisted. The slow model also gets 700 with many short summaries. Plans are carried out and modeled again with balances added to each request, and with balances alone. Those with one hierarchy are also carried out and modeled in batches.
