@@ -1,7 +1,7 @@
 # Notes
 
 ## Open questions about the spec
-- **What should a batch do when its size would cut a stored total in two?** The ticket for batches gives each one exactly the size's days. But 30 days of a monthly summary end on January 30, so a caller would fetch January's total twice or not at all, which breaks rule 2. So there, and only there, a batch stops early, at the end of the last stored total that fits. If not even one fits, the batch is that one total, and is longer than the size. Is that what's wanted? Running on to the end of the total would give fewer queries, but more of them would be longer than the caller asked for.
+None.
 
 ## Rules that must always hold
 1. A measure is never combined along a dimension that forbids it, whether within one summary or between several. Rows that have a balance are only combined along time once all but one day's values are blank.
@@ -26,6 +26,7 @@
 - A request for balances alone needs just the last day of each requested total, or the first, or both. A request with any other measure, or with no measures, needs every day.
 - A part that's read for both kinds of balance prints "at opening and closing", whichever the request names first. Both days of a requested total come from one summary.
 - For balances alone, a summary is rejected for a part if it's cheaper and holds any of the part's days, even one that isn't needed.
+- A batch stops at the last whole stored total that fits, and a total that's longer than the size is a batch of its own.
 - A batch's days are counted from its own first day, so one that stops early moves those after it. A `:whole` summary's part is never cut.
 - A batch size below 1 is invalid even if no summary could answer. If the request also has a wrong name or an empty filter, that's the mistake that's named.
 - A measure that can't be combined along time is only a balance if it's declared as one.
