@@ -274,9 +274,46 @@ pub spec fn part_has_right_steps(schema: Schema, request: Request, it: Part) -> 
 
   (every step in it.steps { is_sound(schema, it.summary, request, step) })
     and reaches_levels(schema, it.summary, request, it.steps)
-    and (it.steps.has(:look_up_period(request.grain))
-      or calendar.nests_in(request.grain, it.summary.grain))
+    and it.steps.has(:look_up_period(request.grain))
+      == (shares_a_total(request, it) or not calendar.nests_in(request.grain, it.summary.grain))
     and (it.steps.has(:combine(time_dimension)) or not reads_several_for_one(request, it))
+}
+
+spec fn shares_a_total(request: Request, it: Part) -> Bool {
+  not starts_total(request.period, request.grain, it.period.first_day)
+    or not ends_total(request.period, request.grain, it.period.last_day)
+}
+
+// The same thing, as its user would feel it. If two parts each have a day of one requested total,
+// both give their rows that total's label, and the rows are then merged. So it doesn't come out
+// twice, however the stored rows were labeled.
+pub proof fn shared_totals_are_merged(
+  schema: Schema,
+  request: Request,
+  plan: Plan,
+  earlier: Int,
+  later: Int,
+  a: DayNumber,
+  b: DayNumber,
+) {
+  require covers_exactly(plan.parts, request.period) and has_right_steps(schema, request, plan)
+  require 0 <= earlier < later < plan.parts.size
+  require plan.parts[earlier].period.has_day(a) and plan.parts[later].period.has_day(b)
+  require ordinal(request.grain, a) == ordinal(request.grain, b)
+
+  claim plan.parts[earlier].steps.has(:look_up_period(request.grain))
+  claim plan.parts[later].steps.has(:look_up_period(request.grain))
+  claim plan.final_steps.has(:combine(time_dimension))
+
+  end = plan.parts[earlier].period.last_day
+  start = plan.parts[later].period.first_day
+  prove request.period.first_day <= end < start <= request.period.last_day
+  prove every day: DayNumber {
+    if a <= day <= b { ordinal(request.grain, day) == ordinal(request.grain, a) }
+  } by {
+    calendar.ordinals_rise(request.grain, a, day)
+    calendar.ordinals_rise(request.grain, day, b)
+  }
 }
 
 spec fn reads_several_for_one(request: Request, it: Part) -> Bool {

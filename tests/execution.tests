@@ -1,6 +1,7 @@
 // Carries plans out on stored rows, and compares the answer with one worked out from the raw facts.
 // A value lists the facts that it totals, so a fact that's lost, misplaced or counted twice shows.
 
+import random
 import summaries {
   Filter, Grain, Measure, NoAnswer, Operation, Period, Plan, Request, Step, Summary,
 }
@@ -10,7 +11,8 @@ import ./places { Places }
 import ./shop
 import ./world { Hierarchy, balance_days, declared_measures, dimension_of, items, period_name }
 
-// `columns` has the row's member for each level, and its period under "time". `values` has a
+// `columns` has the row's member for each level, and its period under "time". A stored row also has
+// its own days under "days", which keep it from merging until a step relabels it. `values` has a
 // value or a blank for each requested measure.
 type Row { columns: Map<Text, Text>, first: Date, last: Date, values: List<Value?> }
 type Value { number: Int, facts: List<Text> }
@@ -115,7 +117,10 @@ fn take_step(edit rows: List<Row>, known: Places, request: Request, plan: Plan, 
       for edit row in rows { row.columns[level] = look_up(known, row, stored, level) }
     }
     :look_up_period(grain) => {
-      for edit row in rows { row.columns["time"] = period_name(grain, row.first) }
+      for edit row in rows {
+        row.columns["time"] = period_name(grain, row.first)
+        _ = row.columns.swap_remove("days")
+      }
     }
     :drop(level) => {
       for edit row in rows { _ = row.columns.swap_remove(level) }
@@ -124,7 +129,7 @@ fn take_step(edit rows: List<Row>, known: Places, request: Request, plan: Plan, 
       expect plan.measures.all(it => world.lets_rows_combine(it, dimension))
       for edit row in rows {
         row.columns.retain((name, _) => {
-          name == "time" or request.levels.has(name) or dimension_of(name) != dimension
+          name is "time" | "days" or request.levels.has(name) or dimension_of(name) != dimension
         })
       }
 
@@ -162,12 +167,16 @@ fn carry_out(known: Places, plan: Plan, request: Request) -> List<Row> {
       })
     }
 
+    for edit row in rows { row.columns["days"] = "{row.first} to {row.last}" }
     expect Set.of(it.steps.map(step => "{step}")).size == it.steps.size
     for step in it.steps { take_step(edit rows, known, request, plan, step) }
     answer.append(rows)
   }
 
   for step in plan.final_steps { take_step(edit answer, known, request, plan, step) }
+
+  // Nothing is merged after this, so two rows for one total stay two.
+  for edit row in answer { _ = row.columns.swap_remove("days") }
   answer
 }
 
@@ -241,6 +250,30 @@ test "a summary of any grain can be fetched in batches without losing or repeati
     for size in [1, 7, 30, 100, 338] {
       request = Request { measures: ["sales"], period, filters, batch_days: size }
       expect_right_totals(places.of_shop(), catalog.plan(request), request)
+    }
+  }
+}
+
+test "each total comes out once, wherever one summary of its grain ends and the next begins" {
+  set_time_limit(120s)
+  period = shop.days("2027-12-20", "2028-04-10")
+  dates = period.first().through(period.last())
+  filters: List<Filter> = [shop.only("store", ["s1"]), shop.only("item", ["tea"])]
+  measures: List<Text> = ["sales", "inventory", "cash"]
+  var rng = random.new(1)
+  for grain in world.every_grain() {
+    for _ in 0..10 {
+      var stored = List<Summary>(), first = 0
+      while first < dates.size {
+        last = min(first + rng.below(60), dates.size - 1)
+        held = Period.of(dates[first], dates[last])
+        stored.push(Summary { name: "{held}", measures, grain, period: held, filters, cost: 1 })
+        first = last + 1
+      }
+
+      request = Request { measures, period, grain, filters }
+      case = world.Case { places: places.of_shop(), stored, request }
+      expect_right_totals(case.places, case.catalog().plan(request), request)
     }
   }
 }

@@ -231,6 +231,12 @@ fn expect_reads_and_time_steps(request: Request, it: Part) {
   }
 
   expect it.steps == takes + it.steps.filter(step => step is not :take_at(_, _))
+  (first, last) = (it.period.first(), it.period.last())
+  is_shared = totals(request.period, request.grain)
+    .any(wanted => { wanted.0 < first <= wanted.1 or wanted.0 <= last < wanted.1 })
+
+  expect it.steps.has(:look_up_period(request.grain))
+    == (is_shared or not grain_nests(request.grain, it.summary.grain))
   expect it.steps.has(:combine("time")) == totals(request.period, request.grain).any(wanted => {
     rows.count(row => row.0 <= wanted.1 and wanted.0 <= row.1) > 1
   })
