@@ -14,6 +14,7 @@ None.
 8. Carrying out a plan gives each balance's value on exactly the requested total's last day, or first. Values from two days are never combined, within a part or between parts, and no nearby day stands in.
 9. If a part has batches, each of its days is in exactly one of them, and no other day is in any. By rule 2, so is each stored total that it reads.
 10. Giving a batch size of 1 or more never changes a plan's parts, steps, costs or rejections, or a refusal.
+11. Carrying out a plan never gives two rows for one requested total, even if stored rows are labeled by their own first and last days and only the plan's steps relabel them.
 
 ## Other rules
 - Several summaries are used whenever they cost less together, even if one would do.
@@ -22,6 +23,7 @@ None.
 - Every rejection gives the period that it was priced for, but prints it only if that's a part's.
 - Of two plans with the same cost, the one with fewer parts wins. Of two summaries that are alike, the one that was listed first does.
 - A summary may be read more than once in a plan, and its overhead is paid each time.
+- A part that's stored at the requested grain turns its dates into that grain, or drops them, just when it shares a requested total with another part.
 - Every part has all of the requested measures. Summaries are never joined to get different measures or different regions from each.
 - A request for balances alone needs just the last day of each requested total, or the first, or both. A request with any other measure, or with no measures, needs every day.
 - A part that's read for both kinds of balance prints "at opening and closing", whichever the request names first. Both days of a requested total come from one summary.

@@ -134,7 +134,7 @@ For each of `plan.parts`, read the rows of its `summary` for its `period`, and t
 | `:take_at(measure, balance)` | Blank the measure in each row whose stored total doesn't end on a requested total's last day, or for `:opening`, start on its first. Go by the date: a store with no row on that day has no balance. |
 | `:keep(filter, stored)` | Keep the rows whose member of the level `stored` is, or lies in, one of the filter's. |
 | `:look_up(level, stored)` | Add a column for `level`, by looking it up from `stored`. |
-| `:look_up_period(grain)` | Replace each row's period with the one of this grain that it lies in. |
+| `:look_up_period(grain)` | Replace each row's period with the one of this grain that it lies in. A monthly summary's April 1 to 10 becomes April, so that it merges with another part's April. |
 | `:drop(level)` | Drop a redundant column. |
 | `:combine(dimension)` | Drop that dimension's columns that weren't requested, and merge the rows that are then alike. `plan.measures` has each measure's operation. Skip blanks, and give a blank if there's nothing else. |
 
@@ -171,6 +171,7 @@ For every plan that's returned:
 - A part has batches just when the request gives a size and isn't for balances alone. They're in order, each of the part's days is in exactly one, and no other day is in any. None splits a stored total.
 - A batch has exactly the size's days, or what's left of the part, unless that would split a stored total. Then it has as many whole totals as fit, or one if none does.
 - No step is missing that's needed to reach the requested levels and grain, fiscal ones included. A level is only looked up or filtered by way of a stored level that nests in it. No part has the same step twice.
+- If two parts have days of one requested total, both turn their dates into the requested grain, and the final steps combine along time. Any other part has that `:look_up_period` step just when it's stored at a finer grain.
 - The plan is the cheapest of those that are allowed (see "Where the proofs stop").
 - `plan.rejected` has every unused summary that would have cost less, for the whole period or for a part of which it holds a day, and no other. Each is there once, with its cost for the whole period if it's cheaper for that, and otherwise for the earliest such part.
 - Each rejection has at least one reason and no reason twice, and every reason is true for the period that it gives. None says that a balance can't be combined along time. For balances alone, a reason such as "none of its totals ends on 2026-03-31" names the earliest such day that's needed and in the summary's period.
@@ -181,14 +182,13 @@ When there's no plan:
 
 Where the proofs stop:
 - **Not every plan that would work is allowed,** so you may get a dearer one, or none. Summaries are only joined period by period, never to get different regions or measures from each. For balances alone, a total's opening and closing values have to come from one summary. Grains, levels and filters are compared by the cautious rules in NOTES.md, and a rejection's reasons go by those too. `rules.would_answer` has the exact terms.
-- **A row has to be labeled by its month, week or other period of the grain,** even if it holds only some of those days. No step relabels a monthly summary's April 1 to 10 as April. If you label it by its days, it won't merge with the rest of April from another part.
 - **The order of the steps is only tested,** such as that a balance is blanked before anything is combined.
 - **The calendar is only tested,** apart from what's said above about weeks and straddling. The proofs take it from the code: where a grain's periods start and end, and which grains nest.
 
 ## What's only tested
 The made-up catalogs here are 3,000 with one hierarchy, and 3,000 with hierarchies of their own, in which levels branch and groups may be unlisted. The slow model also gets 700 with many short summaries. Plans are carried out and modeled again with balances added to each request, and with balances alone. Those with one hierarchy are also carried out and modeled in batches.
 - The calendar, against a plain account of each grain.
-- That the steps are in the right order, and give the right numbers. Plans for the made-up catalogs, and for every pair of grains that nest, are carried out and compared with sums, minimums and maximums of the raw facts. A balance is compared with the facts of its one day.
+- That the steps are in the right order, and give the right numbers. Plans for the made-up catalogs, and for every pair of grains that nest, are carried out and compared with sums, minimums and maximums of the raw facts. A balance is compared with the facts of its one day. Stored rows are labeled by their own days, and each requested total has to come out as one row.
 - That a part combines along time only if it reads several stored totals for one requested total.
 - That a rejection gives all of its reasons, the order of the rejections, each part's own cost, the day that a `NoAnswer` is stuck on, and that ties go to fewer parts. These are compared with a slow model on the made-up catalogs.
 - That a batch size changes nothing but the batches. The rules above are proved with or without one, and 4,000 made-up requests get the very same plan or refusal both ways.

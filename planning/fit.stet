@@ -130,7 +130,7 @@ pub fn refusals(schema: Schema, request: Request, dimension: Text) -> List<Reaso
 pub fn steps(schema: Schema, summary: Summary, request: Request) -> List<Step> {
   claim rules.applies_filters(schema, summary, request, result)
   claim rules.reaches_levels(schema, summary, request, result)
-  claim every step in result { step is not :take_at(_, _) }
+  claim every step in result { step is not :take_at(_, _) | :look_up_period(_) }
   claim every step in result { rules.is_sound(schema, summary, request, step) }
   claim every step in result {
     if step is :combine(dimension) { rules.is_merged(schema, summary, request, dimension) }

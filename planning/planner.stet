@@ -283,7 +283,9 @@ fn plan_part(
 
   var steps = balances.steps(schema, summary, request, goal, period, totals)
   steps.append(fit.steps(schema, summary, request))
-  if not calendar.nests_in(goal.grain, summary.grain) { steps.push(:look_up_period(goal.grain)) }
+  if has_shared_total(goal, period) or not calendar.nests_in(goal.grain, summary.grain) {
+    steps.push(:look_up_period(goal.grain))
+  }
 
   combines = if goal.need is :every_day {
     cover.combines_within(summary, goal, period)
@@ -301,6 +303,13 @@ fn plan_part(
     steps: without_repeats(steps),
     cost: cover.cost_of(summary, goal, period),
   }
+}
+
+// Whether a part has only some days of a requested total. Its rows then have to be labeled as that
+// total, whatever their grain, or they wouldn't merge with the other parts'.
+fn has_shared_total(goal: Goal, period: Period) -> Bool {
+  not starts_total(goal.period, goal.grain, period.first_day)
+    or not ends_total(goal.period, goal.grain, period.last_day)
 }
 
 // For balances alone, a part's totals already say what to fetch.
