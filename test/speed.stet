@@ -1,0 +1,74 @@
+// Times large inputs beside plainer ones that should take about as long. Going by the difference
+// lets this run on a slow machine too.
+
+import summaries { Catalog, Dimension, Filter, Group, Measure, Nesting, Period, Request, Summary }
+
+const sales = Measure { name: "sales", along: ["time", "place"] }
+
+fn expect_about_as_long(what: Str, took: Duration, plain: Duration) {
+  Console.print("{what} took {took}, against {plain}")
+  if took > plain * 4 + 1s { panic("{what} took {took}, against {plain}") }
+}
+
+// In a table of stores, row i has this level's member number i % count.
+type Column { level: Text, count: Size }
+
+fn Column.member(self, row: Size) -> Text { "{@level[..1]}{row % @count}" }
+
+// Adds each row's member to its group, so that a group lists a member once for each of its rows.
+fn row_by_row(rows: Size, fine: Column, coarse: Column) -> Nesting {
+  var groups = List.filled_by(coarse.count, i => Group { name: coarse.member(i), members: [] })
+  for row in 0..rows { groups[row % coarse.count].members.push(fine.member(row)) }
+  Nesting { level: fine.level, parent: coarse.level, groups }
+}
+
+fn build_with_repeats(what: Str, place: Dimension, stored: [Summary]) -> Catalog {
+  var tidy = copy place
+  for edit nesting in tidy.nestings {
+    for edit group in nesting.groups { group.members = Set.of(group.members).into_list() }
+  }
+
+  started = Clock.monotonic()
+  _ = Catalog([tidy], [sales], stored)
+  between = Clock.monotonic()
+  catalog = Catalog([place], [sales], stored)
+  expect_about_as_long(what, Clock.monotonic() - between, between - started)
+  catalog
+}
+
+fn time_table_of_stores() {
+  columns = [
+    Column { level: "store", count: 300_000 },
+    Column { level: "city", count: 1_000 },
+    Column { level: "region", count: 10 },
+    Column { level: "country", count: 1 },
+  ]
+
+  nestings = List.filled_by(3, i => row_by_row(300_000, columns[i], columns[i + 1]))
+  place = Dimension { name: "place", levels: columns.map(it => it.level), nestings }
+  period = Period.parse("2026-01-01", "2026-12-31")
+  r3 = Summary {
+    name: "r3",
+    measures: ["sales"],
+    grain: :year,
+    levels: ["city"],
+    period,
+    filters: [Filter { level: "region", members: ["r3"] }],
+    cost: 1,
+  }
+
+  catalog = build_with_repeats("a table of 300,000 stores", place, [r3])
+  c13 = Filter { level: "city", members: ["c13"] }
+  plan = catalog.plan(Request { measures: ["sales"], period, filters: [c13] })
+  expected = """
+    read r3 for 2026-01-01 to 2026-12-31 (cost 1)
+      keep city in (c13)
+      drop city
+      drop the dates
+    total cost 1
+    """
+
+  if "{plan}" != expected { panic("the plan is {plan}") }
+}
+
+fn main() { time_table_of_stores() }
