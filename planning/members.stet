@@ -17,6 +17,8 @@ type Member { level: Text, name: Text }
 
 // A Group with the levels of its Nesting filled in.
 type Listing { group: Member, division: Filter }
+  // A city that was listed again and again would be gone through that often for each of its stores.
+  claim @division.members.all_distinct(name => name)
 
 pub type Members {
   // For each member that is in a group, the name of what it lies in at each higher level.

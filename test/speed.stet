@@ -1,13 +1,14 @@
 // Times large inputs beside plainer ones that should take about as long. Going by the difference
 // lets this run on a slow machine too.
 
+import random
 import summaries { Catalog, Dimension, Filter, Group, Measure, Nesting, Period, Request, Summary }
 
 const sales = Measure { name: "sales", along: ["time", "place"] }
 
 fn expect_about_as_long(what: Str, took: Duration, plain: Duration) {
   Console.print("{what} took {took}, against {plain}")
-  if took > plain * 4 + 1s { panic("{what} took {took}, against {plain}") }
+  if took > plain * 4 + 1s { panic("that took too long") }
 }
 
 // In a table of stores, row i has this level's member number i % count.
@@ -71,4 +72,32 @@ fn time_table_of_stores() {
   if "{plan}" != expected { panic("the plan is {plan}") }
 }
 
-fn main() { time_table_of_stores() }
+// Any two levels may have no nesting, one with no groups, or one that's made row by row.
+fn time_made_up_table(seed: u64) {
+  var rng = random.new(seed), nestings = List<Nesting>()
+  columns = [
+    Column { level: "store", count: 30_000 },
+    Column { level: "city", count: [100, 1_000, 10_000][rng.below(3)] },
+    Column { level: "district", count: 50 },
+    Column { level: "region", count: [2, 10][rng.below(2)] },
+    Column { level: "country", count: 1 },
+  ]
+
+  for at, coarse in columns {
+    for fine in columns[..at] {
+      match rng.below(4) {
+        0 => {}
+        1 => nestings.push(Nesting { level: fine.level, parent: coarse.level })
+        else => nestings.push(row_by_row(30_000, fine, coarse))
+      }
+    }
+  }
+
+  place = Dimension { name: "place", levels: columns.map(it => it.level), nestings }
+  _ = build_with_repeats("made-up table {seed}", place, [])
+}
+
+fn main() {
+  for seed in 0..12 { time_made_up_table(u64(seed)) }
+  time_table_of_stores()
+}

@@ -1,8 +1,11 @@
 // A request that's gathered from several places may name a measure, a level or a filter twice.
+// A group that's gathered from a table's rows may list a member many times.
 
 import random
-import summaries { NoAnswer, Request, Summary }
+import summaries { Catalog, Invalid, NoAnswer, Request, Summary }
+import ./places { Places }
 import ./shop { catalog, only, summary, year_2026 }
+import ./slips
 import ./world { Case, Hierarchy }
 
 test "a measure, a level and a filter that are given twice lead to one step or reason each" {
@@ -64,4 +67,41 @@ test "repeating what a request or a summary says changes only the plan's measure
 
     expect answer(case) == expected
   }
+}
+
+fn repeat_members(edit known: Places, seed: u64) {
+  var rng = random.new(seed)
+  for edit nesting in known.nestings {
+    for edit group in nesting.groups { repeat_some(edit rng, edit group.members) }
+  }
+}
+
+test "repeating a group's members changes no answer" {
+  set_time_limit(120s)
+  hierarchy = each(Hierarchy.all)
+  for seed in 0..1_000 {
+    var case = world.make_case(hierarchy, u64(seed))
+    expected = answer(case)
+    repeat_members(edit case.places, u64(seed))
+    expect answer(case) == expected
+  }
+}
+
+fn mistake_in(known: Places) -> Invalid? {
+  _ = Catalog([known.dimension()], [], []) catch Invalid(mistake) { return mistake }
+  none
+}
+
+test "repeating a group's members doesn't change whether a catalog is refused, or why" {
+  set_time_limit(120s)
+  var refused = 0
+  for seed in 0..5_000 {
+    var known = slips.with_a_slip(u64(seed))
+    expected = mistake_in(known)
+    repeat_members(edit known, u64(seed))
+    expect mistake_in(known) == expected
+    if expected is not none { refused += 1 }
+  }
+
+  expect 500 < refused < 4_500
 }

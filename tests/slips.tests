@@ -12,7 +12,7 @@ type Member { level: Text, name: Text }
 // For each listed member, all that the description shows it to lie in, including itself.
 type Owners = Map<Member, Set<Member>>
 
-fn with_a_slip(seed: u64) -> Places {
+pub fn with_a_slip(seed: u64) -> Places {
   var rng = random.new(seed)
   var known = places.made_up(edit rng)
   if known.nestings.is_empty() { return known }
