@@ -15,6 +15,7 @@ None.
 9. If a part has batches, each of its days is in exactly one of them, and no other day is in any. By rule 2, so is each stored total that it reads.
 10. Giving a batch size of 1 or more never changes a plan's parts, steps, costs or rejections, or a refusal.
 11. Carrying out a plan never gives two rows for one requested total, even if stored rows are labeled by their own first and last days and only the plan's steps relabel them.
+12. Repeating a member in a group's list never changes whether a catalog is accepted, or any answer.
 
 ## Other rules
 - Several summaries are used whenever they cost less together, even if one would do.

@@ -5,6 +5,7 @@ part contradictions, proofs/members
 import graph
 import ./invalid { Invalid }
 import ./levels { Dimension, Group, Levels }
+import ./lists { without_repeats }
 
 // Lets through only the data of these members of a level. They needn't be in any Group.
 pub data Filter { level: Text, members: List<Text> }
@@ -54,12 +55,23 @@ pub fn Members.new(dimensions: [Dimension], levels: Levels) -> Members fails Inv
 }
 
 fn list_groups(dimensions: [Dimension]) -> List<Listing> {
-  claim every listing: Listing { result.has(listing) == is_listed(dimensions, listing) }
+  claim are_listings_of(dimensions, result)
+
+  prove every dimension in dimensions {
+    every nesting in dimension.nestings {
+      every group in nesting.groups {
+        is_listed(dimensions, GivenListing {
+          group: Member { level: nesting.parent, name: group.name },
+          division: Filter { level: nesting.level, members: group.members },
+        })
+      }
+    }
+  }
 
   dimensions.flat_map(dimension => dimension.nestings).flat_map(nesting => {
     nesting.groups.map(group => Listing {
       group: Member { level: nesting.parent, name: group.name },
-      division: Filter { level: nesting.level, members: group.members },
+      division: Filter { level: nesting.level, members: without_repeats(group.members) },
     })
   })
 }
@@ -208,7 +220,16 @@ pub spec fn passes(fact: Fact, filter: Filter) -> Bool {
 
 spec fn belongs(fact: Fact, member: Member) -> Bool { fact.get(member.level) == member.name }
 
-spec fn is_listed(dimensions: [Dimension], listing: Listing) -> Bool {
+// A listing as the description gives it, which may repeat its members.
+spec data GivenListing { group: Member, division: Filter }
+
+spec fn Listing.stands_for(self, given: GivenListing) -> Bool {
+  @group == given.group and @division.level == given.division.level and every name: Text {
+    @division.members.has(name) == given.division.members.has(name)
+  }
+}
+
+spec fn is_listed(dimensions: [Dimension], listing: GivenListing) -> Bool {
   any dimension in dimensions {
     any nesting in dimension.nestings {
       nesting.parent == listing.group.level
@@ -223,7 +244,7 @@ spec fn is_listed(dimensions: [Dimension], listing: Listing) -> Bool {
 
 // As the description says, the fact belongs to a group just when it belongs to one of its members.
 pub spec fn follows(fact: Fact, dimensions: [Dimension]) -> Bool {
-  every it: Listing {
+  every it: GivenListing {
     if is_listed(dimensions, it) { belongs(fact, it.group) == passes(fact, it.division) }
   }
 }
@@ -244,8 +265,10 @@ pub spec fn Members.are_true_of(self, fact: Fact) -> Bool {
 
 // Every group has been taken in, and nothing is known that doesn't follow from the groups.
 pub spec fn Members.match_groups(self, dimensions: [Dimension]) -> Bool {
-  (every it: Listing {
-    if is_listed(dimensions, it) { @divides(it) and @encloses(it) }
+  (every given: GivenListing {
+    if is_listed(dimensions, given) {
+      any it: Listing { it.stands_for(given) and @divides(it) and @encloses(it) }
+    }
   })
     and every fact: Fact {
       if follows(fact, dimensions) { @are_true_of(fact) }

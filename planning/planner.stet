@@ -9,6 +9,7 @@ import ./calendar { Period, ends_total, starts_total }
 import ./cover { Goal, Read }
 import ./fit { Reason, Step }
 import ./levels { time_dimension }
+import ./lists { without_repeats }
 import ./members { Fact, Filter, passes }
 import ./rules
 import ./schema { Balance, Measure, Request, Schema, Summary }
@@ -454,15 +455,4 @@ fn time_obstacles(schema: Schema, summary: Summary, request: Request, goal: Goal
   }
 
   reasons
-}
-
-// Keeps the first of each item. The items are moved and not copied, since a filter may be large.
-fn without_repeats<T: Key>(take items: List<T>) -> List<T> {
-  claim result.all_distinct(item => item)
-  claim every item in result { (old items).has(item) }
-  claim every item in old items { result.has(item) }
-
-  var seen = Set<T>()
-  for item in take items { seen.put(item) }
-  seen.into_list()
 }

@@ -136,6 +136,19 @@ spec fn Search.is_right(self, members: Members) -> Bool {
     and every member, answer in @answers { answer == members.is_within(@outer, member) }
 }
 
+spec fn are_listings_of(dimensions: [Dimension], listings: [Listing]) -> Bool {
+  (every given: GivenListing {
+    if is_listed(dimensions, given) {
+      any it in listings { it.stands_for(given) }
+    }
+  })
+    and every it in listings {
+      every fact: Fact {
+        if follows(fact, dimensions) { belongs(fact, it.group) == passes(fact, it.division) }
+      }
+    }
+}
+
 spec fn parents_of(parents: Map<Member, List<Member>>, member: Member) -> [Member] {
   parents.get(member) else []
 }
