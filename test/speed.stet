@@ -2,7 +2,9 @@
 // lets this run on a slow machine too.
 
 import random
-import summaries { Catalog, Dimension, Filter, Group, Measure, Nesting, Period, Request, Summary }
+import summaries {
+  Catalog, Dimension, Filter, Group, Measure, Nesting, NoAnswer, Period, Plan, Request, Summary,
+}
 
 const sales = Measure { name: "sales", along: ["time", "place"] }
 
@@ -54,13 +56,12 @@ fn time_table_of_stores() {
     grain: :year,
     levels: ["city"],
     period,
-    filters: [Filter { level: "region", members: ["r3"] }],
+    filters: [only("region", "r3")],
     cost: 1,
   }
 
   catalog = build_with_repeats("a table of 300,000 stores", place, [r3])
-  c13 = Filter { level: "city", members: ["c13"] }
-  plan = catalog.plan(Request { measures: ["sales"], period, filters: [c13] })
+  plan = catalog.plan(Request { measures: ["sales"], period, filters: [only("city", "c13")] })
   expected = """
     read r3 for 2026-01-01 to 2026-12-31 (cost 1)
       keep city in (c13)
@@ -97,7 +98,69 @@ fn time_made_up_table(seed: u64) {
   _ = build_with_repeats("made-up table {seed}", place, [])
 }
 
+fn only(level: Str, member: Str) -> Filter { Filter { level, members: [member] } }
+
+// A summary by store for each of the 3,650 days from 2017-01-01.
+fn one_day_summaries(filter_for: fn(Int) -> Filter) -> List<Summary> {
+  decade = Period.parse("2017-01-01", "2026-12-29")
+  var stored = List<Summary>()
+  for i, date in decade.first().through(decade.last()) {
+    stored.push(Summary {
+      name: "{date}",
+      measures: ["sales"],
+      grain: :day,
+      levels: ["store"],
+      period: Period.of(date, date),
+      filters: [filter_for(i)],
+      cost: 1,
+    })
+  }
+
+  stored
+}
+
+fn one_group(level: Str, parent: Str, name: Str, take members: List<Text>) -> Nesting {
+  Nesting { level, parent, groups: [Group { name, members }] }
+}
+
+// Returns the request's plan, if it has one.
+fn plan_beside(what: Str, catalog: Catalog, request: Request, plain: Request) -> Plan? {
+  started = Clock.monotonic()
+  _ = plan_for(catalog, plain)
+  between = Clock.monotonic()
+  plan = plan_for(catalog, request)
+  expect_about_as_long(what, Clock.monotonic() - between, between - started)
+  plan
+}
+
+fn plan_for(catalog: Catalog, request: Request) -> Plan? {
+  catalog.plan(request) catch NoAnswer(_) { return none }
+}
+
+fn time_country_from_chain() {
+  stores = List.filled_by(100_000, i => "s{i}")
+  nestings: List<Nesting> = [
+    one_group("store", "country", "US", stores),
+    one_group("store", "chain", "Acme", stores + ["abroad"]),
+  ]
+
+  place = Dimension { name: "place", levels: ["store", "country", "chain"], nestings }
+  stored = one_day_summaries(_ => only("chain", "Acme"))
+  catalog = Catalog([place], [sales], stored)
+  steps = "[keep country in (US), going by store, combine along place, drop the dates]"
+  for day_count in [1, 3_650] {
+    period = Period.of(stored[0].period.first(), stored[day_count - 1].period.last())
+    request = Request { measures: ["sales"], period, filters: [only("country", "US")] }
+    plain = Request { ..request, filters: [only("chain", "Acme")] }
+    plan = plan_beside("a country for {period}", catalog, request, plain) else panic("no plan")
+    if plan.parts.map(it => it.summary) != stored[..day_count] { panic("the parts are wrong") }
+    if plan.parts.any(it => "{it.steps}" != steps) { panic("the steps are wrong") }
+    if plan.cost != day_count { panic("the cost is wrong") }
+  }
+}
+
 fn main() {
   for seed in 0..12 { time_made_up_table(u64(seed)) }
   time_table_of_stores()
+  time_country_from_chain()
 }
