@@ -159,8 +159,51 @@ fn time_country_from_chain() {
   }
 }
 
+// The US and Acme have the same 30,000 stores, and each may have one more, so it takes them all to
+// compare the two. The US lists its stores, its cities or both.
+fn made_up_chain(edit rng: random.Rng) -> Dimension {
+  stores = List.filled_by(30_000, i => "s{i}")
+  in_us = List.filled_by(stores.size + rng.below(2), i => "s{i}")
+  in_acme = if rng.below(2) == 0 { stores } else { stores + ["abroad"] }
+  store = Column { level: "store", count: in_us.size }
+  cities =
+    row_by_row(in_us.size, store, Column { level: "city", count: [10, 10_000][rng.below(2)] })
+  ways = [
+    one_group("store", "country", "US", in_us),
+    one_group("city", "country", "US", cities.groups.map(it => it.name)),
+  ]
+
+  var nestings: List<Nesting> = [cities, one_group("store", "chain", "Acme", in_acme)]
+  way_count = 1 + rng.below(2)
+  nestings.append(rng.sample(ways, way_count))
+  Dimension { name: "place", levels: ["store", "city", "country", "chain"], nestings }
+}
+
+// The summaries are filtered to the country or the chain, and the request to the other. Each
+// summary's filter may have a member of its own too, so that no two are alike.
+fn time_made_up_filters(seed: u64) {
+  var rng = random.new(seed), filters = [only("country", "US"), only("chain", "Acme")]
+  place = made_up_chain(edit rng)
+  rng.shuffle(edit filters)
+  [held, wanted] = filters
+  are_alike = rng.below(2) == 0
+  stored = one_day_summaries(i => {
+    if are_alike { held } else { Filter { ..held, members: held.members + ["other {i}"] } }
+  })
+
+  // The shorter period leaves most of the summaries to be rejected.
+  period = Period.parse("2017-01-01", ["2017-01-02", "2026-12-29"][rng.below(2)])
+  catalog = Catalog([place], [sales], stored.map(it => Summary { ..it, overhead: 1 }))
+  request = Request { measures: ["sales"], period, filters: [wanted] }
+  _ = plan_beside("made-up filters {seed}", catalog, request, Request {
+    ..request,
+    filters: [held],
+  })
+}
+
 fn main() {
   for seed in 0..12 { time_made_up_table(u64(seed)) }
   time_table_of_stores()
+  for seed in 0..24 { time_made_up_filters(u64(seed)) }
   time_country_from_chain()
 }
