@@ -3,6 +3,7 @@
 
 import time { Date }
 import ./calendar { Grain, Period }
+import ./comparisons { Comparisons }
 import ./members { Filter }
 import ./rules
 import ./schema { Balance, Request, Schema, Summary }
@@ -74,11 +75,18 @@ pub Step is Shown {
 }
 
 // Returns the reasons why no part of this summary is of any use for the request.
-pub fn obstacles(schema: Schema, summary: Summary, request: Request) -> List<Reason> {
+pub fn obstacles(
+  schema: Schema,
+  summary: Summary,
+  request: Request,
+  compared: Comparisons,
+) -> List<Reason> {
+  proved require comparisons.are_right(schema, summary, request, compared)
+
   claim result.is_empty() == rules.suits(schema, summary, request)
   claim rules.are_true(schema, summary, request, result)
 
-  var reasons = missing_data(schema, summary, request)
+  var reasons = missing_data(schema, summary, request, compared)
   combined = combined_dimensions(schema, summary, request)
   for at, dimension in combined {
     invariant reasons.is_empty()
@@ -91,14 +99,21 @@ pub fn obstacles(schema: Schema, summary: Summary, request: Request) -> List<Rea
   reasons
 }
 
-fn missing_data(schema: Schema, summary: Summary, request: Request) -> List<Reason> {
+fn missing_data(
+  schema: Schema,
+  summary: Summary,
+  request: Request,
+  compared: Comparisons,
+) -> List<Reason> {
+  proved require comparisons.are_right(schema, summary, request, compared)
+
   claim result.is_empty() == rules.has_the_data(schema, summary, request)
   claim rules.are_true(schema, summary, request, result)
 
   measures = request.measures.filter(measure => not summary.measures.has(measure))
   levels = request.levels.filter(level => source_of(schema, summary, level) is none)
-  too_narrow = summary.filters.filter(filter => not is_implied(schema, filter, request.filters))
-  unapplied = filters_to_apply(schema, summary, request)
+  too_narrow = unless(summary.filters, compared[summary.name].is_wide_enough)
+  unapplied = filters_to_apply(schema, summary, request, compared)
     .filter(filter => source_of(schema, summary, filter.level) is none)
 
   var reasons = measures.map(measure => Reason.lacks_measure(measure))
@@ -127,7 +142,14 @@ pub fn refusals(schema: Schema, request: Request, dimension: Text) -> List<Reaso
 }
 
 // The summary must have no obstacles.
-pub fn steps(schema: Schema, summary: Summary, request: Request) -> List<Step> {
+pub fn steps(
+  schema: Schema,
+  summary: Summary,
+  request: Request,
+  compared: Comparisons,
+) -> List<Step> {
+  proved require comparisons.are_right(schema, summary, request, compared)
+
   claim rules.applies_filters(schema, summary, request, result)
   claim rules.reaches_levels(schema, summary, request, result)
   claim every step in result { step is not :take_at(_, _) | :look_up_period(_) }
@@ -137,24 +159,41 @@ pub fn steps(schema: Schema, summary: Summary, request: Request) -> List<Step> {
   }
 
   var found = List<Step>()
-  for filter in filters_to_apply(schema, summary, request) {
+  for filter in filters_to_apply(schema, summary, request, compared) {
     stored = source_of(schema, summary, filter.level) else panic("the summary has no obstacles")
     found.push(:keep(filter, stored))
   }
 
-  for level in request.levels {
+  for at, level in request.levels {
+    invariant every earlier in request.levels[..at] {
+      summary.levels.has(earlier)
+        or any stored in summary.levels { found.has(:look_up(earlier, stored)) }
+    }
+
     stored = source_of(schema, summary, level) else panic("the summary has no obstacles")
     if stored != level { found.push_unique(:look_up(level, stored)) }
   }
 
   // Every part has to end with the same columns, or the rows of two parts wouldn't line up.
-  for level in summary.levels {
+  for at, level in summary.levels {
+    invariant every earlier in summary.levels[..at] {
+      if rules.is_fixed(schema, request, earlier) and not request.levels.has(earlier) {
+        found.has(:drop(earlier))
+      }
+    }
+
     if is_fixed(schema, request, level) and not request.levels.has(level) {
       found.push_unique(:drop(level))
     }
   }
 
-  for dimension in combined_dimensions(schema, summary, request) { found.push(:combine(dimension)) }
+  combined = combined_dimensions(schema, summary, request)
+  for at, dimension in combined {
+    invariant every earlier in combined[..at] { found.has(:combine(earlier)) }
+
+    found.push(:combine(dimension))
+  }
+
   found
 }
 
@@ -167,20 +206,36 @@ fn source_of(schema: Schema, summary: Summary, level: Text) -> Text? {
   summary.levels.first_where(stored => schema.levels.nests_in(stored, level))
 }
 
-// Whether all data that passes the `others` is known to pass this filter too.
-fn is_implied(schema: Schema, filter: Filter, others: [Filter]) -> Bool {
-  claim result == rules.is_implied(schema, filter, others)
+fn filters_to_apply(
+  schema: Schema,
+  summary: Summary,
+  request: Request,
+  compared: Comparisons,
+) -> List<Filter> {
+  proved require comparisons.are_right(schema, summary, request, compared)
 
-  others.any(other => schema.members.includes(filter, other))
-}
-
-fn filters_to_apply(schema: Schema, summary: Summary, request: Request) -> List<Filter> {
   claim every filter: Filter {
     result.has(filter)
       == (request.filters.has(filter) and not rules.is_implied(schema, filter, summary.filters))
   }
 
-  request.filters.filter(filter => not is_implied(schema, filter, summary.filters))
+  unless(request.filters, compared[summary.name].is_applied)
+}
+
+// Returns the filters whose answer is false.
+fn unless(filters: [Filter], answers: [Bool]) -> List<Filter> {
+  require answers.size == filters.size
+
+  claim every filter: Filter {
+    result.has(filter) == any at, it in filters { it == filter and not answers[at] }
+  }
+
+  var left = List<Filter>()
+  for at, filter in filters {
+    if not answers[at] { left.push(filter) }
+  }
+
+  left
 }
 
 // Returns the dimensions along which several stored rows could fall into one row of the answer.

@@ -11,12 +11,14 @@ fn ask(measure: Str, take levels: List<Text>, take filters: List<Filter> = []) -
 }
 
 fn expect_steps(summary: Summary, request: Request, expected: [Step]) {
-  expect obstacles(shop_schema(), summary, request) == []
-  expect steps(shop_schema(), summary, request) == expected
+  compared = comparisons.compare(shop_schema(), [summary], request)
+  expect obstacles(shop_schema(), summary, request, compared) == []
+  expect steps(shop_schema(), summary, request, compared) == expected
 }
 
 fn expect_obstacles(summary: Summary, request: Request, expected: [Reason]) {
-  expect obstacles(shop_schema(), summary, request) == expected
+  compared = comparisons.compare(shop_schema(), [summary], request)
+  expect obstacles(shop_schema(), summary, request, compared) == expected
 }
 
 test "a summary at the requested levels combines nothing, whatever the measure" {

@@ -157,56 +157,128 @@ fn find_ancestors(member: Member, parents: Map<Member, List<Member>>) -> Map<Tex
 
 // Whether `outer` is known to let through everything that `inner` does. That's so if each member of
 // `inner` is one of `outer`'s, lies in one, or is made up of members that are all let through.
-pub fn Members.includes(self, outer: Filter, inner: Filter) -> Bool {
-  claim result == @is_known_to_include(outer, inner)
+pub fn Members.includes(self, outer: Filter, inner: Filter, edit findings: Findings) -> Bool {
+  proved require findings.are_true(self)
 
-  var search = Search {
-    level: outer.level,
-    names: Set.of(outer.members),
-    answers: Map(),
-    outer: proof_only(outer),
-  }
+  claim result == @is_known_to_include(outer, inner) and findings.are_true(self)
 
-  search.lets_through_all(self, inner)
+  names = Set.of(outer.members)
+  inner.members.all(name => {
+    invariant findings.are_true(self)
+
+    @lets_through(outer, names, Member { level: inner.level, name }, edit findings)
+  })
 }
 
-// The answers are kept because several routes through the levels can lead to one group.
-type Search { level: Text, names: Set<Text>, answers: Map<Member, Bool>, outer: ProofOnly<Filter> }
+// What searches have shown so far, for each group and each level of a filter. Many summaries have
+// filters that are much alike, and this saves going through a group's members for each of them.
+pub type Findings { by_group: Map<(Member, Text), List<Finding>> }
+
+// A filter with all of these names lets the group through. Or, if the answer is false, a filter
+// with none of them doesn't.
+type Finding { answer: Bool, names: Set<Text> }
+
+pub fn Findings.new() -> Findings { Findings { by_group: Map() } }
+
+fn Members.lets_through(
+  self,
+  outer: Filter,
+  names: Set<Text>,
+  member: Member,
+  edit findings: Findings,
+) -> Bool {
+  proved require findings.are_true(self)
+  proved require every name: Text { names.has(name) == outer.members.has(name) }
+
+  claim result == @is_within(outer, member) and findings.are_true(self)
+
+  proof within_unfolds(self, outer, member)
+  if @find_owner(member, outer.level) is some(name) { return names.has(name) }
+
+  edit known = findings.by_group.get_or_insert((member, outer.level), [])
+  for it in known {
+    if it.names.all(name => names.has(name) == it.answer) { return it.answer }
+  }
+
+  var search = Search { level: outer.level, names, answers: Map(), met: Set(), missed: Set() }
+  answer = search.lets_through(self, member)
+  known.push(Finding { answer, names: if answer { take search.met } else { take search.missed } })
+  answer
+}
+
+fn Members.find_owner(self, member: Member, level: Text) -> read Text? {
+  claim result == @owner(member, level)
+
+  if member.level == level { return member.name }
+  (try @ancestors.get(member)).get(level)
+}
+
+// A search for what a filter with this level and these names lets through.
+type Search {
+  level: read Text,
+  names: read Set<Text>,
+  // These are kept because several routes through the levels can lead to one group.
+  answers: Map<Member, Bool>,
+  // The names that were looked for, by whether the filter has them.
+  met: Set<Text>,
+  missed: Set<Text>,
+}
 
 // allow(may-not-terminate): each call goes down a level, and levels can't nest in a circle.
 fn Search.lets_through_all(edit self, members: Members, filter: Filter) -> Bool {
   proved require @is_right(members)
 
-  claim @is_right(members) and @outer == old @outer
-  claim result == members.is_known_to_include(@outer, filter)
+  claim @is_right(members) and @continues(old self)
+  claim every outer: Filter {
+    if @applies_to(outer, result) { result == members.is_known_to_include(outer, filter) }
+  }
 
-  filter.members.all(name => @lets_through(members, Member { level: filter.level, name }))
+  for at, name in filter.members {
+    invariant @is_right(members) and @continues(old self)
+    invariant every earlier in filter.members[..at] {
+      @shows(members, Member { level: filter.level, name: earlier }, true)
+    }
+
+    if not @lets_through(members, Member { level: filter.level, name }) { return false }
+  }
+
+  true
 }
 
 fn Search.lets_through(edit self, members: Members, member: Member) -> Bool {
   proved require @is_right(members)
 
-  claim @is_right(members) and @outer == old @outer
-  claim result == members.is_within(@outer, member)
+  claim @is_right(members) and @continues(old self)
+  claim @shows(members, member, result)
 
-  proof within_unfolds(members, @outer, member)
-  if member.level == @level { return @names.has(member.name) }
-  if members.ancestors.get(member) is some(ancestors) and ancestors.get(@level) is some(name) {
-    return @names.has(name)
+  prove every outer: Filter { members.unfolds(outer, member) } by {
+    within_unfolds(members, outer, member)
+  }
+
+  if members.find_owner(member, @level) is some(name) {
+    is_named = @names.has(name)
+    if is_named { @met.add(name) } else { @missed.add(name) }
+    return is_named
   }
 
   if @answers.get(member) is some(answer) { return answer }
   divisions = members.divisions.get(member) else return false
-  spec outer = @outer
-  answer = divisions.any(division => {
-    invariant @is_right(members) and @outer == outer
+  for at, division in divisions {
+    invariant @is_right(members) and @continues(old self)
+    invariant every outer: Filter {
+      if @applies_to(outer, false) {
+        every earlier in divisions[..at] { not members.is_known_to_include(outer, earlier) }
+      }
+    }
 
-    @lets_through_all(members, division)
-  })
+    if @lets_through_all(members, division) {
+      @answers[member] = true
+      return true
+    }
+  }
 
-  prove answer == any division in divisions { members.is_known_to_include(outer, division) }
-  @answers[member] = answer
-  answer
+  @answers[member] = false
+  false
 }
 
 // The claims above are written in these terms.

@@ -19,6 +19,12 @@ fn members_of(take nestings: List<Nesting>) -> Members {
   Members([place], Levels([place]))
 }
 
+// Whether `outer` includes `inner`, with no earlier findings to go by.
+fn Members.covers(self, outer: Filter, inner: Filter) -> Bool {
+  var findings = Findings()
+  @includes(outer, inner, edit findings)
+}
+
 // Nothing says which stores Rome has.
 fn europe() -> Members {
   members_of([
@@ -29,41 +35,41 @@ fn europe() -> Members {
 }
 
 test "filters on one level are compared by their members, in any order" {
-  expect europe().includes(only("city", "Lima Oslo"), only("city", "Oslo Lima Oslo"))
-  expect not europe().includes(only("city", "Oslo"), only("city", "Oslo Bergen"))
+  expect europe().covers(only("city", "Lima Oslo"), only("city", "Oslo Lima Oslo"))
+  expect not europe().covers(only("city", "Oslo"), only("city", "Oslo Bergen"))
 }
 
 test "a group includes what lies in it, at any depth" {
-  expect europe().includes(only("region", "North"), only("store", "s1 s3"))
-  expect not europe().includes(only("region", "North"), only("city", "Oslo Rome"))
+  expect europe().covers(only("region", "North"), only("store", "s1 s3"))
+  expect not europe().covers(only("region", "North"), only("city", "Oslo Rome"))
 }
 
 test "all of a group's members include the group, and some of them don't" {
-  expect europe().includes(only("store", "s1 s2 s3"), only("region", "North"))
-  expect not europe().includes(only("store", "s1 s2"), only("region", "North"))
+  expect europe().covers(only("store", "s1 s2 s3"), only("region", "North"))
+  expect not europe().covers(only("store", "s1 s2"), only("region", "North"))
 }
 
 test "levels on different branches are compared through the level below them" {
-  expect europe().includes(only("region", "North"), only("district", "Coast"))
-  expect not europe().includes(only("region", "North South"), only("district", "Mixed"))
+  expect europe().covers(only("region", "North"), only("district", "Coast"))
+  expect not europe().covers(only("region", "North South"), only("district", "Mixed"))
 }
 
 test "a group that's divided in two ways is included if either way is" {
   by_city = nesting("city", "region", [("North", "Oslo Bergen")])
   by_district = nesting("district", "region", [("North", "Coast Inland")])
   members = members_of([by_city, by_district])
-  expect members.includes(only("city", "Oslo Bergen"), only("region", "North"))
-  expect members.includes(only("district", "Coast Inland"), only("region", "North"))
-  expect not members.includes(only("city", "Oslo"), only("region", "North"))
+  expect members.covers(only("city", "Oslo Bergen"), only("region", "North"))
+  expect members.covers(only("district", "Coast Inland"), only("region", "North"))
+  expect not members.covers(only("city", "Oslo"), only("region", "North"))
 }
 
 test "nothing is assumed about what isn't listed" {
-  expect not europe().includes(only("region", "North South"), only("city", "Lima"))
-  expect not europe().includes(only("store", "s1 s2 s3 s4"), only("city", "Rome"))
+  expect not europe().covers(only("region", "North South"), only("city", "Lima"))
+  expect not europe().covers(only("store", "s1 s2 s3 s4"), only("city", "Rome"))
 }
 
 test "members of different levels are different, even with the same name" {
-  expect not europe().includes(only("region", "Oslo"), only("city", "Oslo"))
+  expect not europe().covers(only("region", "Oslo"), only("city", "Oslo"))
 }
 
 test "a member can't have two parents, by any route" {
@@ -94,7 +100,7 @@ test "a group can't leave out a member that lies in it by another route" {
   ]) fails :incomplete_group("North", "s2")
 
   whole = members_of([cities, regions, nesting("store", "region", [("North", "s2 s1")])])
-  expect whole.includes(only("city", "Oslo"), only("region", "North"))
+  expect whole.covers(only("city", "Oslo"), only("region", "North"))
 }
 
 test "a store that's in three groups shows what lies in what, as one in two does" {
@@ -119,7 +125,7 @@ test "in made-up hierarchies, a filter includes just what the groups show, and n
         var outer = Filter { level: outer_level, members: known.spanning(outer_level, inner) }
         if rng.below(4) == 0 { _ = outer.members.pop() }
 
-        is_included = members.includes(outer, inner)
+        is_included = members.covers(outer, inner)
         expect is_included == known.is_known_to_include(outer, inner)
         expect known.really_includes(outer, inner) or not is_included
         if is_included and inner_level != outer_level { included += 1 }
@@ -129,4 +135,26 @@ test "in made-up hierarchies, a filter includes just what the groups show, and n
   }
 
   expect included > 1_000 and unknown > 1_000
+}
+
+test "what was found for other filters never changes whether one includes a group" {
+  set_time_limit(120s)
+  var included = 0
+  for seed in 0..100 {
+    var rng = random.new(u64(seed)), findings = Findings()
+    known = places.made_up(edit rng)
+    members = Members([known.dimension()], Levels([known.dimension()]))
+    for _ in 0..200 {
+      [outer, inner] = rng.sample(known.levels(), 2).map(level => {
+        count = 1 + rng.below(4)
+        Filter { level, members: rng.sample(known.members(level), count) }
+      }) else panic("there are five levels")
+
+      is_included = members.includes(outer, inner, edit findings)
+      expect is_included == known.is_known_to_include(outer, inner)
+      if is_included { included += 1 }
+    }
+  }
+
+  expect 2_000 < included < 18_000
 }

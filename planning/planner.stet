@@ -6,6 +6,7 @@ import time { Date, DayNumber }
 import ./balances { Need }
 import ./batches
 import ./calendar { Period, ends_total, starts_total }
+import ./comparisons { Comparisons }
 import ./cover { Goal, Read }
 import ./fit { Reason, Step }
 import ./levels { time_dimension }
@@ -105,7 +106,7 @@ pub NoAnswer is Shown {
 
 // The request's names and batch size have to have been checked.
 pub fn plan(schema: Schema, summaries: [Summary], request: Request) -> Plan fails NoAnswer {
-  proved require rules.has_valid_batch_size(request)
+  proved require rules.has_valid_batch_size(request) and summaries.all_distinct(it => it.name)
 
   spec wanted = rules.goal_of(schema, request)
 
@@ -144,16 +145,14 @@ pub fn plan(schema: Schema, summaries: [Summary], request: Request) -> Plan fail
     rules.explains_cheaper(schema, summaries, request, result.parts, result.rejected)
   }
 
-  claim if succeeds and summaries.all_distinct(it => it.name) {
-    result.rejected.all_distinct(it => it.summary)
-  }
-
+  claim if succeeds { result.rejected.all_distinct(it => it.summary) }
   claim if fails NoAnswer { rejected, .. } {
     rules.explains_each(schema, summaries, request, rejected)
   }
 
   goal = goal_of(schema, request)
-  usable = suitable(schema, summaries, request)
+  compared = comparisons.compare(schema, summaries, request)
+  usable = suitable(schema, summaries, request, compared)
   prove every other: [Part] {
     if rules.would_answer(schema, summaries, request, other) {
       cover.is_cover(usable, goal, as_reads(usable, other))
@@ -173,11 +172,11 @@ pub fn plan(schema: Schema, summaries: [Summary], request: Request) -> Plan fail
   }
 
   reads = cover.cheapest(usable, goal) catch e {
-    rejected = reject(schema, summaries, request, goal)
+    rejected = reject(schema, summaries, request, compared, goal)
     fail NoAnswer { stuck_on: Date.from_day_number(e.day), rejected }
   }
 
-  parts = plan_parts(schema, usable, request, goal, reads)
+  parts = plan_parts(schema, usable, request, compared, goal, reads)
   cost = parts.sum(it => it.cost)
   prove rules.would_answer(schema, summaries, request, parts)
   prove is_cheapest(schema, summaries, request, parts)
@@ -190,7 +189,7 @@ pub fn plan(schema: Schema, summaries: [Summary], request: Request) -> Plan fail
     final_steps: final_steps(goal, parts),
     measures: request.measures.map(name => schema.measure(name)),
     cost,
-    rejected: reject_cheaper(schema, summaries, request, goal, parts, cost),
+    rejected: reject_cheaper(schema, summaries, request, compared, goal, parts, cost),
   }
 }
 
@@ -203,21 +202,30 @@ fn goal_of(schema: Schema, request: Request) -> Goal {
 }
 
 // Returns the summaries that could answer the request for some days.
-fn suitable(schema: Schema, summaries: [Summary], request: Request) -> List<Summary> {
+fn suitable(
+  schema: Schema,
+  summaries: [Summary],
+  request: Request,
+  compared: Comparisons,
+) -> List<Summary> {
+  proved require every it in summaries { comparisons.are_right(schema, it, request, compared) }
+
   claim every summary: Summary {
     result.has(summary) == (summaries.has(summary) and rules.suits(schema, summary, request))
   }
 
-  summaries.filter(summary => fit.obstacles(schema, summary, request).is_empty())
+  summaries.filter(summary => fit.obstacles(schema, summary, request, compared).is_empty())
 }
 
 fn plan_parts(
   schema: Schema,
   usable: [Summary],
   request: Request,
+  compared: Comparisons,
   goal: Goal,
   reads: [Read],
 ) -> List<Part> {
+  proved require every it in usable { comparisons.are_right(schema, it, request, compared) }
   proved require rules.is_goal_of(schema, request, goal) and cover.is_cover(usable, goal, reads)
   proved require every summary in usable { rules.suits(schema, summary, request) }
   proved require rules.has_valid_batch_size(request)
@@ -245,16 +253,18 @@ fn plan_parts(
     cover.reads_lie_inside(usable, goal, reads, at)
   }
 
-  reads.map(it => plan_part(schema, usable[it.source], request, goal, it.period))
+  reads.map(it => plan_part(schema, usable[it.source], request, compared, goal, it.period))
 }
 
 fn plan_part(
   schema: Schema,
   summary: Summary,
   request: Request,
+  compared: Comparisons,
   goal: Goal,
   period: Period,
 ) -> Part {
+  proved require comparisons.are_right(schema, summary, request, compared)
   proved require rules.is_goal_of(schema, request, goal)
   proved require rules.suits(schema, summary, request) and rules.has_valid_batch_size(request)
   proved require goal.period.has_day(period.first_day) and goal.period.has_day(period.last_day)
@@ -283,7 +293,7 @@ fn plan_part(
   }
 
   var steps = balances.steps(schema, summary, request, goal, period, totals)
-  steps.append(fit.steps(schema, summary, request))
+  steps.append(fit.steps(schema, summary, request, compared))
   if has_shared_total(goal, period) or not calendar.nests_in(goal.grain, summary.grain) {
     steps.push(:look_up_period(goal.grain))
   }
@@ -332,10 +342,12 @@ fn reject_cheaper(
   schema: Schema,
   summaries: [Summary],
   request: Request,
+  compared: Comparisons,
   goal: Goal,
   parts: [Part],
   cost: i128,
 ) -> List<Rejection> {
+  proved require every it in summaries { comparisons.are_right(schema, it, request, compared) }
   proved require rules.is_goal_of(schema, request, goal) and cost == rules.total_price(goal, parts)
   proved require every it in parts {
     it.cost == cover.price(it.summary, goal, it.period.first_day, it.period.last_day)
@@ -355,7 +367,7 @@ fn reject_cheaper(
     invariant if summaries.all_distinct(it => it.name) { rejected.all_distinct(it => it.summary) }
 
     if used.has(summary.name) { continue }
-    if reject_if_cheaper(schema, summary, request, goal, parts, cost) is some(rejection) {
+    if reject_if_cheaper(schema, summary, request, compared, goal, parts, cost) is some(rejection) {
       rejected.push(rejection)
     }
   }
@@ -367,10 +379,12 @@ fn reject_if_cheaper(
   schema: Schema,
   summary: Summary,
   request: Request,
+  compared: Comparisons,
   goal: Goal,
   parts: [Part],
   cost: i128,
 ) -> Rejection? {
+  proved require comparisons.are_right(schema, summary, request, compared)
   proved require rules.is_goal_of(schema, request, goal) and cost == rules.total_price(goal, parts)
   proved require every it in parts {
     it.cost == cover.price(it.summary, goal, it.period.first_day, it.period.last_day)
@@ -385,12 +399,13 @@ fn reject_if_cheaper(
   }
 
   if cover.cost_of(summary, goal, request.period) < cost {
-    return rejection_of(schema, summary, request, goal)
+    return rejection_of(schema, summary, request, compared, goal)
   }
 
   at = try parts.find_where(it => undercuts(summary, goal, it))
   period = parts[at].period
-  rejection = rejection_of(schema, summary, Request { ..request, period }, Goal { ..goal, period })
+  rejection =
+    rejection_of(schema, summary, Request { ..request, period }, compared, Goal { ..goal, period })
   Rejection { ..rejection, is_for_part: true }
 }
 
@@ -401,22 +416,39 @@ fn undercuts(summary: Summary, goal: Goal, it: Part) -> Bool {
     and cover.cost_of(summary, goal, it.period) < it.cost
 }
 
-fn reject(schema: Schema, summaries: [Summary], request: Request, goal: Goal) -> List<Rejection> {
+fn reject(
+  schema: Schema,
+  summaries: [Summary],
+  request: Request,
+  compared: Comparisons,
+  goal: Goal,
+) -> List<Rejection> {
+  proved require every it in summaries { comparisons.are_right(schema, it, request, compared) }
   proved require rules.is_goal_of(schema, request, goal)
   proved require every summary in summaries { not can_answer_alone(schema, summary, request, goal) }
 
   claim rules.explains_each(schema, summaries, request, result)
 
-  summaries.map(summary => rejection_of(schema, summary, request, goal)).sorted_by(it => it.cost)
+  summaries
+    .map(summary => rejection_of(schema, summary, request, compared, goal))
+    .sorted_by(it => it.cost)
 }
 
-fn rejection_of(schema: Schema, summary: Summary, request: Request, goal: Goal) -> Rejection {
+fn rejection_of(
+  schema: Schema,
+  summary: Summary,
+  request: Request,
+  compared: Comparisons,
+  goal: Goal,
+) -> Rejection {
+  proved require comparisons.are_right(schema, summary, request, compared)
   proved require rules.is_goal_of(schema, request, goal)
   proved require not can_answer_alone(schema, summary, request, goal)
 
   claim rules.explains(schema, summary, request, result) and not result.is_for_part
 
-  reasons = fit.obstacles(schema, summary, request) + time_obstacles(schema, summary, request, goal)
+  reasons = fit.obstacles(schema, summary, request, compared)
+    + time_obstacles(schema, summary, request, goal)
   Rejection {
     summary: summary.name,
     period: goal.period,

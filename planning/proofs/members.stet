@@ -3,13 +3,17 @@
 part of members
 
 // The recursion of `is_within`, with the depth out of sight.
-proof fn within_unfolds(members: Members, outer: Filter, member: Member) {
-  claim members.is_within(outer, member)
-    == if members.owner(member, outer.level) is some(name) {
+spec fn Members.unfolds(self, outer: Filter, member: Member) -> Bool {
+  @is_within(outer, member)
+    == if @owner(member, outer.level) is some(name) {
       outer.members.has(name)
     } else {
-      any division in members.divisions_of(member) { members.is_known_to_include(outer, division) }
+      any division in @divisions_of(member) { @is_known_to_include(outer, division) }
     }
+}
+
+proof fn within_unfolds(members: Members, outer: Filter, member: Member) {
+  claim members.unfolds(outer, member)
 
   if members.owner(member, outer.level) is some(name) {
     prove members.is_within_by(outer, member, Depth { levels: 0 }.levels) == outer.members.has(name)
@@ -129,11 +133,45 @@ proof fn member_loses_nothing(
   }
 }
 
-// The search is for `outer`, and each answer that it has kept is right.
+// The filter has all of these names, or if the answer is false, none of them.
+spec fn matches(outer: Filter, level: Text, names: Set<Text>, answer: Bool) -> Bool {
+  outer.level == level and every name in names { outer.members.has(name) == answer }
+}
+
+spec fn Search.applies_to(self, outer: Filter, answer: Bool) -> Bool {
+  if answer { matches(outer, @level, @met, true) } else { matches(outer, @level, @missed, false) }
+}
+
+spec fn Search.shows(self, members: Members, member: Member, answer: Bool) -> Bool {
+  every outer: Filter {
+    if @applies_to(outer, answer) { answer == members.is_within(outer, member) }
+  }
+}
+
 spec fn Search.is_right(self, members: Members) -> Bool {
-  @level == @outer.level
-    and (every name: Text { @names.has(name) == @outer.members.has(name) })
-    and every member, answer in @answers { answer == members.is_within(@outer, member) }
+  every member, answer in @answers { @shows(members, member, answer) }
+}
+
+// It's for the same filter, and has only added names, each to the right set.
+spec fn Search.continues(self, earlier: Search) -> Bool {
+  @level == earlier.level
+    and identical(@names, earlier.names)
+    and (every name in earlier.met { @met.has(name) })
+    and (every name in earlier.missed { @missed.has(name) })
+    and (every name in @met { earlier.met.has(name) or @names.has(name) })
+    and every name in @missed { earlier.missed.has(name) or not @names.has(name) }
+}
+
+pub spec fn Findings.are_true(self, members: Members) -> Bool {
+  every key, known in @by_group {
+    every it in known {
+      every outer: Filter {
+        if matches(outer, key.1, it.names, it.answer) {
+          it.answer == members.is_within(outer, key.0)
+        }
+      }
+    }
+  }
 }
 
 spec fn are_listings_of(dimensions: [Dimension], listings: [Listing]) -> Bool {

@@ -1,0 +1,77 @@
+// Compares each summary's filters with a request's. That can mean going through every store, so
+// it's done once for a whole plan.
+
+import ./members { Filter, Findings }
+import ./rules
+import ./schema { Request, Schema, Summary }
+
+pub data Comparison {
+  // For each of the summary's filters, whether it lets through all that's requested.
+  is_wide_enough: List<Bool>,
+  // For each of the request's filters, whether all of the summary's data passes it already.
+  is_applied: List<Bool>,
+}
+
+// By the summary's name.
+pub type Comparisons = Map<Text, Comparison>
+
+pub fn compare(schema: Schema, summaries: [Summary], request: Request) -> Comparisons {
+  proved require summaries.all_distinct(it => it.name)
+
+  claim every it in summaries { are_right(schema, it, request, result) }
+
+  var compared = Comparisons(), findings = Findings()
+  for at, it in summaries {
+    invariant findings.are_true(schema.members)
+    invariant every earlier in summaries[..at] { are_right(schema, earlier, request, compared) }
+
+    compared[it.name] = Comparison {
+      is_wide_enough: which_are_implied(schema, it.filters, request.filters, edit findings),
+      is_applied: which_are_implied(schema, request.filters, it.filters, edit findings),
+    }
+  }
+
+  compared
+}
+
+// For each filter, whether all data that passes the `others` is known to pass it too.
+fn which_are_implied(
+  schema: Schema,
+  filters: [Filter],
+  others: [Filter],
+  edit findings: Findings,
+) -> List<Bool> {
+  proved require findings.are_true(schema.members)
+
+  claim findings.are_true(schema.members) and tell_implied(schema, filters, others, result)
+
+  var answers = List<Bool>()
+  for at, filter in filters {
+    invariant findings.are_true(schema.members)
+    invariant tell_implied(schema, filters[..at], others, answers)
+
+    answers.push(others.any(other => schema.members.includes(filter, other, edit findings)))
+  }
+
+  answers
+}
+
+// The claims above are written in these terms.
+
+pub spec fn are_right(
+  schema: Schema,
+  summary: Summary,
+  request: Request,
+  compared: Comparisons,
+) -> Bool {
+  opaque
+
+  compared.get(summary.name) is some(it)
+    and tell_implied(schema, summary.filters, request.filters, it.is_wide_enough)
+    and tell_implied(schema, request.filters, summary.filters, it.is_applied)
+}
+
+spec fn tell_implied(schema: Schema, filters: [Filter], others: [Filter], answers: [Bool]) -> Bool {
+  answers.size == filters.size
+    and every at, filter in filters { answers[at] == rules.is_implied(schema, filter, others) }
+}
