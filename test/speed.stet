@@ -7,6 +7,7 @@ import summaries {
 }
 
 const sales = Measure { name: "sales", along: ["time", "place"] }
+const stock = Measure { name: "stock", along: [], balance: :closing }
 
 fn expect_about_as_long(what: Str, took: Duration, plain: Duration) {
   Console.print("{what} took {took}, against {plain}")
@@ -70,7 +71,7 @@ fn time_table_of_stores() {
     total cost 1
     """
 
-  if "{plan}" != expected { panic("the plan is {plan}") }
+  if "{plan}" != expected { panic("the plan is wrong") }
 }
 
 // Any two levels may have no nesting, one with no groups, or one that's made row by row.
@@ -123,18 +124,20 @@ fn one_group(level: Str, parent: Str, name: Str, take members: List<Text>) -> Ne
   Nesting { level, parent, groups: [Group { name, members }] }
 }
 
-// Returns the request's plan, if it has one.
-fn plan_beside(what: Str, catalog: Catalog, request: Request, plain: Request) -> Plan? {
+type Answer = planned(Plan) | refused(NoAnswer)
+
+fn answer_beside(what: Str, catalog: Catalog, request: Request, plain: Request) -> Answer {
   started = Clock.monotonic()
-  _ = plan_for(catalog, plain)
+  _ = answer_to(catalog, plain)
   between = Clock.monotonic()
-  plan = plan_for(catalog, request)
+  answer = answer_to(catalog, request)
   expect_about_as_long(what, Clock.monotonic() - between, between - started)
-  plan
+  answer
 }
 
-fn plan_for(catalog: Catalog, request: Request) -> Plan? {
-  catalog.plan(request) catch NoAnswer(_) { return none }
+fn answer_to(catalog: Catalog, request: Request) -> Answer {
+  plan = catalog.plan(request) catch NoAnswer(refusal) { return :refused(refusal) }
+  :planned(plan)
 }
 
 fn time_country_from_chain() {
@@ -152,7 +155,8 @@ fn time_country_from_chain() {
     period = Period.of(stored[0].period.first(), stored[day_count - 1].period.last())
     request = Request { measures: ["sales"], period, filters: [only("country", "US")] }
     plain = Request { ..request, filters: [only("chain", "Acme")] }
-    plan = plan_beside("a country for {period}", catalog, request, plain) else panic("no plan")
+    answer = answer_beside("a country for {period}", catalog, request, plain)
+    :planned(plan) = answer else panic("there's no plan")
     if plan.parts.map(it => it.summary) != stored[..day_count] { panic("the parts are wrong") }
     if plan.parts.any(it => "{it.steps}" != steps) { panic("the steps are wrong") }
     if plan.cost != day_count { panic("the cost is wrong") }
@@ -195,10 +199,30 @@ fn time_made_up_filters(seed: u64) {
   period = Period.parse("2017-01-01", ["2017-01-02", "2026-12-29"][rng.below(2)])
   catalog = Catalog([place], [sales], stored.map(it => Summary { ..it, overhead: 1 }))
   request = Request { measures: ["sales"], period, filters: [wanted] }
-  _ = plan_beside("made-up filters {seed}", catalog, request, Request {
+  _ = answer_beside("made-up filters {seed}", catalog, request, Request {
     ..request,
     filters: [held],
   })
+}
+
+fn time_open_ended_stock() {
+  year = Period.parse("2026-01-01", "2026-12-31")
+  stored = List.filled_by(1_000, i => {
+    Summary { name: "d{i}", measures: ["sales", "stock"], grain: :day, period: year, cost: i + 1 }
+  })
+
+  catalog = Catalog([], [Measure { ..sales, along: ["time"] }, stock], stored)
+  period = Period.parse("2026-01-01", "9999-12-31")
+  request = Request { measures: ["stock"], period, grain: :month }
+  plain = Request { ..request, measures: ["sales"] }
+  answer = answer_beside("stock for {period}", catalog, request, plain)
+  :refused(refusal) = answer else panic("there's a plan")
+  var expected: List<Text> = ["no plan covers the request, and none gets as far as 2027-01-01"]
+  for it in stored {
+    expected.push("rejected {it.name} (cost {it.cost * 95_688}): it only covers {year}")
+  }
+
+  if "{refusal}" != expected.join("\n") { panic("the refusal is wrong") }
 }
 
 fn main() {
@@ -206,4 +230,5 @@ fn main() {
   time_table_of_stores()
   for seed in 0..24 { time_made_up_filters(u64(seed)) }
   time_country_from_chain()
+  time_open_ended_stock()
 }
