@@ -3,11 +3,13 @@
 
 import random
 import summaries {
-  Catalog, Dimension, Filter, Group, Measure, Nesting, NoAnswer, Period, Plan, Request, Summary,
+  Catalog, Dimension, Filter, Grain, Group, Measure, Nesting, NoAnswer, Period, Plan, Request,
+  Summary,
 }
 
 const sales = Measure { name: "sales", along: ["time", "place"] }
 const stock = Measure { name: "stock", along: [], balance: :closing }
+const cash = Measure { name: "cash", along: [], balance: :opening }
 
 fn expect_about_as_long(what: Str, took: Duration, plain: Duration) {
   Console.print("{what} took {took}, against {plain}")
@@ -225,10 +227,47 @@ fn time_open_ended_stock() {
   if "{refusal}" != expected.join("\n") { panic("the refusal is wrong") }
 }
 
+// The request reaches centuries past 2026, at either end or both. The summaries either hold just
+// that year, or hold every day and lack the measures. There may also be a dear one that can answer,
+// for the whole period or beside another for half of it.
+fn time_made_up_balances(seed: u64) {
+  var rng = random.new(seed)
+  grains: List<Grain> = [:day, :week, :month, :quarter_from(2), :year, :whole]
+  (first, last) = [("2026", "2399"), ("1700", "2026"), ("1850", "2199")][rng.below(3)]
+  period = Period.parse("{first}-01-01", "{last}-12-31")
+  dear = Summary {
+    name: "dear",
+    measures: ["sales", "stock", "cash"],
+    grain: :day,
+    period,
+    cost: 9,
+  }
+
+  usual = if rng.below(2) == 0 {
+    Summary { ..dear, period: Period.parse("2026-01-01", "2026-12-31") }
+  } else {
+    Summary { ..dear, measures: [] }
+  }
+
+  var stored = List.filled_by(1_000, i => {
+    Summary { ..usual, name: "summary {i}", grain: grains[rng.below(grains.size)], cost: 8 }
+  })
+
+  half = Summary { ..dear, name: "half", period: Period.parse("1900-01-01", "2149-12-31"), cost: 1 }
+  stored.extend([dear, half][..rng.below(3)])
+
+  catalog = Catalog([], [Measure { ..sales, along: ["time"] }, stock, cash], stored)
+  plain = Request { measures: ["sales"], period, grain: grains[rng.below(grains.size)] }
+  choices: List<List<Text>> = [["stock"], ["cash"], ["stock", "cash"]]
+  request = Request { ..plain, measures: choices[rng.below(3)] }
+  _ = answer_beside("made-up balances {seed}", catalog, request, plain)
+}
+
 fn main() {
   for seed in 0..12 { time_made_up_table(u64(seed)) }
   time_table_of_stores()
   for seed in 0..24 { time_made_up_filters(u64(seed)) }
   time_country_from_chain()
+  for seed in 0..24 { time_made_up_balances(u64(seed)) }
   time_open_ended_stock()
 }
