@@ -3,7 +3,7 @@
 part proofs/balances
 
 import time { Date, DayNumber }
-import ./calendar { Grain, Period, ends_total, ordinal, starts_total }
+import ./calendar { Grain, Period, ends_total, ordinal, starts_total, total_with }
 import ./cover { Goal }
 import ./fit { Reason, Step }
 import ./rules
@@ -38,8 +38,11 @@ fn is_taken_on(period: Period, grain: Grain, balance: Balance, day: DayNumber) -
 
 // Whether a request for balances alone needs this kind of balance for this day.
 fn needs(goal: Goal, balance: Balance, day: DayNumber) -> Bool {
+  needs_any(goal, balance) and is_taken_on(goal.period, goal.grain, balance, day)
+}
+
+fn needs_any(goal: Goal, balance: Balance) -> Bool {
   (goal.need, balance) is (:opening, :opening) | (:closing, :closing) | (:opening_and_closing, _)
-    and is_taken_on(goal.period, goal.grain, balance, day)
 }
 
 fn is_needed(goal: Goal, day: DayNumber) -> Bool {
@@ -104,7 +107,7 @@ pub fn totals(summary: Summary, goal: Goal, period: Period) -> List<Period> {
 
     proof is_listed_or_later(summary, goal, period.first_day, day, found)
     if fetches(summary.grain, goal, period.first_day, day) {
-      found.push(calendar.total_with(summary.period, summary.grain, day))
+      found.push(total_with(summary.period, summary.grain, day))
     }
   }
 
@@ -126,32 +129,86 @@ pub fn share_a_total(goal: Goal, stored: [Period]) -> Bool {
 
 // Returns the reasons why this summary can't give the balances for all of the needed days.
 pub fn obstacles(summary: Summary, goal: Goal) -> List<Reason> {
+  proved require goal.need is not :every_day
+
   claim result.is_empty() == rules.can_give(summary, goal, goal.period)
   claim every reason in result { rules.is_true_of_needed_days(summary, goal, reason) }
 
-  var lacks_days = false, start: DayNumber? = none, end: DayNumber? = none
-  for day in goal.period.first_day..goal.period.last_day + 1 {
-    invariant lacks_days == any earlier: DayNumber {
-      earlier < day and rules.is_needed(goal, earlier) and not summary.period.has_day(earlier)
+  var reasons = List<Reason>()
+  if not has_needed_days(summary.period, goal) { reasons.push(:lacks_days(summary.period)) }
+  if first_miss(summary, goal, :opening) is some(day) {
+    reasons.push(:cannot_start_on(Date.from_day_number(day)))
+  }
+
+  if first_miss(summary, goal, :closing) is some(day) {
+    reasons.push(:cannot_end_on(Date.from_day_number(day)))
+  }
+
+  reasons
+}
+
+// It has them all if it has the earliest and the latest.
+fn has_needed_days(held: Period, goal: Goal) -> Bool {
+  proved require goal.need is not :every_day
+
+  claim result == every day: DayNumber {
+    if rules.is_needed(goal, day) { held.has_day(day) }
+  }
+
+  var earliest = goal.period.first_day, latest = goal.period.last_day
+  if goal.need is :closing {
+    earliest = total_with(goal.period, goal.grain, earliest).last_day
+  }
+
+  if goal.need is :opening {
+    latest = total_with(goal.period, goal.grain, latest).first_day
+  }
+
+  prove rules.is_needed(goal, earliest) and rules.is_needed(goal, latest)
+  held.has_day(earliest) and held.has_day(latest)
+}
+
+// Returns the earliest day that the summary holds, and lacks a needed balance of this kind for.
+fn first_miss(summary: Summary, goal: Goal, balance: Balance) -> DayNumber? {
+  claim is_first_miss(summary, goal, balance, result)
+
+  if not needs_any(goal, balance) { return none }
+
+  // A grain that nests turns wherever the requested one does, so only the request's ends can be
+  // missed.
+  if calendar.nests_in(summary.grain, goal.grain) {
+    prove every day: DayNumber {
+      if goal.period.first_day < day and starts_total(goal.period, goal.grain, day) {
+        ordinal(summary.grain, day - 1) < ordinal(summary.grain, day)
+      }
+    } by {
+      start_divides(summary.grain, goal, day - 1, day, day)
     }
 
-    invariant is_first_miss(summary, goal, :opening, day, start)
-    invariant is_first_miss(summary, goal, :closing, day, end)
+    prove every day: DayNumber {
+      if day < goal.period.last_day and ends_total(goal.period, goal.grain, day) {
+        ordinal(summary.grain, day) < ordinal(summary.grain, day + 1)
+      }
+    } by {
+      start_divides(summary.grain, goal, day, day + 1, day + 1)
+    }
 
-    if not is_needed(goal, day) { continue }
-    if summary.period.has_day(day) {
-      if start is none and misses(summary, goal, :opening, day) { start = day }
-      if end is none and misses(summary, goal, :closing, day) { end = day }
+    end = if balance is :opening { goal.period.first_day } else { goal.period.last_day }
+    return if summary.period.has_day(end) and misses(summary, goal, balance, end) {
+      end
     } else {
-      lacks_days = true
+      none
     }
   }
 
-  var reasons = List<Reason>()
-  if lacks_days { reasons.push(:lacks_days(summary.period)) }
-  if start is some(day) { reasons.push(:cannot_start_on(Date.from_day_number(day))) }
-  if end is some(day) { reasons.push(:cannot_end_on(Date.from_day_number(day))) }
-  reasons
+  // Any other grain misses one within a few requested totals.
+  first = max(summary.period.first_day, goal.period.first_day)
+  last = min(summary.period.last_day, goal.period.last_day)
+  for day in first..last + 1 {
+    if misses(summary, goal, balance, day) { return day }
+  }
+
+  none
 }
 
 // Returns a step for each requested balance that a part would otherwise give for a wrong day.

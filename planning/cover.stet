@@ -26,13 +26,23 @@ pub data Stuck { day: DayNumber }
 pub fn cost_of(summary: Summary, goal: Goal, period: Period) -> i128 {
   claim result == price(summary, goal, period.first_day, period.last_day)
 
-  count = if goal.need is :every_day {
-    calendar.count(summary.grain, period)
-  } else {
-    balances.count(summary.grain, goal, period)
-  }
+  cost_for(summary, periods_paid_for(summary.grain, goal, period))
+}
 
-  summary.overhead + i128(summary.cost) * count
+pub fn cost_for(summary: Summary, period_count: Int) -> i128 {
+  summary.overhead + i128(summary.cost) * period_count
+}
+
+// How many periods a summary of this grain is priced for. For balances alone, this goes through
+// every day, so don't ask it again for each summary.
+pub fn periods_paid_for(grain: Grain, goal: Goal, period: Period) -> Int {
+  claim result == periods_priced(grain, goal, period.first_day, period.last_day)
+
+  if goal.need is :every_day {
+    calendar.count(grain, period)
+  } else {
+    balances.count(grain, goal, period)
+  }
 }
 
 // Whether a stored total starts on this day and a requested one doesn't, so that the stored total
@@ -142,6 +152,13 @@ fn cover_day(
   claim if result is some(route) { is_real(summaries, goal, routes, day, route) }
   claim every i in 0..summaries.size { is_unbeaten(summaries[i], goal, routes, day, result) }
 
+  // For balances alone, no read starts, ends or pays in the middle of a requested total.
+  if goal.need is not :every_day
+      and not starts_total(goal.period, goal.grain, day)
+      and not ends_total(goal.period, goal.grain, day) {
+    return none
+  }
+
   var best: Route? = none
   for source, summary in summaries {
     invariant every i in 0..source { is_unbeaten(summaries[i], goal, routes, day, best) }
@@ -203,6 +220,7 @@ fn best_start_for_balances(
 
   claim is_best_start(summary, goal, routes, day + 1, result)
 
+  if so_far is none and routes[day - goal.period.first_day] is none { return none }
   if balances.misses(summary, goal, :opening, day)
       or balances.misses(summary, goal, :closing, day) {
     return none
@@ -302,13 +320,12 @@ spec fn can_read_until(summary: Summary, goal: Goal, first: DayNumber, end: Int)
 }
 
 pub spec fn price(summary: Summary, goal: Goal, first: DayNumber, last: DayNumber) -> Int {
-  if goal.need is not :every_day {
-    return summary.overhead
-      + summary.cost * rules.periods_needed(summary.grain, goal, first, last + 1)
-  }
+  summary.overhead + summary.cost * periods_priced(summary.grain, goal, first, last)
+}
 
-  summary.overhead
-    + summary.cost * (ordinal(summary.grain, last) - ordinal(summary.grain, first) + 1)
+pub spec fn periods_priced(grain: Grain, goal: Goal, first: DayNumber, last: DayNumber) -> Int {
+  if goal.need is not :every_day { return rules.periods_needed(grain, goal, first, last + 1) }
+  ordinal(grain, last) - ordinal(grain, first) + 1
 }
 
 pub spec fn total_price(summaries: [Summary], goal: Goal, reads: [Read]) -> Int {

@@ -5,7 +5,7 @@ part proofs/planner
 import time { Date, DayNumber }
 import ./balances { Need }
 import ./batches
-import ./calendar { Period, ends_total, starts_total }
+import ./calendar { Grain, Period, ends_total, starts_total }
 import ./comparisons { Comparisons }
 import ./cover { Goal, Read }
 import ./fit { Reason, Step }
@@ -337,6 +337,18 @@ fn final_steps(goal: Goal, parts: [Part]) -> List<Step> {
   if are_apart { [] } else { [:combine(time_dimension)] }
 }
 
+// How many periods a summary of some grain is priced for, over the whole request and for each part.
+type Counts { whole: Int, by_part: List<Int> }
+
+fn counts_of(grain: Grain, goal: Goal, parts: [Part]) -> Counts {
+  claim result.are_for(grain, goal, parts)
+
+  Counts {
+    whole: cover.periods_paid_for(grain, goal, goal.period),
+    by_part: parts.map(it => cover.periods_paid_for(grain, goal, it.period)),
+  }
+}
+
 // Explains the unused summaries that look cheaper than the plan, or than one of its parts.
 fn reject_cheaper(
   schema: Schema,
@@ -351,6 +363,7 @@ fn reject_cheaper(
   proved require rules.is_goal_of(schema, request, goal) and cost == rules.total_price(goal, parts)
   proved require every it in parts {
     it.cost == cover.price(it.summary, goal, it.period.first_day, it.period.last_day)
+      and rules.splits_no_total(it, goal)
   }
 
   proved require every summary in summaries {
@@ -361,13 +374,16 @@ fn reject_cheaper(
   claim if summaries.all_distinct(it => it.name) { result.all_distinct(it => it.summary) }
 
   used = Set.of(parts.map(it => it.summary.name))
-  var rejected = List<Rejection>()
+  var rejected = List<Rejection>(), by_grain = Map<Grain, Counts>()
   for at, summary in summaries {
+    invariant every grain, counts in by_grain { counts.are_for(grain, goal, parts) }
     invariant rules.explains_cheaper(schema, summaries[..at], request, parts, rejected)
     invariant if summaries.all_distinct(it => it.name) { rejected.all_distinct(it => it.summary) }
 
     if used.has(summary.name) { continue }
-    if reject_if_cheaper(schema, summary, request, compared, goal, parts, cost) is some(rejection) {
+    counts = by_grain.get_or_insert_by(summary.grain, () => counts_of(summary.grain, goal, parts))
+    if reject_if_cheaper(schema, summary, request, compared, goal, parts, cost, counts)
+        is some(rejection) {
       rejected.push(rejection)
     }
   }
@@ -383,11 +399,14 @@ fn reject_if_cheaper(
   goal: Goal,
   parts: [Part],
   cost: i128,
+  counts: Counts,
 ) -> Rejection? {
+  proved require counts.are_for(summary.grain, goal, parts)
   proved require comparisons.are_right(schema, summary, request, compared)
   proved require rules.is_goal_of(schema, request, goal) and cost == rules.total_price(goal, parts)
   proved require every it in parts {
     it.cost == cover.price(it.summary, goal, it.period.first_day, it.period.last_day)
+      and rules.splits_no_total(it, goal)
   }
 
   proved require not rules.is_used(summary, parts)
@@ -398,22 +417,44 @@ fn reject_if_cheaper(
     it.summary == summary.name and rules.explains_passed_over(schema, summary, request, parts, it)
   }
 
-  if cover.cost_of(summary, goal, request.period) < cost {
-    return rejection_of(schema, summary, request, compared, goal)
+  whole_cost = cover.cost_for(summary, counts.whole)
+  if whole_cost < cost {
+    return rejection_of(schema, summary, request, compared, goal, whole_cost)
   }
 
-  at = try parts.find_where(it => undercuts(summary, goal, it))
-  period = parts[at].period
-  rejection =
-    rejection_of(schema, summary, Request { ..request, period }, compared, Goal { ..goal, period })
-  Rejection { ..rejection, is_for_part: true }
+  for at, it in parts {
+    invariant every earlier in 0..at { not rules.undercuts(summary, goal, parts[earlier]) }
+
+    if not undercuts(summary, it, counts.by_part[at]) { continue }
+
+    period = it.period
+    part_cost = cover.cost_for(summary, counts.by_part[at])
+    prove part_cost == rules.price_alone(summary, Goal { ..goal, period }) by {
+      if goal.need is not :every_day {
+        balances.run_is_priced_alike(summary.grain, goal, period, period.last_day + 1)
+      }
+    }
+
+    rejection = rejection_of(
+      schema,
+      summary,
+      Request { ..request, period },
+      compared,
+      Goal { ..goal, period },
+      part_cost,
+    )
+
+    return Rejection { ..rejection, is_for_part: true }
+  }
+
+  none
 }
 
-// This is asked of every summary for every part, so it mustn't go through other parts' days.
-fn undercuts(summary: Summary, goal: Goal, it: Part) -> Bool {
+// `count` is how many periods the summary would be priced for in this part.
+fn undercuts(summary: Summary, it: Part, count: Int) -> Bool {
   summary.period.first_day <= it.period.last_day
     and it.period.first_day <= summary.period.last_day
-    and cover.cost_of(summary, goal, it.period) < it.cost
+    and cover.cost_for(summary, count) < it.cost
 }
 
 fn reject(
@@ -429,9 +470,13 @@ fn reject(
 
   claim rules.explains_each(schema, summaries, request, result)
 
-  summaries
-    .map(summary => rejection_of(schema, summary, request, compared, goal))
-    .sorted_by(it => it.cost)
+  grains = without_repeats(summaries.map(it => it.grain))
+  counts = Map.of(grains, grain => (grain, cover.periods_paid_for(grain, goal, goal.period)))
+  rejected = summaries.map(it => {
+    rejection_of(schema, it, request, compared, goal, cover.cost_for(it, counts[it.grain]))
+  })
+
+  rejected.sorted_by(it => it.cost)
 }
 
 fn rejection_of(
@@ -440,7 +485,9 @@ fn rejection_of(
   request: Request,
   compared: Comparisons,
   goal: Goal,
+  cost: i128,
 ) -> Rejection {
+  proved require cost == rules.price_alone(summary, goal)
   proved require comparisons.are_right(schema, summary, request, compared)
   proved require rules.is_goal_of(schema, request, goal)
   proved require not can_answer_alone(schema, summary, request, goal)
@@ -449,12 +496,7 @@ fn rejection_of(
 
   reasons = fit.obstacles(schema, summary, request, compared)
     + time_obstacles(schema, summary, request, goal)
-  Rejection {
-    summary: summary.name,
-    period: goal.period,
-    cost: cover.cost_of(summary, goal, goal.period),
-    reasons: without_repeats(reasons),
-  }
+  Rejection { summary: summary.name, period: goal.period, cost, reasons: without_repeats(reasons) }
 }
 
 // Returns the reasons why this summary can't be read for the whole of the requested period.

@@ -122,18 +122,22 @@ pub proof fn own_days_are_read(
   }
 }
 
-// This is the earliest day before `end` that the summary holds and lacks the balance for, if any.
-spec fn is_first_miss(
-  summary: Summary,
-  goal: Goal,
-  balance: Balance,
-  end: Int,
-  found: DayNumber?,
-) -> Bool {
+// A run of whole requested totals has the same needed days if it's requested by itself.
+pub proof fn run_is_priced_alike(grain: Grain, goal: Goal, run: Period, end: Int) {
+  require starts_total(goal.period, goal.grain, run.first_day)
+  require ends_total(goal.period, goal.grain, run.last_day) and end <= run.last_day + 1
+  decreases max(end - run.first_day, 0)
+
+  claim rules.periods_needed(grain, Goal { ..goal, period: run }, run.first_day, end)
+    == rules.periods_needed(grain, goal, run.first_day, end)
+
+  if end > run.first_day { run_is_priced_alike(grain, goal, run, end - 1) }
+}
+
+// This is the earliest day that the summary holds and lacks the balance for, if any.
+spec fn is_first_miss(summary: Summary, goal: Goal, balance: Balance, found: DayNumber?) -> Bool {
   if found is some(day) { return rules.is_first_lacked(summary, goal, balance, day) }
   every day: DayNumber {
-    if day < end and summary.period.has_day(day) {
-      not rules.lacks_balance(summary, goal, balance, day)
-    }
+    if summary.period.has_day(day) { not rules.lacks_balance(summary, goal, balance, day) }
   }
 }

@@ -93,6 +93,14 @@ proof fn only_the_right_days_are_left(schema: Schema, request: Request, goal: Go
   }
 }
 
+spec fn Counts.are_for(self, grain: Grain, goal: Goal, parts: [Part]) -> Bool {
+  @whole == cover.periods_priced(grain, goal, goal.period.first_day, goal.period.last_day)
+    and @by_part.size == parts.size
+    and every at, it in parts {
+      @by_part[at] == cover.periods_priced(grain, goal, it.period.first_day, it.period.last_day)
+    }
+}
+
 spec fn can_answer_alone(schema: Schema, summary: Summary, request: Request, goal: Goal) -> Bool {
   rules.suits(schema, summary, request)
     and cover.can_read(summary, goal, goal.period.first_day, goal.period.last_day)
