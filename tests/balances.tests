@@ -170,11 +170,6 @@ test "a refusal is stuck on the first day of the earliest total that no summary 
     """
 }
 
-test "a request with no measures isn't one for balances alone" {
-  plan = catalog().plan(ask([], "2026-12-01", "2026-12-10"))
-  expect plan.cost == 400 and plan.parts[0].need is :every_day and plan.parts[0].totals == []
-}
-
 test "a part is read at opening and closing in either order, and its steps go by the request's" {
   plan = catalog().plan(ask(["stock", "cash", "stock"], "2026-12-01", "2026-12-10"))
   expect "{plan}".lines()[..4] == [

@@ -1,4 +1,4 @@
-import summaries { NoAnswer, Plan, Request, Summary }
+import summaries { Invalid, NoAnswer, Plan, Request, Summary }
 import ./shop { catalog, days, only, summary, year_2026 }
 
 fn reads(plan: Plan) -> List<Text> { plan.parts.map(it => "{it.summary.name} {it.period}") }
@@ -79,6 +79,24 @@ test "a request uses only known names" {
   expect shop.plan(yearly("sale", :day)) fails :unknown_measure("sale")
   expect shop.plan(Request { ..request, levels: ["month"] }) fails :unknown_level("month")
   expect shop.plan(Request { ..request, filters: [only("city", [])] }) fails :empty_filter("city")
+}
+
+fn mistake_in(request: Request) -> Text {
+  _ = catalog([summary("daily", :day, 1)]).plan(request) catch Invalid(e) { return "{e}" }
+  panic("the request has a plan")
+}
+
+test "a request needs a measure, whether or not a summary could answer" {
+  period = each(year_2026(), days("2030-01-01", "2030-12-31"))
+  expect mistake_in(Request { measures: [], period }) == "a request must have at least one measure"
+}
+
+test "any other mistake is named before the lack of a measure" {
+  empty = Request { measures: [], period: year_2026() }
+  expect mistake_in(Request { ..empty, levels: ["shop"] }) == "there is no level named shop"
+  expect mistake_in(Request { ..empty, batch_days: 0 }) == "a batch must have at least one day"
+  expect mistake_in(Request { ..empty, filters: [only("city", [])] })
+    == "the filter on city has no members"
 }
 
 test "parts with different stored levels end with the same columns" {
