@@ -99,6 +99,13 @@ pub fn Catalog.plan(self, request: Request) -> Plan fails Invalid | NoAnswer {
     every it in result.parts { rules.has_right_batches(request, it) }
   }
 
+  // Nothing is read for nothing.
+  claim if succeeds {
+    every it in result.parts {
+      any name in request.measures { it.summary.measures.has(name) }
+    }
+  }
+
   // The plan answers the request, and nothing else that would is cheaper. If anything would, a
   // valid request gets a plan.
   claim (fails Invalid) == not rules.is_valid(@schema, request)

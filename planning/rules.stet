@@ -210,10 +210,11 @@ pub spec fn would_answer(
   }
 }
 
-// The request names only declared measures and levels, none of its filters is empty, and any batch
-// size is at least 1.
+// The request has a measure, and names only declared measures and levels. None of its filters is
+// empty, and any batch size is at least 1.
 pub spec fn is_valid(schema: Schema, request: Request) -> Bool {
-  (every name in request.measures { schema.measures.has(name) })
+  request.measures.size > 0
+    and (every name in request.measures { schema.measures.has(name) })
     and (every level in request.levels { schema.levels.has(level) })
     and has_valid_batch_size(request)
     and every filter in request.filters {
