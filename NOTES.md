@@ -26,12 +26,13 @@ None.
 - A summary may be read more than once in a plan, and its overhead is paid each time.
 - A part that's stored at the requested grain turns its dates into that grain, or drops them, just when it shares a requested total with another part.
 - Every part has all of the requested measures. Summaries are never joined to get different measures or different regions from each.
-- A request for balances alone needs just the last day of each requested total, or the first, or both. A request with any other measure, or with no measures, needs every day.
+- A request for balances alone needs just the last day of each requested total, or the first, or both. A request with any other measure needs every day.
 - A part that's read for both kinds of balance prints "at opening and closing", whichever the request names first. Both days of a requested total come from one summary.
 - For balances alone, a summary is rejected for a part if it's cheaper and holds any of the part's days, even one that isn't needed.
 - A batch stops at the last whole stored total that fits, and a total that's longer than the size is a batch of its own.
 - A batch's days are counted from its own first day, so one that stops early moves those after it. A `:whole` summary's part is never cut.
 - A batch size below 1 is invalid even if no summary could answer. If the request also has a wrong name or an empty filter, that's the mistake that's named.
+- A request with no measures is invalid even if no summary could answer. If it has any other mistake, that's the one that's named.
 - A measure that can't be combined along time is only a balance if it's declared as one.
 - The calendar decides how time nests, and has no hours or 4-4-5 retail periods. A user's own dimension is believed, and isn't treated as time even if its levels are named "week" and "month".
 - Nesting in time goes by the grains, and not by the dates. Weeks aren't used for a monthly request even if a month is exactly four weeks, and a `:whole` summary only answers a `:whole` request. Weeks can be part of one total over a period.

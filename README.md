@@ -120,7 +120,7 @@ Each batch has that many days, and the last has whatever is left. A part that's 
 | `Period` | A first and a last day, both included, from `Period.parse` or `Period.of`. |
 | `Filter` | A level and some of its members. Data has to pass every filter in a list. The members' names aren't checked, so a misspelled one just matches no data. |
 | `Summary` | Its measures, grain and levels, and the period and filters that it covers. `cost` is for each day, week or month of it that's read, in any unit, such as rows. `overhead` is added for each part that reads it. For a flat price, give only an overhead and a cost of 0. |
-| `Request` | The measures and period, and optionally a grain, levels, filters and `batch_days`. |
+| `Request` | One or more measures and a period, and optionally a grain, levels, filters and `batch_days`. |
 
 A summary's period may start or end in the middle of a month, say. Its total for that month is then taken to be for just the days inside the period. The same goes for a request.
 
@@ -177,7 +177,7 @@ For every plan that's returned:
 - Each rejection has at least one reason and no reason twice, and every reason is true for the period that it gives. None says that a balance can't be combined along time. For balances alone, a reason such as "none of its totals ends on 2026-03-31" names the earliest such day that's needed and in the summary's period.
 
 When there's no plan:
-- A request fails with `Invalid` exactly when it has an unknown measure or level, an empty filter, or a batch size below 1.
+- A request fails with `Invalid` exactly when it has no measures, an unknown measure or level, an empty filter, or a batch size below 1.
 - It fails with `NoAnswer` only if there's no allowed plan. Every summary is then listed for the whole period, with true reasons and no reason twice.
 
 Where the proofs stop:

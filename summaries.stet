@@ -132,5 +132,6 @@ pub fn Catalog.plan(self, request: Request) -> Plan fails Invalid | NoAnswer {
 
   @schema.check_names(request.measures, request.levels, request.filters)
   if request.batch_days is some(size) and size < 1 { fail Invalid.empty_batch }
+  if request.measures.is_empty() { fail Invalid.no_measures }
   planner.plan(@schema, @summaries, request)
 }

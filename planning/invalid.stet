@@ -18,6 +18,7 @@ pub type Invalid =
   | unknown_measure(Text)
   | empty_filter(level: Text)
   | empty_batch
+  | no_measures
 
 pub Invalid is Shown {
   fn text(self) -> Text {
@@ -40,6 +41,7 @@ pub Invalid is Shown {
       :unknown_measure(name) => "there is no measure named {name}"
       :empty_filter(level) => "the filter on {level} has no members"
       :empty_batch => "a batch must have at least one day"
+      :no_measures => "a request must have at least one measure"
     }
   }
 }

@@ -89,4 +89,5 @@ test wording {
   :unknown_measure("sale")           => "there is no measure named sale"
   :empty_filter("city")              => "the filter on city has no members"
   :empty_batch                       => "a batch must have at least one day"
+  :no_measures                       => "a request must have at least one measure"
 }

@@ -83,7 +83,7 @@ pub fn declared_measures(request: Request) -> List<Measure> {
 }
 
 pub fn is_for_balances(request: Request) -> Bool {
-  not request.measures.is_empty() and declared_measures(request).all(it => it.balance is not none)
+  declared_measures(request).all(it => it.balance is not none)
 }
 
 pub fn allows(request: Request, dimension: Str) -> Bool {
