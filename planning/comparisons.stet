@@ -5,27 +5,29 @@ import ./members { Filter, Findings }
 import ./rules
 import ./schema { Request, Schema, Summary }
 
-pub data Comparison {
+type Comparison {
   // For each of the summary's filters, whether it lets through all that's requested.
   is_wide_enough: List<Bool>,
   // For each of the request's filters, whether all of the summary's data passes it already.
   is_applied: List<Bool>,
 }
 
-// By the summary's name.
-pub type Comparisons = Map<Text, Comparison>
+// A summary has no entry if it or the request has no filters, since there's nothing to compare.
+pub type Comparisons { by_summary: Map<Text, Comparison> }
 
 pub fn compare(schema: Schema, summaries: [Summary], request: Request) -> Comparisons {
   proved require summaries.all_distinct(it => it.name)
 
   claim every it in summaries { are_right(schema, it, request, result) }
 
-  var compared = Comparisons(), findings = Findings()
+  var compared = Comparisons { by_summary: Map() }, findings = Findings()
   for at, it in summaries {
     invariant findings.are_true(schema.members)
+    invariant every later in summaries[at..] { not compared.by_summary.has(later.name) }
     invariant every earlier in summaries[..at] { are_right(schema, earlier, request, compared) }
 
-    compared[it.name] = Comparison {
+    if it.filters.is_empty() or request.filters.is_empty() { continue }
+    compared.by_summary[it.name] = Comparison {
       is_wide_enough: which_are_implied(schema, it.filters, request.filters, edit findings),
       is_applied: which_are_implied(schema, request.filters, it.filters, edit findings),
     }
@@ -56,6 +58,34 @@ fn which_are_implied(
   answers
 }
 
+// Returns the summary's filters that may have left out data that the request wants.
+pub fn Comparisons.too_narrow(self, summary: Summary) -> List<Filter> {
+  it = @by_summary.get(summary.name) else return summary.filters
+  unless(summary.filters, it.is_wide_enough)
+}
+
+// Returns the request's filters that some of the summary's data may not pass.
+pub fn Comparisons.unapplied(self, summary: Summary, request: Request) -> List<Filter> {
+  it = @by_summary.get(summary.name) else return request.filters
+  unless(request.filters, it.is_applied)
+}
+
+// Returns the filters whose answer is false.
+fn unless(filters: [Filter], answers: [Bool]) -> List<Filter> {
+  require answers.size == filters.size
+
+  claim every filter: Filter {
+    result.has(filter) == any at, it in filters { it == filter and not answers[at] }
+  }
+
+  var left = List<Filter>()
+  for at, filter in filters {
+    if not answers[at] { left.push(filter) }
+  }
+
+  left
+}
+
 // The claims above are written in these terms.
 
 pub spec fn are_right(
@@ -66,8 +96,10 @@ pub spec fn are_right(
 ) -> Bool {
   opaque
 
-  compared.get(summary.name) is some(it)
-    and tell_implied(schema, summary.filters, request.filters, it.is_wide_enough)
+  it = compared.by_summary.get(summary.name)
+    else return summary.filters.size == 0 or request.filters.size == 0
+
+  tell_implied(schema, summary.filters, request.filters, it.is_wide_enough)
     and tell_implied(schema, request.filters, summary.filters, it.is_applied)
 }
 

@@ -112,7 +112,7 @@ fn missing_data(
 
   measures = request.measures.filter(measure => not summary.measures.has(measure))
   levels = request.levels.filter(level => source_of(schema, summary, level) is none)
-  too_narrow = unless(summary.filters, compared[summary.name].is_wide_enough)
+  too_narrow = compared.too_narrow(summary)
   unapplied = filters_to_apply(schema, summary, request, compared)
     .filter(filter => source_of(schema, summary, filter.level) is none)
 
@@ -219,23 +219,7 @@ fn filters_to_apply(
       == (request.filters.has(filter) and not rules.is_implied(schema, filter, summary.filters))
   }
 
-  unless(request.filters, compared[summary.name].is_applied)
-}
-
-// Returns the filters whose answer is false.
-fn unless(filters: [Filter], answers: [Bool]) -> List<Filter> {
-  require answers.size == filters.size
-
-  claim every filter: Filter {
-    result.has(filter) == any at, it in filters { it == filter and not answers[at] }
-  }
-
-  var left = List<Filter>()
-  for at, filter in filters {
-    if not answers[at] { left.push(filter) }
-  }
-
-  left
+  compared.unapplied(summary, request)
 }
 
 // Returns the dimensions along which several stored rows could fall into one row of the answer.
