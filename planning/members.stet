@@ -200,9 +200,9 @@ fn Members.lets_through(
     if it.names.all(name => names.has(name) == it.answer) { return it.answer }
   }
 
-  var search = Search { level: outer.level, names, answers: Map(), met: Set(), missed: Set() }
-  answer = search.lets_through(self, member)
-  known.push(Finding { answer, names: if answer { take search.met } else { take search.missed } })
+  var search = Search { level: outer.level, names, answers: Map(), met: [], missed: [] }
+  answer = search.lets_through_a_division(self, member)
+  known.push(Finding { answer, names: Set.of(if answer { search.met } else { search.missed }) })
   answer
 }
 
@@ -220,8 +220,8 @@ type Search {
   // These are kept because several routes through the levels can lead to one group.
   answers: Map<Member, Bool>,
   // The names that were looked for, by whether the filter has them.
-  met: Set<Text>,
-  missed: Set<Text>,
+  met: List<Text>,
+  missed: List<Text>,
 }
 
 // allow(may-not-terminate): each call goes down a level, and levels can't nest in a circle.
@@ -257,12 +257,28 @@ fn Search.lets_through(edit self, members: Members, member: Member) -> Bool {
 
   if members.find_owner(member, @level) is some(name) {
     is_named = @names.has(name)
-    if is_named { @met.add(name) } else { @missed.add(name) }
+    edit noted = if is_named { @met } else { @missed }
+    if noted.last() != name { noted.push(name) }
     return is_named
   }
 
   if @answers.get(member) is some(answer) { return answer }
-  divisions = members.divisions.get(member) else return false
+  answer = @lets_through_a_division(members, member)
+  @answers[member] = answer
+  answer
+}
+
+fn Search.lets_through_a_division(edit self, members: Members, group: Member) -> Bool {
+  proved require @is_right(members) and members.owner(group, @level) is none
+
+  claim @is_right(members) and @continues(old self)
+  claim @shows(members, group, result)
+
+  prove every outer: Filter { members.unfolds(outer, group) } by {
+    within_unfolds(members, outer, group)
+  }
+
+  divisions = members.divisions.get(group) else return false
   for at, division in divisions {
     invariant @is_right(members) and @continues(old self)
     invariant every outer: Filter {
@@ -271,13 +287,9 @@ fn Search.lets_through(edit self, members: Members, member: Member) -> Bool {
       }
     }
 
-    if @lets_through_all(members, division) {
-      @answers[member] = true
-      return true
-    }
+    if @lets_through_all(members, division) { return true }
   }
 
-  @answers[member] = false
   false
 }
 

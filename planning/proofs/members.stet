@@ -134,7 +134,7 @@ proof fn member_loses_nothing(
 }
 
 // The filter has all of these names, or if the answer is false, none of them.
-spec fn matches(outer: Filter, level: Text, names: Set<Text>, answer: Bool) -> Bool {
+spec fn matches(outer: Filter, level: Text, names: [Text], answer: Bool) -> Bool {
   outer.level == level and every name in names { outer.members.has(name) == answer }
 }
 
@@ -152,7 +152,7 @@ spec fn Search.is_right(self, members: Members) -> Bool {
   every member, answer in @answers { @shows(members, member, answer) }
 }
 
-// It's for the same filter, and has only added names, each to the right set.
+// It's for the same filter, and has only added names, each to the right list.
 spec fn Search.continues(self, earlier: Search) -> Bool {
   @level == earlier.level
     and identical(@names, earlier.names)
@@ -166,7 +166,7 @@ pub spec fn Findings.are_true(self, members: Members) -> Bool {
   every key, known in @by_group {
     every it in known {
       every outer: Filter {
-        if matches(outer, key.1, it.names, it.answer) {
+        if matches(outer, key.1, it.names.keys(), it.answer) {
           it.answer == members.is_within(outer, key.0)
         }
       }
