@@ -185,20 +185,9 @@ fn first_miss(summary: Summary, goal: Goal, balance: Balance) -> DayNumber? {
       start_divides(summary.grain, goal, day - 1, day, day)
     }
 
-    prove every day: DayNumber {
-      if day < goal.period.last_day and ends_total(goal.period, goal.grain, day) {
-        ordinal(summary.grain, day) < ordinal(summary.grain, day + 1)
-      }
-    } by {
-      start_divides(summary.grain, goal, day, day + 1, day + 1)
-    }
-
     end = if balance is :opening { goal.period.first_day } else { goal.period.last_day }
-    return if summary.period.has_day(end) and misses(summary, goal, balance, end) {
-      end
-    } else {
-      none
-    }
+    is_missed = summary.period.has_day(end) and misses(summary, goal, balance, end)
+    return if is_missed { end } else { none }
   }
 
   // Any other grain misses one within a few requested totals.

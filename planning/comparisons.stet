@@ -22,7 +22,6 @@ pub fn compare(schema: Schema, summaries: [Summary], request: Request) -> Compar
 
   var compared = Comparisons { by_summary: Map() }, findings = Findings()
   for at, it in summaries {
-    invariant findings.are_true(schema.members)
     invariant every later in summaries[at..] { not compared.by_summary.has(later.name) }
     invariant every earlier in summaries[..at] { are_right(schema, earlier, request, compared) }
 

@@ -175,25 +175,13 @@ pub fn steps(
   }
 
   // Every part has to end with the same columns, or the rows of two parts wouldn't line up.
-  for at, level in summary.levels {
-    invariant every earlier in summary.levels[..at] {
-      if rules.is_fixed(schema, request, earlier) and not request.levels.has(earlier) {
-        found.has(:drop(earlier))
-      }
-    }
-
+  for level in summary.levels {
     if is_fixed(schema, request, level) and not request.levels.has(level) {
       found.push_unique(:drop(level))
     }
   }
 
-  combined = combined_dimensions(schema, summary, request)
-  for at, dimension in combined {
-    invariant every earlier in combined[..at] { found.has(:combine(earlier)) }
-
-    found.push(:combine(dimension))
-  }
-
+  for dimension in combined_dimensions(schema, summary, request) { found.push(:combine(dimension)) }
   found
 }
 

@@ -164,8 +164,6 @@ pub fn Members.includes(self, outer: Filter, inner: Filter, edit findings: Findi
 
   names = Set.of(outer.members)
   inner.members.all(name => {
-    invariant findings.are_true(self)
-
     @lets_through(outer, names, Member { level: inner.level, name }, edit findings)
   })
 }
@@ -233,16 +231,7 @@ fn Search.lets_through_all(edit self, members: Members, filter: Filter) -> Bool 
     if @applies_to(outer, result) { result == members.is_known_to_include(outer, filter) }
   }
 
-  for at, name in filter.members {
-    invariant @is_right(members) and @continues(old self)
-    invariant every earlier in filter.members[..at] {
-      @shows(members, Member { level: filter.level, name: earlier }, true)
-    }
-
-    if not @lets_through(members, Member { level: filter.level, name }) { return false }
-  }
-
-  true
+  filter.members.all(name => @lets_through(members, Member { level: filter.level, name }))
 }
 
 fn Search.lets_through(edit self, members: Members, member: Member) -> Bool {
@@ -250,10 +239,6 @@ fn Search.lets_through(edit self, members: Members, member: Member) -> Bool {
 
   claim @is_right(members) and @continues(old self)
   claim @shows(members, member, result)
-
-  prove every outer: Filter { members.unfolds(outer, member) } by {
-    within_unfolds(members, outer, member)
-  }
 
   if members.find_owner(member, @level) is some(name) {
     is_named = @names.has(name)
@@ -280,7 +265,6 @@ fn Search.lets_through_a_division(edit self, members: Members, group: Member) ->
 
   divisions = members.divisions.get(group) else return false
   for at, division in divisions {
-    invariant @is_right(members) and @continues(old self)
     invariant every outer: Filter {
       if @applies_to(outer, false) {
         every earlier in divisions[..at] { not members.is_known_to_include(outer, earlier) }

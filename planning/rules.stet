@@ -311,9 +311,6 @@ pub proof fn shared_totals_are_merged(
   prove request.period.first_day <= end < start <= request.period.last_day
   prove every day: DayNumber {
     if a <= day <= b { ordinal(request.grain, day) == ordinal(request.grain, a) }
-  } by {
-    calendar.ordinals_rise(request.grain, a, day)
-    calendar.ordinals_rise(request.grain, day, b)
   }
 }
 
