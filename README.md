@@ -114,7 +114,7 @@ Each batch has that many days, and the last has whatever is left. A part that's 
 | Type | What it says |
 |-|-|
 | `Dimension` | Its levels, and a `Nesting` for each level that lies inside another. They may branch, as when stores lie in both cities and sales districts. Every level needs a name of its own. |
-| `Group` | Optional, in a `Nesting`: that North is made up of Oslo and Bergen. It lets a summary of the North answer for Oslo. **List all of a group's members,** or a summary of just those you listed will be taken to cover the group. |
+| `Group` | Optional, in a `Nesting`: that North is made up of Oslo and Bergen. It lets a summary of the North answer for Oslo. **List all of a group's members,** or a summary of just those you listed will be taken to cover the group. A member may be listed more than once. |
 | `Measure` | The dimensions that it may be combined `along`, which can include `"time"`, and whether by `:sum` (the default), `:min` or `:max`. Every other dimension is forbidden. For an average, store a sum and a count. Its optional `balance` is `:opening` or `:closing`. |
 | `Grain` | `:day`, `:week` (from Monday), `:month`, `:quarter`, `:year`, `:week_from(:sunday)`, the fiscal `:quarter_from(2)` and `:year_from(4)`, or `:whole` for one total. Time is built in, and the calendar decides what nests. |
 | `Period` | A first and a last day, both included, from `Period.parse` or `Period.of`. |
@@ -146,11 +146,13 @@ Every `Rejection` has the `period` that it was priced for, and `is_for_part` say
 
 Planning takes time in proportion to the days requested times the summaries. With 100,000 stores, 20 summaries over a year took about 15 ms, and 1,000 over ten years about 0.3 s. So did 16,000 one-day summaries for a plan of 8,000 parts (test/large.stet). Time and memory also grow with a filter's members times the summaries, since each rejection and part has its own copy. A filter of 50,000 stores that 1,000 summaries couldn't apply took 5 s and 2 GB.
 
-Balances alone take up to about ten times as long, since each summary is also priced day by day. Opening and closing balances by month, from 1,000 summaries over ten years, took about 0.6 s.
+Comparing a country with a chain, say, can mean going through its stores, which took about 20 ms for 100,000. A plan does that once, and again only for a filter that differs in a member that settled the answer. A country from 3,650 one-day summaries of a chain took about 50 ms (test/speed.stet). Where they each left out one of the country's 200 chains, it took 1.5 s.
+
+Balances alone take from a small fraction of the time that sales do to about seven times as long. Opening and closing balances by month, from 1,000 summaries over ten years, took about 0.1 s. Refusing stock up to 9999-12-31, from 1,000 daily summaries of 2026, took 0.4 s, where sales took 5 s. On top of that, a balance's days are counted once for each grain that's stored, even by summaries that are of no use. Up to 9999, that takes up to 0.2 s a grain, and took 8 s with all 37.
 
 Batches add time in proportion to the days at most. The whole calendar in 3.7 million one-day batches took about 0.1 s to plan, and 0.3 s to print.
 
-Building a catalog of 100,000 stores took 0.15 to 0.4 s. It's slower where a long list of cities has the stores of only some: one region of 10,000 such cities, beside 10,000 districts, took 3 s.
+Building a catalog of 100,000 stores took 0.15 to 0.4 s. One of 300,000, whose groups repeated their members for each store, took 0.8 s. It's slower where a long list of cities has the stores of only some: one region of 10,000 such cities, beside 10,000 districts, took 3 s.
 
 ## What's proved
 The claims are on `Catalog.new` and `Catalog.plan`, and most of their terms are in planning/rules.stet, planning/balance_rules.stet and planning/batch_rules.stet. They cover the calls that return or fail, and don't rule out a panic or a call that never ends.
@@ -193,6 +195,8 @@ The made-up catalogs here are 3,000 with one hierarchy, and 3,000 with hierarchi
 - That a rejection gives all of its reasons, the order of the rejections, each part's own cost, the day that a `NoAnswer` is stuck on, and that ties go to fewer parts. These are compared with a slow model on the made-up catalogs.
 - That a batch size changes nothing but the batches. The rules above are proved with or without one, and 4,000 made-up requests get the very same plan or refusal both ways.
 - That a step or a reason stays where it first comes. Repeating measures, levels and filters in 2,000 of the made-up catalogs and requests doesn't change the printed answer.
+- That repeating a group's members changes nothing. It's tried on 2,000 of the made-up catalogs and requests, and on 5,000 hierarchies with a member left out or misplaced.
+- How long a call takes. test/speed.stet times repeated members, filters on different branches and open-ended balances, each against a plainer input.
 - Which descriptions `Catalog` accepts and refuses. In 5,000 made-up hierarchies with a member left out or misplaced, it refuses none that could be true, and no summary that lacks a store answers for a group that the store is shown to be in. A few that can't be true are still accepted.
 - Which mistake an `Invalid` names, that a tie between like summaries goes to the first, and the printed text.
 
