@@ -216,7 +216,10 @@ fn time_open_ended_stock() {
   catalog = Catalog([], [Measure { ..sales, along: ["time"] }, stock], stored)
   period = Period.parse("2026-01-01", "9999-12-31")
   request = Request { measures: ["stock"], period, grain: :month }
-  plain = Request { ..request, measures: ["sales"] }
+
+  // Sales for all of that period would take half of this script's time.
+  tenth = Period.parse("2026-01-01", "2825-12-31")
+  plain = Request { ..request, measures: ["sales"], period: tenth }
   answer = answer_beside("stock for {period}", catalog, request, plain)
   :refused(refusal) = answer else panic("there's a plan")
   var expected: List<Text> = ["no plan covers the request, and none gets as far as 2027-01-01"]
