@@ -1,5 +1,5 @@
 import time { Date }
-import /tests/shop { days, summary }
+import /tests/shop { days, held, summary }
 
 fn total(first: Str, last: Str) -> Goal {
   Goal { period: days(first, last), grain: :whole, may_combine: true }
@@ -9,10 +9,6 @@ fn total(first: Str, last: Str) -> Goal {
 fn reads(summaries: [Summary], goal: Goal) -> List<Text> {
   found = cheapest(summaries, goal) catch e { return ["stuck on {Date.from_day_number(e.day)}"] }
   found.map(it => "{summaries[it.source].name} {it.period}")
-}
-
-fn held(name: Str, grain: Grain, first: Str, last: Str) -> Summary {
-  Summary { ..summary(name, grain, 1), period: days(first, last) }
 }
 
 test "whole months come from the monthly summary, and the ends from the daily one" {

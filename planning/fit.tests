@@ -82,7 +82,7 @@ test "a filter needs a stored level, unless the summary has applied it already" 
 }
 
 test "every obstacle is given" {
-  weekly = Summary { ..stored([]), grain: :week, measures: ["stock"] }
+  weekly = Summary { ..stored([]), grain: :week, measures: ["shelf space"] }
   reasons: List<Reason> = [
     :lacks_measure("sales"),
     :grain_does_not_nest(:week, :month),

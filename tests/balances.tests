@@ -1,20 +1,10 @@
-// Requests for stock, which is a closing balance here, and for cash, which is an opening one.
+// Requests for stock, which is a closing balance, and for cash, which is an opening one.
 
-import summaries { Catalog, Grain, Measure, NoAnswer, Request, Summary }
+import summaries { Catalog, Grain, NoAnswer, Request, Summary }
 import ./shop { days }
 
-fn measures() -> List<Measure> {
-  [
-    Measure { name: "stock", along: ["place"], balance: :closing },
-    Measure { name: "cash", along: ["place"], balance: :opening },
-    Measure { name: "sales", along: ["time", "place"] },
-    Measure { name: "customers", along: [] },
-  ]
-}
-
 fn daily() -> Summary {
-  names = measures().map(it => it.name)
-  Summary { ..shop.summary("daily", :day, 40), measures: names, levels: ["region"] }
+  Summary { ..shop.summary("daily", :day, 40), levels: ["region"] }
 }
 
 fn stored() -> List<Summary> {
@@ -26,7 +16,7 @@ fn stored() -> List<Summary> {
   ]
 }
 
-pub fn catalog() -> Catalog { Catalog(shop.dimensions(), measures(), stored()) }
+pub fn catalog() -> Catalog { shop.catalog(stored()) }
 
 pub fn ask(take names: List<Text>, first: Str, last: Str, grain: Grain = :month) -> Request {
   Request { measures: names, period: days(first, last), grain, levels: ["region"] }
@@ -85,7 +75,7 @@ test "a closing balance is read from the totals that end on each last day" {
   expect plan.parts[1].totals == [days("2026-12-10", "2026-12-10")]
 
   north = Summary { ..daily(), name: "north", cost: 6, filters: [shop.only("region", ["North"])] }
-  expect "{Catalog(shop.dimensions(), measures(), stored() + [north]).plan(request)}" == """
+  expect "{shop.catalog(stored() + [north]).plan(request)}" == """
     {plan}
     rejected north for 2026-12-01 to 2026-12-10 (cost 6): it only covers region in (North)
     """
@@ -121,10 +111,9 @@ test "November's stock doesn't stand in for the last quarter's" {
 }
 
 test "a balance is combined only along the dimensions that it names" {
-  var declared = measures()
-  declared[0].along = []
-  rejected = refusal(Catalog(shop.dimensions(), declared, stored()), quarterly_stock()).rejected
-  expect "{rejected[2]}" == "rejected daily (cost 160): stock can't be combined along place"
+  request = Request { ..quarterly_stock(), measures: ["emptiest shelf"] }
+  expect "{refusal(catalog(), request).rejected[2]}"
+    == "rejected daily (cost 160): emptiest shelf can't be combined along place"
 }
 
 test "a summary needn't hold the days that aren't needed" {
@@ -184,7 +173,7 @@ test "balances can be read at both ends of the calendar, at the largest cost" {
   most = Int.max_value()
   all = Summary { ..daily(), period: days("0000-01-01", "9999-12-31"), cost: most, overhead: most }
   (first, last) = each(("0000-01-01", "0000-01-09"), ("9999-12-20", "9999-12-31"))
-  plan = Catalog(shop.dimensions(), measures(), [all]).plan(ask(["cash", "stock"], first, last))
+  plan = shop.catalog([all]).plan(ask(["cash", "stock"], first, last))
   expect plan.parts[0].totals == [days(first, first), days(last, last)]
   expect plan.cost == i128(most) * 3
 }

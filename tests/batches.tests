@@ -1,16 +1,14 @@
-// Requests that give a batch size. Stock is a closing balance here.
+// Requests that give a batch size.
 
-import summaries { Catalog, Grain, Invalid, Measure, Request, Summary }
+import summaries { Catalog, Grain, Invalid, Request, Summary }
 import ./shop { days }
 
 fn catalog() -> Catalog {
-  sales = Measure { name: "sales", along: ["time"] }
-  stock = Measure { name: "stock", along: [], balance: :closing }
-  weekly = Summary { ..shop.summary("weekly", :week, 1), measures: ["sales", "stock"] }
+  weekly = shop.summary("weekly", :week, 1)
   daily = Summary { ..weekly, name: "daily", grain: :day, cost: 40, overhead: 5 }
   closed = days("2026-01-01", "2026-11-30")
   monthly = Summary { ..weekly, name: "monthly", grain: :month, period: closed, cost: 2 }
-  Catalog([], [sales, stock], [daily, weekly, monthly])
+  shop.catalog([daily, weekly, monthly])
 }
 
 fn sales_by(grain: Grain, first: Str, last: Str, batch_days: Int?) -> Request {

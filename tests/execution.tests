@@ -259,7 +259,7 @@ test "each total comes out once, wherever one summary of its grain ends and the 
   period = shop.days("2027-12-20", "2028-04-10")
   dates = period.first().through(period.last())
   filters: List<Filter> = [shop.only("store", ["s1"]), shop.only("item", ["tea"])]
-  measures: List<Text> = ["sales", "inventory", "cash"]
+  measures: List<Text> = ["sales", "stock", "cash"]
   var rng = random.new(1)
   for grain in world.every_grain() {
     for _ in 0..10 {
@@ -345,10 +345,10 @@ test "balances for each grain come from every grain that nests in it, and from n
   set_time_limit(120s)
   period = shop.days("2027-12-30", "2028-12-02")
   filters: List<Filter> = [shop.only("store", ["s1"]), shop.only("item", ["tea"])]
-  measures: List<Text> = ["inventory", "cash"]
+  measures: List<Text> = ["stock", "cash"]
   for stored in world.every_grain() {
     summary = Summary { ..shop.summary("stored", stored, 1), measures, period, filters }
-    catalog = summaries.Catalog(shop.dimensions(), shop.balances(), [summary])
+    catalog = shop.catalog([summary])
     for grain in world.every_grain() {
       request = Request { measures, period, grain, filters }
       if world.grain_nests(stored, grain) {

@@ -52,15 +52,15 @@ test "parts are combined at the end only if they share a requested total" {
   expect shop.plan(Request { ..request, grain: :month }).final_steps == []
 }
 
-test "stock isn't combined along time, within a summary or between two" {
+test "shelf space isn't combined along time, within a summary or between two" {
   first_half = Summary { ..summary("first", :year, 1), period: days("2026-01-01", "2026-06-30") }
   second_half = Summary { ..summary("second", :year, 1), period: days("2026-07-01", "2026-12-31") }
   shop = catalog([first_half, second_half, summary("monthly", :month, 1)])
   expect shop.plan(yearly("sales", :year)).cost == 2
-  expect shop.plan(yearly("stock", :year)) fails NoAnswer { .. }
-  expect shop.plan(yearly("stock", :month)).cost == 12
+  expect shop.plan(yearly("shelf space", :year)) fails NoAnswer { .. }
+  expect shop.plan(yearly("shelf space", :month)).cost == 12
 
-  both = Request { ..yearly("sales", :year), measures: ["sales", "stock"] }
+  both = Request { ..yearly("sales", :year), measures: ["sales", "shelf space"] }
   expect shop.plan(both) fails NoAnswer { .. }
 }
 
@@ -135,10 +135,10 @@ test "adding a summary never makes a plan dearer, with any grains and costs" (
   others: List<Stored>,
   span: Span,
   grain: summaries.Grain,
-  is_stock: Bool,
+  is_shelf_space: Bool,
 ) {
   request = Request {
-    measures: [if is_stock { "stock" } else { "sales" }],
+    measures: [if is_shelf_space { "shelf space" } else { "sales" }],
     period: span.period(),
     grain,
   }

@@ -52,9 +52,9 @@ test "a stored total isn't split at either end" {
 }
 
 test "the measure that forbids combining is named" {
-  request = Request { measures: ["sales", "stock"], period: year_2026(), grain: :quarter }
+  request = Request { measures: ["sales", "shelf space"], period: year_2026(), grain: :quarter }
   failure = no_answer([summary("monthly", :month, 1)], request)
-  expect failure.rejected[0].reasons == [Reason.cannot_combine("stock", "time")]
+  expect failure.rejected[0].reasons == [Reason.cannot_combine("shelf space", "time")]
 }
 
 test "when there is a gap, its first day is given, and every summary is explained" {

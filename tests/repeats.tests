@@ -10,7 +10,7 @@ import ./world { Case, Hierarchy }
 
 test "a measure, a level and a filter that are given twice lead to one step or reason each" {
   by_city = Summary { ..summary("by_city", :month, 4), levels: ["city"] }
-  budget = Summary { ..summary("budget", :month, 2), measures: ["stock"], levels: ["region"] }
+  budget = Summary { ..summary("budget", :month, 2), measures: ["shelf space"], levels: ["region"] }
   oslo = only("city", ["Oslo"])
   plan = catalog([by_city, budget]).plan(Request {
     measures: ["sales", "sales"],

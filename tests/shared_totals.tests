@@ -1,21 +1,12 @@
 // A requested total may have some of its days in one part, and the rest in others.
 
-import summaries { Catalog, Grain, Measure, Request, Step, Summary }
-import ./shop { days, year_2026 }
-
-fn stored(name: Str, grain: Grain, first: Str, last: Str) -> Summary {
-  Summary { name, measures: ["sales", "stock"], grain, period: days(first, last), cost: 1 }
-}
-
-fn catalog(take held: List<Summary>) -> Catalog {
-  sales = Measure { name: "sales", along: ["time"] }
-  Catalog([], [sales, Measure { name: "stock", along: [], balance: :closing }], held)
-}
+import summaries { Catalog, Request, Step, Summary }
+import ./shop { catalog, days, held, year_2026 }
 
 fn loaded_to_april_10() -> Catalog {
   catalog([
-    stored("monthly", :month, "2026-01-01", "2026-04-10"),
-    Summary { ..stored("daily", :day, "2026-01-01", "2026-12-31"), cost: 5 },
+    held("monthly", :month, "2026-01-01", "2026-04-10"),
+    Summary { ..held("daily", :day, "2026-01-01", "2026-12-31"), cost: 5 },
   ])
 }
 
@@ -45,9 +36,9 @@ test "a month so far needs no step if the rest of it isn't requested" {
 
 test "only the parts that share a month turn their months into months" {
   monthly = catalog([
-    stored("old", :month, "2026-01-01", "2026-04-10"),
-    stored("new", :month, "2026-04-11", "2026-11-30"),
-    stored("december", :month, "2026-12-01", "2026-12-31"),
+    held("old", :month, "2026-01-01", "2026-04-10"),
+    held("new", :month, "2026-04-11", "2026-11-30"),
+    held("december", :month, "2026-12-01", "2026-12-31"),
   ])
 
   request = Request { measures: ["sales"], period: year_2026(), grain: :month }
@@ -64,8 +55,8 @@ test "only the parts that share a month turn their months into months" {
 
 test "single totals drop their dates if they make up the requested one together" {
   halves = catalog([
-    stored("h1", :whole, "2026-01-01", "2026-06-30"),
-    stored("h2", :whole, "2026-07-01", "2026-12-31"),
+    held("h1", :whole, "2026-01-01", "2026-06-30"),
+    held("h2", :whole, "2026-07-01", "2026-12-31"),
   ])
 
   expect "{halves.plan(Request { measures: ["sales"], period: year_2026() })}" == """

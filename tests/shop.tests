@@ -1,6 +1,8 @@
 // A chain of shops, which the other tests share.
 
-import summaries { Catalog, Dimension, Filter, Group, Measure, Nesting, Period, Summary }
+import summaries {
+  Catalog, Cost, Dimension, Filter, Grain, Group, Measure, Nesting, Period, Summary,
+}
 
 pub fn days(first: Str, last: Str) -> Period {
   Period.parse(first, last) catch e { panic("{e}") }
@@ -45,16 +47,11 @@ pub fn measures() -> List<Measure> {
     Measure { name: "sales", along: ["time", "place", "product"] },
     Measure { name: "largest sale", along: ["time", "place", "product"], operation: :max },
     Measure { name: "smallest sale", along: ["time", "place", "product"], operation: :min },
-    Measure { name: "stock", along: ["place", "product"] },
+    // This can't be combined along time, but unlike stock it isn't declared as a balance.
+    Measure { name: "shelf space", along: ["place", "product"] },
     Measure { name: "open hours", along: ["time"] },
     Measure { name: "customers", along: [] },
-  ]
-}
-
-// The shop's own stock isn't declared as a balance, and its summaries don't hold these.
-pub fn balances() -> List<Measure> {
-  [
-    Measure { name: "inventory", along: ["place", "product"], balance: :closing },
+    Measure { name: "stock", along: ["place", "product"], balance: :closing },
     Measure { name: "cash", along: ["place", "product"], balance: :opening },
     Measure { name: "emptiest shelf", along: ["product"], operation: :min, balance: :closing },
   ]
@@ -63,6 +60,11 @@ pub fn balances() -> List<Measure> {
 pub fn catalog(take stored: List<Summary>) -> Catalog { Catalog(dimensions(), measures(), stored) }
 
 // Has every measure, for all of 2026.
-pub fn summary(name: Str, grain: summaries.Grain, cost: summaries.Cost) -> Summary {
+pub fn summary(name: Str, grain: Grain, cost: Cost) -> Summary {
   Summary { name, measures: measures().map(it => it.name), grain, period: year_2026(), cost }
+}
+
+// Has every measure for just these days, at a cost of 1.
+pub fn held(name: Str, grain: Grain, first: Str, last: Str) -> Summary {
+  Summary { ..summary(name, grain, 1), period: days(first, last) }
 }

@@ -2,7 +2,9 @@
 // of this calls the package's own rules.
 
 import random
-import summaries { Balance, Catalog, Filter, Grain, Measure, Period, Request, Summary, Weekday }
+import summaries {
+  Balance, Catalog, Cost, Filter, Grain, Measure, Period, Request, Summary, Weekday,
+}
 import time { Date }
 import ./places { Places }
 import ./shop
@@ -76,7 +78,10 @@ pub fn balance_days(period: Period, grain: Grain, balance: Balance) -> List<Date
   totals(period, grain).map(it => if balance is :opening { it.0 } else { it.1 })
 }
 
-const all_measures: List<Measure> = shop.measures() + shop.balances()
+const all_measures: List<Measure> = shop.measures()
+
+const balance_names: List<Text> =
+  all_measures.filter(it => it.balance is not none).map(it => it.name)
 
 pub fn declared_measures(request: Request) -> List<Measure> {
   request.measures.flat_map(name => all_measures.filter(it => it.name == name))
@@ -103,11 +108,18 @@ pub fn Case.catalog(self) -> Catalog {
   Catalog([@places.dimension(), shop.dimensions()[1]], all_measures, @stored)
 }
 
+// A made-up summary only gets its balances from with_balances, which leaves some of them out.
+fn without_balances(name: Str, grain: Grain, cost: Cost) -> Summary {
+  var summary = shop.summary(name, grain, cost)
+  summary.measures.retain(it => not balance_names.has(it))
+  summary
+}
+
 pub fn make_case(hierarchy: Hierarchy, seed: u64) -> Case {
   var rng = random.new(seed), stored = List<Summary>()
   known = if hierarchy is :shop { places.of_shop() } else { places.made_up(edit rng) }
   request = Request {
-    measures: some_of(edit rng, ["stock", "open hours", "customers"], 6)
+    measures: some_of(edit rng, ["shelf space", "open hours", "customers"], 6)
       + ["sales"]
       + some_of(edit rng, ["smallest sale", "largest sale"], 2),
     period: make_period(edit rng),
@@ -118,7 +130,7 @@ pub fn make_case(hierarchy: Hierarchy, seed: u64) -> Case {
 
   // Most summaries resemble the request, or hardly any would be suitable.
   for number in 0..rng.below(12) {
-    var summary = shop.summary("summary {number}", make_grain(edit rng), rng.below(6))
+    var summary = without_balances("summary {number}", make_grain(edit rng), rng.below(6))
     if rng.below(8) == 0 { summary.grain = request.grain }
     summary.overhead = rng.below(3) * rng.below(4)
     summary.period = make_period(edit rng)
@@ -151,7 +163,7 @@ pub fn make_case(hierarchy: Hierarchy, seed: u64) -> Case {
 pub fn make_patchwork(seed: u64) -> Case {
   var case = make_case(:shop, seed), rng = random.new(seed)
   Request { period, levels, filters, .. } = case.request
-  every_day = Summary { ..shop.summary("every day", :day, 10), period, levels, filters }
+  every_day = Summary { ..without_balances("every day", :day, 10), period, levels, filters }
   case.stored.push(every_day)
 
   dates = period.first().through(period.last())
@@ -173,14 +185,13 @@ pub fn make_patchwork(seed: u64) -> Case {
 pub fn with_balances(take case: Case, seed: u64, are_alone: Bool) -> Case {
   if are_alone { case.request.measures.clear() }
   var rng = random.new(~seed)
-  names = shop.balances().map(it => it.name)
-  case.request.measures.push(names[rng.below(2)])
-  case.request.measures.append(some_of(edit rng, names, 3))
+  case.request.measures.push(balance_names[rng.below(2)])
+  case.request.measures.append(some_of(edit rng, balance_names, 3))
   rng.shuffle(edit case.request.measures)
   for edit summary in case.stored {
     if summary.measures.is_empty() { continue }
-    left_out = some_of(edit rng, names, 16)
-    summary.measures.append(names.filter(name => not left_out.has(name)))
+    left_out = some_of(edit rng, balance_names, 16)
+    summary.measures.append(balance_names.filter(name => not left_out.has(name)))
   }
 
   case
