@@ -1,11 +1,6 @@
-fn day(text: Str) -> DayNumber { (Date.parse(text) else panic("that's a date")).day_number() }
+import /tests/world { every_grain }
 
-fn every_grain() -> List<Grain> {
-  var grains: List<Grain> = [:day, :week, :month, :quarter, :year, :whole]
-  for weekday in Weekday.all { grains.push(:week_from(weekday)) }
-  for month in 1..=12 { grains.extend([:quarter_from(month), :year_from(month)]) }
-  grains
-}
+fn day(text: Str) -> DayNumber { (Date.parse(text) else panic("that's a date")).day_number() }
 
 // Says where periods start as a person with a wall calendar would.
 fn starts_on(grain: Grain, date: Date) -> Bool {

@@ -1,14 +1,6 @@
 import random
-import /tests/places
+import /tests/places { nesting }
 import ./levels { Nesting }
-
-fn nesting(level: Str, parent: Str, groups: [(Str, Str)]) -> Nesting {
-  Nesting {
-    level,
-    parent,
-    groups: groups.map(((name, members)) => Group { name, members: only(level, members).members }),
-  }
-}
 
 fn only(level: Str, members: Str) -> Filter {
   Filter { level, members: members.words().map(word => "{word}") }

@@ -1,7 +1,7 @@
 // Requests for stock, which is a closing balance, and for cash, which is an opening one.
 
-import summaries { Catalog, Grain, NoAnswer, Request, Summary }
-import ./shop { days }
+import summaries { Catalog, Grain, Request, Summary }
+import ./shop { days, refusal }
 
 fn daily() -> Summary {
   Summary { ..shop.summary("daily", :day, 40), levels: ["region"] }
@@ -20,11 +20,6 @@ pub fn catalog() -> Catalog { shop.catalog(stored()) }
 
 pub fn ask(take names: List<Text>, first: Str, last: Str, grain: Grain = :month) -> Request {
   Request { measures: names, period: days(first, last), grain, levels: ["region"] }
-}
-
-fn refusal(from: Catalog, request: Request) -> NoAnswer {
-  _ = from.plan(request) catch NoAnswer(e) { return e }
-  panic("the request has a plan")
 }
 
 test "beside sales, stock is taken at closing before anything is combined" {

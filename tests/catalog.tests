@@ -1,4 +1,5 @@
-import summaries { Balance, Catalog, Dimension, Group, Measure, Nesting, Summary }
+import summaries { Balance, Catalog, Dimension, Measure, Nesting, Summary }
+import ./places { nesting }
 import ./shop { catalog, dimensions, only, summary }
 
 test "a catalog keeps its summaries in order" {
@@ -33,104 +34,89 @@ test "a balance may be combined along any dimension but time" {
   expect Catalog(dimensions(), [added_up], []) fails :balance_along_time("stock")
 }
 
-// Stores lie in cities and in districts, and both of those lie in regions.
-fn with_regions(by_city: [Group], by_district: [Group]) -> Catalog {
-  cities: List<Group> = [group("Oslo", ["s1", "s2"]), group("Bergen", ["s3"])]
-  districts: List<Group> = [group("Inland", ["s1"]), group("Coast", ["s2", "s3"])]
-  nestings: List<Nesting> = [
-    Nesting { level: "store", parent: "city", groups: cities },
-    Nesting { level: "store", parent: "district", groups: districts },
-    Nesting { level: "city", parent: "region", groups: by_city },
-    Nesting { level: "district", parent: "region", groups: by_district },
+// Stores lie in cities and in districts, and both of those lie in regions. The listed nestings
+// give the groups, and may add to that.
+fn described(listed: [Nesting]) -> Catalog {
+  var nestings: List<Nesting> = [
+    nesting("store", "city", []),
+    nesting("store", "district", []),
+    nesting("city", "region", []),
+    nesting("district", "region", []),
   ]
 
+  nestings.extend(listed)
   Catalog([Dimension { ..dimensions()[0], nestings }], [], [])
 }
 
-fn group(name: Str, take members: List<Text>) -> Group { Group { name, members } }
+const by_city = nesting("store", "city", [("Oslo", "s1 s2"), ("Bergen", "s3")])
+const by_district = nesting("store", "district", [("Inland", "s1"), ("Coast", "s2 s3")])
 
 // A summary of Oslo alone would be taken to cover the North, and s3 would be lost.
 test "a region can't leave out a city whose store lies in it by another route" {
-  north = group("North", ["Inland", "Coast"])
-  just_oslo = group("North", ["Oslo"])
-  expect with_regions([just_oslo], [north]) fails :incomplete_group("North", "Bergen")
-  expect with_regions([group("North", ["Oslo", "Bergen"])], [north]) succeeds
+  north = nesting("district", "region", [("North", "Inland Coast")])
+  just_oslo = nesting("city", "region", [("North", "Oslo")])
+  both = nesting("city", "region", [("North", "Oslo Bergen")])
+  expect described([by_city, by_district, just_oslo, north]) fails :incomplete_group(
+    "North",
+    "Bergen",
+  )
+  expect described([by_city, by_district, both, north]) succeeds
 }
 
 // Oslo's total would be counted toward a region that it only partly belongs to.
 test "a city that nests in a region can't have stores in two" {
-  regions = [group("East", ["Inland"]), group("West", ["Coast"])]
-  expect with_regions([], regions) fails :two_parents("Oslo", "East", "West")
-}
-
-// Stores lie in cities and in districts, and all three lie in regions. A nesting has no groups
-// unless they're given here.
-fn described(listed: [(Str, Str, Group)]) -> Catalog {
-  var nestings = List<Nesting>()
-  for (level, parent) in [
-    ("store", "city"),
-    ("store", "district"),
-    ("store", "region"),
-    ("city", "region"),
-    ("district", "region"),
-  ] {
-    groups = listed.filter(it => it.0 == level and it.1 == parent).map(it => it.2)
-    nestings.push(Nesting { level, parent, groups })
-  }
-
-  Catalog([Dimension { ..dimensions()[0], nestings }], [], [])
+  regions = nesting("district", "region", [("East", "Inland"), ("West", "Coast")])
+  expect described([by_city, by_district, regions]) fails :two_parents("Oslo", "East", "West")
 }
 
 // A summary of s1 alone would be taken to cover the North, and s2 would be lost.
 test "a region can't leave out a store whose city lies in it by way of another store" {
-  oslo = ("store", "city", group("Oslo", ["s1", "s2"]))
-  just_one = ("store", "region", group("North", ["s1"]))
+  oslo = nesting("store", "city", [("Oslo", "s1 s2")])
+  just_one = nesting("store", "region", [("North", "s1")])
   expect described([oslo, just_one]) fails :incomplete_group("North", "s2")
-  expect described([oslo, ("store", "region", group("North", ["s1", "s2"]))]) succeeds
+  expect described([oslo, nesting("store", "region", [("North", "s1 s2")])]) succeeds
 }
 
 // The Coast's total would be counted toward a region that it only partly belongs to.
 test "a district can't join two cities that lie in different regions" {
   expect described([
-    ("store", "city", group("Oslo", ["s1", "s2"])),
-    ("store", "city", group("Rome", ["s3", "s4"])),
-    ("store", "district", group("Coast", ["s2", "s3"])),
-    ("store", "district", group("Hills", ["s1"])),
-    ("store", "district", group("Plain", ["s4"])),
-    ("district", "region", group("North", ["Hills"])),
-    ("city", "region", group("South", ["Rome"])),
+    nesting("store", "city", [("Oslo", "s1 s2"), ("Rome", "s3 s4")]),
+    nesting("store", "district", [("Coast", "s2 s3"), ("Hills", "s1"), ("Plain", "s4")]),
+    nesting("store", "region", []),
+    nesting("city", "region", [("South", "Rome")]),
+    nesting("district", "region", [("North", "Hills")]),
   ]) fails :two_parents(_, _, _)
 }
 
 // A summary of s1 alone would be taken to cover Oslo, and so the North, and s2 would be lost.
 test "a store that's in a region can't be left out of all of the region's cities" {
-  stores = ("store", "region", group("North", ["s1", "s2"]))
-  oslo = ("store", "city", group("Oslo", ["s1"]))
-  cities = ("city", "region", group("North", ["Oslo"]))
-  expect described([stores, oslo, cities]) fails :no_place("s2", "North", "city")
+  oslo = nesting("store", "city", [("Oslo", "s1")])
+  stores = nesting("store", "region", [("North", "s1 s2")])
+  cities = nesting("city", "region", [("North", "Oslo")])
+  expect described([oslo, stores, cities]) fails :no_place("s2", "North", "city")
 
   // Bergen's stores aren't listed, so s2 may be there.
-  expect described([stores, oslo, ("city", "region", group("North", ["Oslo", "Bergen"]))]) succeeds
+  expect described([oslo, stores, nesting("city", "region", [("North", "Oslo Bergen")])]) succeeds
 }
 
 test "a city may have no stores yet" {
   expect described([
-    ("store", "region", group("North", ["s1"])),
-    ("store", "city", group("Oslo", ["s1"])),
-    ("city", "region", group("North", ["Oslo", "Bergen"])),
+    nesting("store", "city", [("Oslo", "s1")]),
+    nesting("store", "region", [("North", "s1")]),
+    nesting("city", "region", [("North", "Oslo Bergen")]),
   ]) succeeds
 }
 
 // A summary of the East alone would be taken to cover the Coast, and s1 would be lost.
 test "a district's store can't be in one region if all of the district's cities are in another" {
-  with_store_in = [group("East", ["s1"]), group("West", ["s1"])].map(region => Dimension {
+  with_store_in = ["East", "West"].map(region => Dimension {
     ..dimensions()[0],
     nestings: [
-      Nesting { level: "store", parent: "city" },
-      Nesting { level: "store", parent: "district", groups: [group("Coast", ["s1"])] },
-      Nesting { level: "store", parent: "region", groups: [region] },
-      Nesting { level: "city", parent: "district", groups: [group("Coast", ["Oslo"])] },
-      Nesting { level: "city", parent: "region", groups: [group("East", ["Oslo"])] },
+      nesting("store", "city", []),
+      nesting("store", "district", [("Coast", "s1")]),
+      nesting("store", "region", [(region, "s1")]),
+      nesting("city", "district", [("Coast", "Oslo")]),
+      nesting("city", "region", [("East", "Oslo")]),
     ],
   })
 

@@ -3,7 +3,7 @@
 
 import random
 import summaries {
-  Filter, Grain, Measure, NoAnswer, Operation, Period, Plan, Request, Step, Summary,
+  Catalog, Filter, Grain, Measure, NoAnswer, Operation, Period, Plan, Request, Step, Summary,
 }
 import time { Date }
 import ./balances
@@ -241,14 +241,27 @@ test "fetching each part in batches gives the same totals as the raw facts" {
   expect daily > 100 and longer > 50
 }
 
+// A period of every grain starts in here, after the first day.
+const long_period = shop.days("2027-12-30", "2028-12-02")
+
+// The tests that go through every grain have one fact a day, to keep them quick.
+const tea_at_s1: List<Filter> = [shop.only("store", ["s1"]), shop.only("item", ["tea"])]
+
+fn tea_stored_by(grain: Grain) -> Catalog {
+  stored = shop.summary("stored", grain, 1)
+  shop.catalog([Summary { ..stored, period: long_period, filters: tea_at_s1 }])
+}
+
+fn ask_for_tea(take measures: List<Text>, grain: Grain) -> Request {
+  Request { measures, period: long_period, grain, filters: tea_at_s1 }
+}
+
 test "a summary of any grain can be fetched in batches without losing or repeating a total" {
   set_time_limit(120s)
-  period = shop.days("2027-12-30", "2028-12-02")
-  filters: List<Filter> = [shop.only("store", ["s1"]), shop.only("item", ["tea"])]
   for stored in world.every_grain() {
-    catalog = shop.catalog([Summary { ..shop.summary("stored", stored, 1), period, filters }])
+    catalog = tea_stored_by(stored)
     for size in [1, 7, 30, 100, 338] {
-      request = Request { measures: ["sales"], period, filters, batch_days: size }
+      request = Request { ..ask_for_tea(["sales"], :whole), batch_days: size }
       expect_right_totals(places.of_shop(), catalog.plan(request), request)
     }
   }
@@ -258,22 +271,19 @@ test "each total comes out once, wherever one summary of its grain ends and the 
   set_time_limit(120s)
   period = shop.days("2027-12-20", "2028-04-10")
   dates = period.first().through(period.last())
-  filters: List<Filter> = [shop.only("store", ["s1"]), shop.only("item", ["tea"])]
-  measures: List<Text> = ["sales", "stock", "cash"]
   var rng = random.new(1)
   for grain in world.every_grain() {
+    request = Request { ..ask_for_tea(["sales", "stock", "cash"], grain), period }
     for _ in 0..10 {
       var stored = List<Summary>(), first = 0
       while first < dates.size {
         last = min(first + rng.below(60), dates.size - 1)
-        held = Period.of(dates[first], dates[last])
-        stored.push(Summary { name: "{held}", measures, grain, period: held, filters, cost: 1 })
+        held = shop.held("from {dates[first]}", grain, "{dates[first]}", "{dates[last]}")
+        stored.push(Summary { ..held, filters: tea_at_s1 })
         first = last + 1
       }
 
-      request = Request { measures, period, grain, filters }
-      case = world.Case { places: places.of_shop(), stored, request }
-      expect_right_totals(case.places, case.catalog().plan(request), request)
+      expect_right_totals(places.of_shop(), shop.catalog(stored).plan(request), request)
     }
   }
 }
@@ -322,16 +332,11 @@ test "a region with no row on the last day has its sales, and no closing stock" 
   ]
 }
 
-test "each grain is made from every grain that nests in it, and from no other" {
-  set_time_limit(120s)
-
-  // A period of every grain starts in here, after the first day.
-  period = shop.days("2027-12-30", "2028-12-02")
-  filters: List<Filter> = [shop.only("store", ["s1"]), shop.only("item", ["tea"])]
+fn expect_just_nested_grains_to_answer(measures: [Text]) {
   for stored in world.every_grain() {
-    catalog = shop.catalog([Summary { ..shop.summary("stored", stored, 1), period, filters }])
+    catalog = tea_stored_by(stored)
     for grain in world.every_grain() {
-      request = Request { measures: ["sales", "smallest sale"], period, grain, filters }
+      request = ask_for_tea(measures, grain)
       if world.grain_nests(stored, grain) {
         expect_right_totals(places.of_shop(), catalog.plan(request), request)
       } else {
@@ -341,21 +346,12 @@ test "each grain is made from every grain that nests in it, and from no other" {
   }
 }
 
+test "each grain is made from every grain that nests in it, and from no other" {
+  set_time_limit(120s)
+  expect_just_nested_grains_to_answer(["sales", "smallest sale"])
+}
+
 test "balances for each grain come from every grain that nests in it, and from no other" {
   set_time_limit(120s)
-  period = shop.days("2027-12-30", "2028-12-02")
-  filters: List<Filter> = [shop.only("store", ["s1"]), shop.only("item", ["tea"])]
-  measures: List<Text> = ["stock", "cash"]
-  for stored in world.every_grain() {
-    summary = Summary { ..shop.summary("stored", stored, 1), measures, period, filters }
-    catalog = shop.catalog([summary])
-    for grain in world.every_grain() {
-      request = Request { measures, period, grain, filters }
-      if world.grain_nests(stored, grain) {
-        expect_right_totals(places.of_shop(), catalog.plan(request), request)
-      } else {
-        expect catalog.plan(request) fails NoAnswer { .. }
-      }
-    }
-  }
+  expect_just_nested_grains_to_answer(["stock", "cash"])
 }

@@ -1,8 +1,8 @@
 // Hierarchies of places. Each has the truth about its stores, and what a catalog is told of that.
-// None of this calls the package's own rules.
+// Only `mistake` calls the package's own rules.
 
 import random
-import summaries { Dimension, Filter, Group, Nesting }
+import summaries { Catalog, Dimension, Filter, Group, Invalid, Nesting }
 import ./shop
 
 pub data Places {
@@ -12,6 +12,13 @@ pub data Places {
   // Whether stores nest in every level and every group is listed, so that a catalog knows the
   // truth.
   is_fully_listed: Bool,
+}
+
+// Each group is a name and its members, with spaces between them.
+pub fn nesting(level: Str, parent: Str, listed: [(Str, Str)]) -> Nesting {
+  groups =
+    listed.map(((name, members)) => Group { name, members: members.words().map(it => "{it}") })
+  Nesting { level, parent, groups }
 }
 
 pub fn of_shop() -> Places {
@@ -72,6 +79,12 @@ fn merge(edit owners: List<Text>, store: Int, other: Int) {
 
 pub fn Places.dimension(self) -> Dimension {
   Dimension { name: "place", levels: @levels(), nestings: @nestings }
+}
+
+// Why a catalog refuses this hierarchy, if it does.
+pub fn Places.mistake(self) -> Invalid? {
+  _ = Catalog([@dimension()], [], []) catch Invalid(mistake) { return mistake }
+  none
 }
 
 pub fn Places.levels(self) -> List<Text> { @owners.keys() }

@@ -1,10 +1,5 @@
-import summaries { NoAnswer, Reason, Rejection, Request, Summary }
-import ./shop { catalog, days, summary, year_2026 }
-
-fn no_answer(take stored: List<Summary>, request: Request) -> NoAnswer {
-  _ = catalog(stored).plan(request) catch NoAnswer(e) { return e }
-  panic("the request has a plan")
-}
+import summaries { Reason, Rejection, Request, Summary }
+import ./shop { catalog, days, refusal, summary, year_2026 }
 
 test "cheaper summaries are explained, cheapest first, and the others aren't mentioned" {
   shop = catalog([
@@ -45,7 +40,8 @@ test "a summary that answers a part isn't rejected, and one that holds other day
 
 test "a stored total isn't split at either end" {
   period = days("2026-01-02", "2026-03-30")
-  failure = no_answer([summary("monthly", :month, 1)], Request { measures: ["sales"], period })
+  failure =
+    refusal(catalog([summary("monthly", :month, 1)]), Request { measures: ["sales"], period })
   expect failure.stuck_on == period.first()
   expect failure.rejected[0].reasons
     == [:cannot_start_on(period.first()), :cannot_end_on(period.last())]
@@ -53,7 +49,7 @@ test "a stored total isn't split at either end" {
 
 test "the measure that forbids combining is named" {
   request = Request { measures: ["sales", "shelf space"], period: year_2026(), grain: :quarter }
-  failure = no_answer([summary("monthly", :month, 1)], request)
+  failure = refusal(catalog([summary("monthly", :month, 1)]), request)
   expect failure.rejected[0].reasons == [Reason.cannot_combine("shelf space", "time")]
 }
 
@@ -61,7 +57,7 @@ test "when there is a gap, its first day is given, and every summary is explaine
   before = Summary { ..summary("before", :day, 2), period: days("2026-01-01", "2026-05-31") }
   after = Summary { ..summary("after", :day, 1), period: days("2026-07-01", "2026-12-31") }
   period = year_2026()
-  failure = no_answer([before, after], Request { measures: ["sales"], period })
+  failure = refusal(catalog([before, after]), Request { measures: ["sales"], period })
   expect "{failure.stuck_on}" == "2026-06-01"
   expect failure.rejected == [
     Rejection { summary: "after", period, cost: 365, reasons: [:lacks_days(after.period)] },
@@ -70,7 +66,7 @@ test "when there is a gap, its first day is given, and every summary is explaine
 }
 
 test "an empty catalog answers nothing" {
-  expect no_answer([], Request { measures: ["sales"], period: year_2026() }).rejected == []
+  expect refusal(catalog([]), Request { measures: ["sales"], period: year_2026() }).rejected == []
 }
 
 test "a gap's first day is given however far into the request it is" {
@@ -78,5 +74,5 @@ test "a gap's first day is given however far into the request it is" {
   eve = days(gap, gap).first().plus_days(-1) else panic("the gap isn't on the first day")
   before = Summary { ..summary("before", :month, 1), period: days("0000-01-01", "{eve}") }
   request = Request { measures: ["sales"], period: days("0000-01-01", "9999-12-31") }
-  expect "{no_answer([before], request).stuck_on}" == gap
+  expect "{refusal(catalog([before]), request).stuck_on}" == gap
 }

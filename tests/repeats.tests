@@ -2,7 +2,7 @@
 // A group that's gathered from a table's rows may list a member many times.
 
 import random
-import summaries { Catalog, Invalid, NoAnswer, Request, Summary }
+import summaries { NoAnswer, Request, Summary }
 import ./places { Places }
 import ./shop { catalog, only, summary, year_2026 }
 import ./slips
@@ -87,19 +87,14 @@ test "repeating a group's members changes no answer" {
   }
 }
 
-fn mistake_in(known: Places) -> Invalid? {
-  _ = Catalog([known.dimension()], [], []) catch Invalid(mistake) { return mistake }
-  none
-}
-
 test "repeating a group's members doesn't change whether a catalog is refused, or why" {
   set_time_limit(120s)
   var refused = 0
   for seed in 0..5_000 {
     var known = slips.with_a_slip(u64(seed))
-    expected = mistake_in(known)
+    expected = known.mistake()
     repeat_members(edit known, u64(seed))
-    expect mistake_in(known) == expected
+    expect known.mistake() == expected
     if expected is not none { refused += 1 }
   }
 

@@ -1,7 +1,8 @@
 // A chain of shops, which the other tests share.
 
 import summaries {
-  Catalog, Cost, Dimension, Filter, Grain, Group, Measure, Nesting, Period, Summary,
+  Catalog, Cost, Dimension, Filter, Grain, Group, Measure, Nesting, NoAnswer, Period, Request,
+  Summary,
 }
 
 pub fn days(first: Str, last: Str) -> Period {
@@ -67,4 +68,9 @@ pub fn summary(name: Str, grain: Grain, cost: Cost) -> Summary {
 // Has every measure for just these days, at a cost of 1.
 pub fn held(name: Str, grain: Grain, first: Str, last: Str) -> Summary {
   Summary { ..summary(name, grain, 1), period: days(first, last) }
+}
+
+pub fn refusal(from: Catalog, request: Request) -> NoAnswer {
+  _ = from.plan(request) catch NoAnswer(e) { return e }
+  panic("the request has a plan")
 }

@@ -3,7 +3,7 @@
 // refused.
 
 import random
-import summaries { Catalog, Invalid, NoAnswer, Request, Summary }
+import summaries { Catalog, NoAnswer, Request, Summary }
 import ./places { Places }
 import ./shop
 
@@ -25,11 +25,6 @@ pub fn with_a_slip(seed: u64) -> Places {
   if rng.below(2) == 0 { groups[rng.below(groups.size)].members.push(moved) }
   groups.retain(group => not group.members.is_empty())
   known
-}
-
-fn is_accepted(known: Places) -> Bool {
-  _ = Catalog([known.dimension()], [], []) catch Invalid(_) { return false }
-  true
 }
 
 // Starts with the lists, and applies two rules until they add nothing. What lies in a group lies in
@@ -81,7 +76,7 @@ test "nothing lies in two groups of a level, or in one that leaves it out, by an
   for seed in 0..5_000 {
     known = with_a_slip(u64(seed))
     if not is_contradictory(known, find_owners(known)) { continue }
-    expect not is_accepted(known)
+    expect known.mistake() is not none
     refused += 1
   }
 
@@ -109,7 +104,7 @@ test "a summary that lacks a store never answers for a group that the store is s
   var tried = 0
   for seed in 0..5_000 {
     known = with_a_slip(u64(seed))
-    if not is_accepted(known) { continue }
+    if known.mistake() is not none { continue }
 
     for member, above in find_owners(known) {
       if member.level != "store" { continue }
@@ -154,7 +149,7 @@ test "a description with a slip is refused only if it can't be true" {
   set_time_limit(120s)
   for seed in 0..5_000 {
     known = with_a_slip(u64(seed))
-    if is_accepted(known) { continue }
+    if known.mistake() is none { continue }
 
     owners = find_owners(known)
     expect is_contradictory(known, owners)

@@ -1,5 +1,5 @@
-import summaries { BadPeriod, Grain, Invalid, NoAnswer, Request, Summary }
-import ./shop { catalog, days, only, summary, year_2026 }
+import summaries { BadPeriod, Grain, Invalid, Request, Summary }
+import ./shop { catalog, days, only, refusal, summary, year_2026 }
 
 test "a plan reads as a list of instructions" {
   shop = catalog([Summary { ..summary("daily", :day, 1), levels: ["city", "item"] }])
@@ -33,26 +33,20 @@ test "a refusal gives every reason" {
     filters: [only("item", ["tea"])],
   }
 
-  _ = catalog([stored]).plan(request) catch NoAnswer(e) {
-    reasons = [
-      "it doesn't hold sales",
-      "weeks don't nest in months",
-      "it has no level that nests in store",
-      "it only covers city in (Rome)",
-      "it can't be narrowed to item in (tea)",
-      "none of its totals starts on 2026-01-02",
-      "none of its totals ends on 2026-01-03",
-    ]
+  reasons = [
+    "it doesn't hold sales",
+    "weeks don't nest in months",
+    "it has no level that nests in store",
+    "it only covers city in (Rome)",
+    "it can't be narrowed to item in (tea)",
+    "none of its totals starts on 2026-01-02",
+    "none of its totals ends on 2026-01-03",
+  ]
 
-    expect "{e}".lines() == [
-      "no plan covers the request, and none gets as far as 2026-01-02",
-      "rejected poor (cost 1): {reasons.join("; ")}",
-    ]
-
-    return
-  }
-
-  panic("the request has a plan")
+  expect "{refusal(catalog([stored]), request)}".lines() == [
+    "no plan covers the request, and none gets as far as 2026-01-02",
+    "rejected poor (cost 1): {reasons.join("; ")}",
+  ]
 }
 
 test "a grain says when it starts, unless that's as usual" {
