@@ -144,9 +144,9 @@ rejected north for 2026-12-01 to 2026-12-10 (cost 50): it only covers region in 
 ```
 Every `Rejection` has the `period` that it was priced for, and `is_for_part` says whether that's a part's. A `NoAnswer` has the reasons for every summary, and the first day that no plan gets as far as. planning/fit.stet lists the reasons.
 
-Planning takes time in proportion to the days requested times the summaries. With 100,000 stores, 20 summaries over a year took about 15 ms, and 1,000 over ten years about 0.3 s. So did 16,000 one-day summaries for a plan of 8,000 parts (test/large.stet). Time and memory also grow with a filter's members times the summaries, since each rejection and part has its own copy. A filter of 50,000 stores that 1,000 summaries couldn't apply took 5 s and 2 GB.
+Planning takes time in proportion to the days requested times the summaries. With 100,000 stores, 20 summaries over a year took about 15 ms, and 1,000 over ten years about 0.3 s. So did 16,000 one-day summaries for a plan of 8,000 parts (test/report_times.stet). Time and memory also grow with a filter's members times the summaries, since each rejection and part has its own copy. A filter of 50,000 stores that 1,000 summaries couldn't apply took 5 s and 2 GB.
 
-Comparing a country with a chain, say, can mean going through its stores, which took about 20 ms for 100,000. A plan does that once, and again only for a filter that differs in a member that settled the answer. A country from 3,650 one-day summaries of a chain took about 50 ms (test/speed.stet). Where they each left out one of the country's 200 chains, it took 1.5 s.
+Comparing a country with a chain, say, can mean going through its stores, which took about 20 ms for 100,000. A plan does that once, and again only for a filter that differs in a member that settled the answer. A country from 3,650 one-day summaries of a chain took about 50 ms (test/fail_if_slow.stet). Where they each left out one of the country's 200 chains, it took 1.5 s.
 
 Balances alone take from a small fraction of the time that sales do to about seven times as long. Opening and closing balances by month, from 1,000 summaries over ten years, took about 0.1 s. Refusing stock up to 9999-12-31, from 1,000 daily summaries of 2026, took 0.4 s, where sales took 5 s. On top of that, a balance's days are counted once for each grain that's stored, even by summaries that are of no use. Up to 9999, that takes up to 0.2 s a grain, and took 8 s with all 37.
 
@@ -196,7 +196,7 @@ The made-up catalogs here are 3,000 with one hierarchy, and 3,000 with hierarchi
 - That a batch size changes nothing but the batches. The rules above are proved with or without one, and 4,000 made-up requests get the very same plan or refusal both ways.
 - That a step or a reason stays where it first comes. Repeating measures, levels and filters in 2,000 of the made-up catalogs and requests doesn't change the printed answer.
 - That repeating a group's members changes nothing. It's tried on 2,000 of the made-up catalogs and requests, and on 5,000 hierarchies with a member left out or misplaced.
-- How long a call takes. test/speed.stet times repeated members, filters on different branches and open-ended balances, each against a plainer input.
+- How long a call takes. test/fail_if_slow.stet times repeated members, filters on different branches and open-ended balances, each against a plainer input.
 - Which descriptions `Catalog` accepts and refuses. In 5,000 made-up hierarchies with a member left out or misplaced, it refuses none that could be true, and no summary that lacks a store answers for a group that the store is shown to be in. A few that can't be true are still accepted.
 - Which mistake an `Invalid` names, that a tie between like summaries goes to the first, and the printed text.
 

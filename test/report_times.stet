@@ -1,5 +1,5 @@
 // Plans requests against a catalog that is much larger than most, and prints the time that each
-// took.
+// took. It fails for a wrong answer, and never for a slow one.
 
 import summaries {
   Catalog, Dimension, Filter, Grain, Group, Measure, Nesting, Period, Request, Summary,

@@ -1,5 +1,5 @@
-// Times large inputs beside plainer ones that should take about as long. Going by the difference
-// lets this run on a slow machine too.
+// Times large inputs beside plainer ones that should take about as long, and fails if one takes far
+// longer. Going by the difference lets this run on a slow machine too.
 
 import random
 import summaries {
