@@ -1,7 +1,7 @@
 // Requests for stock, which is a closing balance, and for cash, which is an opening one.
 
 import summaries { Catalog, Grain, Request, Summary }
-import ./shop { days, refusal }
+import ./shop { days, held, refusal }
 
 fn daily() -> Summary {
   Summary { ..shop.summary("daily", :day, 40), levels: ["region"] }
@@ -171,4 +171,41 @@ test "balances can be read at both ends of the calendar, at the largest cost" {
   plan = shop.catalog([all]).plan(ask(["cash", "stock"], first, last))
   expect plan.parts[0].totals == [days(first, first), days(last, last)]
   expect plan.cost == i128(most) * 3
+}
+
+test "a total's opening and closing balances aren't taken from two summaries" {
+  halves = shop.catalog([
+    held("h1", :day, "2026-01-01", "2026-06-30"),
+    held("h2", :day, "2026-07-01", "2026-12-31"),
+  ])
+
+  both = Request { measures: ["cash", "stock"], period: shop.year_2026() }
+  expect "{refusal(halves, both)}" == """
+    no plan covers the request, and none gets as far as 2026-01-01
+    rejected h1 (cost 2): it only covers 2026-01-01 to 2026-06-30
+    rejected h2 (cost 2): it only covers 2026-07-01 to 2026-12-31
+    """
+  expect "{halves.plan(Request { ..both, measures: ["stock"] })}" == """
+    read h2 at closing for 2026-01-01 to 2026-12-31 (cost 1)
+      drop the dates
+    total cost 1
+    """
+}
+
+test "a refusal prices each grain by itself, and a tie goes in the catalog's order" {
+  grains = shop.catalog([
+    shop.summary("q", :quarter, 3),
+    shop.summary("d", :day, 1),
+    shop.summary("m", :month, 1),
+    shop.summary("y", :year, 1),
+  ])
+
+  request = Request { measures: ["stock"], period: days("2026-01-01", "2027-03-31"), grain: :month }
+  expect "{refusal(grains, request)}" == """
+    no plan covers the request, and none gets as far as 2027-01-01
+    rejected y (cost 2): years don't nest in months; it only covers 2026-01-01 to 2026-12-31; none of its totals ends on 2026-01-31
+    rejected q (cost 15): quarters don't nest in months; it only covers 2026-01-01 to 2026-12-31; none of its totals ends on 2026-01-31
+    rejected d (cost 15): it only covers 2026-01-01 to 2026-12-31
+    rejected m (cost 15): it only covers 2026-01-01 to 2026-12-31
+    """
 }

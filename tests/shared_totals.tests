@@ -70,3 +70,40 @@ test "single totals drop their dates if they make up the requested one together"
   expect "{halves.plan(Request { measures: ["sales"], period: days("2026-01-01", "2026-06-30") })}"
     == "read h1 for 2026-01-01 to 2026-06-30 (cost 1)\ntotal cost 1"
 }
+
+test "parts that share a month each have their own batches" {
+  period = days("2026-03-01", "2026-04-30")
+  request = Request { measures: ["sales"], period, grain: :month, batch_days: 15 }
+  expect "{loaded_to_april_10().plan(request)}" == """
+    read monthly for 2026-03-01 to 2026-04-10 (cost 2)
+      fetch 2026-03-01 to 2026-03-31
+      fetch 2026-04-01 to 2026-04-10
+      turn the dates into months
+    read daily for 2026-04-11 to 2026-04-30 (cost 100)
+      fetch 2026-04-11 to 2026-04-25
+      fetch 2026-04-26 to 2026-04-30
+      turn the dates into months
+      combine along time
+    then combine along time
+    total cost 102
+    """
+}
+
+test "quarters are turned into fiscal ones with the same periods only if parts share one" {
+  quarterly = catalog([
+    held("old", :quarter, "2026-01-01", "2026-05-15"),
+    held("new", :quarter, "2026-05-16", "2026-12-31"),
+  ])
+
+  request = Request { measures: ["sales"], period: year_2026(), grain: :quarter_from(4) }
+  expect "{quarterly.plan(request)}" == """
+    read old for 2026-01-01 to 2026-05-15 (cost 2)
+      turn the dates into quarters from April
+    read new for 2026-05-16 to 2026-12-31 (cost 3)
+      turn the dates into quarters from April
+    then combine along time
+    total cost 5
+    """
+  expect "{quarterly.plan(Request { ..request, period: days("2026-01-01", "2026-03-31") })}"
+    == "read old for 2026-01-01 to 2026-03-31 (cost 1)\ntotal cost 1"
+}
