@@ -2,6 +2,7 @@
 
 pub module
 
+import ./planning/answers
 import ./planning/balances
 import ./planning/calendar
 import ./planning/fit
@@ -26,13 +27,13 @@ pub type Balance = schema.Balance
 pub type Cost = schema.Cost
 pub type Summary = schema.Summary
 pub type Request = schema.Request
-pub type Plan = planner.Plan
-pub type Part = planner.Part
+pub type Plan = answers.Plan
+pub type Part = answers.Part
 pub type Need = balances.Need
 pub type Step = fit.Step
-pub type Rejection = planner.Rejection
+pub type Rejection = answers.Rejection
 pub type Reason = fit.Reason
-pub type NoAnswer = planner.NoAnswer
+pub type NoAnswer = answers.NoAnswer
 pub type Invalid = invalid.Invalid
 
 // The stored summaries, and the dimensions and measures that they share.

@@ -1,9 +1,11 @@
-// Whether a summary has what a request needs, leaving aside which days it holds, and what remains
-// to be done to its rows.
+// Whether a summary has what a request needs, and what remains to be done to its rows.
 
 import time { Date }
-import ./calendar { Grain, Period }
+import ./balances
+import ./calendar { Grain, Period, ends_total, starts_total }
 import ./comparisons { Comparisons }
+import ./cover { Goal }
+import ./levels { time_dimension }
 import ./members { Filter }
 import ./rules
 import ./schema { Balance, Request, Schema, Summary }
@@ -127,8 +129,45 @@ fn missing_data(
   reasons
 }
 
+// Returns the reasons why this summary can't be read for the whole of the requested period.
+pub fn time_obstacles(
+  schema: Schema,
+  summary: Summary,
+  request: Request,
+  goal: Goal,
+) -> List<Reason> {
+  proved require rules.is_goal_of(schema, request, goal)
+
+  claim result.is_empty()
+    == cover.can_read(summary, goal, goal.period.first_day, goal.period.last_day)
+  claim rules.are_true(schema, summary, request, result)
+
+  if goal.need is not :every_day { return balances.obstacles(summary, goal) }
+
+  held = summary.period
+  wanted = goal.period
+  var reasons = List<Reason>()
+  if not held.has_day(wanted.first_day) or not held.has_day(wanted.last_day) {
+    reasons.push(:lacks_days(held))
+  }
+
+  if held.has_day(wanted.first_day) and not starts_total(held, summary.grain, wanted.first_day) {
+    reasons.push(:cannot_start_on(wanted.first()))
+  }
+
+  if held.has_day(wanted.last_day) and not ends_total(held, summary.grain, wanted.last_day) {
+    reasons.push(:cannot_end_on(wanted.last()))
+  }
+
+  if not goal.may_combine and cover.combines_within(summary, goal, wanted) {
+    reasons.append(refusals(schema, request, time_dimension))
+  }
+
+  reasons
+}
+
 // Returns a reason for each requested measure that can't be combined along this dimension.
-pub fn refusals(schema: Schema, request: Request, dimension: Text) -> List<Reason> {
+fn refusals(schema: Schema, request: Request, dimension: Text) -> List<Reason> {
   claim result.is_empty() == rules.allows(schema, request, dimension)
   claim every reason in result {
     reason is :cannot_combine(name, along)

@@ -3,13 +3,13 @@
 part balance_rules, batch_rules
 
 import time { DayNumber }
+import ./answers { Part, Plan, Rejection }
 import ./balances { Need }
 import ./calendar { Grain, Period, ends_total, ordinal, starts_total }
 import ./cover { Goal }
 import ./fit { Reason, Step }
 import ./levels { time_dimension }
 import ./members { Fact, Filter, passes }
-import ./planner { Part, Plan, Rejection }
 import ./schema { Balance, Request, Schema, Summary }
 
 // The parts are in order, and each begins on the day after the last one ended.

@@ -38,74 +38,6 @@ proof fn every_answer_is_searched(
   }
 }
 
-proof fn filters_lose_and_add_nothing(schema: Schema, request: Request, it: Part) {
-  require rules.has_the_data(schema, it.summary, request)
-  require rules.applies_filters(schema, it.summary, request, it.steps)
-
-  claim rules.has_just_the_requested_data(schema, request, it)
-
-  prove every fact: Fact {
-    every outer: Filter {
-      every inner: Filter {
-        if schema.members.are_true_of(fact)
-            and schema.members.is_known_to_include(outer, inner)
-            and passes(fact, inner) {
-          passes(fact, outer)
-        }
-      }
-    }
-  } by {
-    members.inclusion_loses_nothing(schema.members, outer, inner, fact)
-  }
-}
-
-spec fn reads_balances_rightly(schema: Schema, request: Request, it: Part) -> Bool {
-  rules.lists_its_totals(rules.goal_of(schema, request), it)
-    and rules.takes_just_what_it_has_to(schema, request, it)
-    and rules.gives_just_the_right_days(schema, request, it)
-}
-
-proof fn only_the_right_days_are_left(schema: Schema, request: Request, goal: Goal, it: Part) {
-  require rules.is_goal_of(schema, request, goal) and rules.splits_no_total(it, goal)
-  require rules.lists_its_totals(goal, it) and rules.takes_just_what_it_has_to(schema, request, it)
-  require goal.period.has_day(it.period.first_day) and goal.period.has_day(it.period.last_day)
-
-  claim rules.gives_just_the_right_days(schema, request, it)
-
-  prove every day: DayNumber {
-    if it.period.first_day < day
-        and calendar.ordinal(it.summary.grain, day - 1) == calendar.ordinal(it.summary.grain, day) {
-      calendar.ordinal(goal.grain, day - 1) == calendar.ordinal(goal.grain, day)
-    }
-  } by {
-    calendar.nesting_never_straddles(it.summary.grain, goal.grain, day - 1, day)
-  }
-
-  prove every balance: Balance {
-    every day: DayNumber {
-      if rules.wants(goal, balance, day) {
-        rules.reads_day(it.summary, goal.need, it.period, it.totals, balance, day)
-          == it.period.has_day(day)
-      }
-    }
-  } by {
-    balances.own_days_are_read(it.summary, goal, it.period, it.totals, balance, day)
-  }
-}
-
-spec fn Counts.are_for(self, grain: Grain, goal: Goal, parts: [Part]) -> Bool {
-  @whole == cover.periods_priced(grain, goal, goal.period.first_day, goal.period.last_day)
-    and @by_part.size == parts.size
-    and every at, it in parts {
-      @by_part[at] == cover.periods_priced(grain, goal, it.period.first_day, it.period.last_day)
-    }
-}
-
-spec fn can_answer_alone(schema: Schema, summary: Summary, request: Request, goal: Goal) -> Bool {
-  rules.suits(schema, summary, request)
-    and cover.can_read(summary, goal, goal.period.first_day, goal.period.last_day)
-}
-
 spec fn read_alone(usable: [Summary], summary: Summary, goal: Goal) -> [Read] {
   require usable.size <= 1 << 48
 
@@ -119,30 +51,6 @@ spec fn is_cheapest(schema: Schema, summaries: [Summary], request: Request, part
       rules.total_price(goal, parts) <= rules.total_price(goal, other)
     }
   }
-}
-
-// Wherever the summary looks cheaper, for the whole period or for a part, it can't answer.
-spec fn cannot_do_better(
-  schema: Schema,
-  summary: Summary,
-  request: Request,
-  goal: Goal,
-  parts: [Part],
-) -> Bool {
-  opaque
-
-  (rules.price_alone(summary, goal) >= rules.total_price(goal, parts)
-      or not can_answer_alone(schema, summary, request, goal))
-    and every it in parts {
-      if rules.undercuts(summary, goal, it) {
-        not can_answer_alone(
-          schema,
-          summary,
-          Request { ..request, period: it.period },
-          Goal { ..goal, period: it.period },
-        )
-      }
-    }
 }
 
 // If it could, putting it in the part's place would make a plan that's cheaper than the cheapest.

@@ -1,0 +1,145 @@
+// Turns the reads that the search chose into a plan's parts, with the steps to take on their rows.
+
+part proofs/parts
+
+import time { DayNumber }
+import ./answers { Part }
+import ./balances
+import ./batches
+import ./calendar { Period, ends_total, starts_total }
+import ./comparisons { Comparisons }
+import ./cover { Goal, Read }
+import ./fit { Step }
+import ./levels { time_dimension }
+import ./lists { without_repeats }
+import ./members { Fact, Filter, passes }
+import ./rules
+import ./schema { Balance, Request, Schema, Summary }
+
+pub fn plan_parts(
+  schema: Schema,
+  usable: [Summary],
+  request: Request,
+  compared: Comparisons,
+  goal: Goal,
+  reads: [Read],
+) -> List<Part> {
+  proved require every it in usable { comparisons.are_right(schema, it, request, compared) }
+  proved require rules.is_goal_of(schema, request, goal) and cover.is_cover(usable, goal, reads)
+  proved require every summary in usable { rules.suits(schema, summary, request) }
+  proved require rules.has_valid_batch_size(request)
+
+  claim rules.covers_exactly(result, request.period)
+  claim every it in result { usable.has(it.summary) and rules.splits_no_total(it, goal) }
+
+  claim every it in result { rules.has_just_the_requested_data(schema, request, it) }
+  claim every it in result { rules.part_has_right_steps(schema, request, it) }
+  claim every it in result { reads_balances_rightly(schema, request, it) }
+  claim every it in result { rules.has_right_batches(request, it) }
+  claim rules.repeats_no_step(result)
+  claim every it in result { rules.part_combines_only_as_allowed(schema, request, it) }
+  claim every it in result {
+    it.cost == cover.price(it.summary, goal, it.period.first_day, it.period.last_day)
+  }
+
+  claim goal.may_combine
+    or every it in result { starts_total(goal.period, goal.grain, it.period.first_day) }
+  claim rules.total_price(goal, result) == cover.total_price(usable, goal, reads)
+
+  prove every at, it in reads {
+    goal.period.has_day(it.period.first_day) and goal.period.has_day(it.period.last_day)
+  } by {
+    cover.reads_lie_inside(usable, goal, reads, at)
+  }
+
+  reads.map(it => plan_part(schema, usable[it.source], request, compared, goal, it.period))
+}
+
+fn plan_part(
+  schema: Schema,
+  summary: Summary,
+  request: Request,
+  compared: Comparisons,
+  goal: Goal,
+  period: Period,
+) -> Part {
+  proved require comparisons.are_right(schema, summary, request, compared)
+  proved require rules.is_goal_of(schema, request, goal)
+  proved require rules.suits(schema, summary, request) and rules.has_valid_batch_size(request)
+  proved require goal.period.has_day(period.first_day) and goal.period.has_day(period.last_day)
+  proved require cover.can_read(summary, goal, period.first_day, period.last_day)
+
+  claim result.summary == summary and result.period == period
+  claim result.cost == cover.price(summary, goal, period.first_day, period.last_day)
+  claim rules.part_combines_only_as_allowed(schema, request, result)
+  claim rules.part_has_right_steps(schema, request, result)
+  claim result.steps.all_distinct(step => step)
+  claim rules.lists_its_totals(goal, result)
+  claim rules.has_right_batches(request, result)
+  claim rules.takes_just_what_it_has_to(schema, request, result)
+  claim rules.gives_just_the_right_days(schema, request, result) by {
+    only_the_right_days_are_left(schema, request, goal, result)
+  }
+
+  claim rules.has_just_the_requested_data(schema, request, result) by {
+    filters_lose_and_add_nothing(schema, request, result)
+  }
+
+  totals = if goal.need is :every_day {
+    List<Period>()
+  } else {
+    balances.totals(summary, goal, period)
+  }
+
+  var steps = balances.steps(schema, summary, request, goal, period, totals)
+  steps.append(fit.steps(schema, summary, request, compared))
+  if has_shared_total(goal, period) or not calendar.nests_in(goal.grain, summary.grain) {
+    steps.push(:look_up_period(goal.grain))
+  }
+
+  combines = if goal.need is :every_day {
+    cover.combines_within(summary, goal, period)
+  } else {
+    balances.share_a_total(goal, totals)
+  }
+
+  if combines { steps.push(:combine(time_dimension)) }
+  Part {
+    summary,
+    period,
+    need: goal.need,
+    totals,
+    batches: batches_of(summary, request, goal, period),
+    steps: without_repeats(steps),
+    cost: cover.cost_of(summary, goal, period),
+  }
+}
+
+// Whether a part has only some days of a requested total. Its rows then have to be labeled as that
+// total, whatever their grain, or they wouldn't merge with the other parts'.
+fn has_shared_total(goal: Goal, period: Period) -> Bool {
+  not starts_total(goal.period, goal.grain, period.first_day)
+    or not ends_total(goal.period, goal.grain, period.last_day)
+}
+
+// For balances alone, a part's totals already say what to fetch.
+fn batches_of(summary: Summary, request: Request, goal: Goal, period: Period) -> List<Period> {
+  proved require rules.has_valid_batch_size(request)
+
+  size = request.batch_days else return []
+  if goal.need is :every_day { batches.cut(period, summary.grain, size) } else { [] }
+}
+
+// The parts' rows have to be combined if some requested total is shared between two parts.
+pub fn final_steps(goal: Goal, parts: [Part]) -> List<Step> {
+  are_apart = parts.all(it => starts_total(goal.period, goal.grain, it.period.first_day))
+  if are_apart { [] } else { [:combine(time_dimension)] }
+}
+
+// The claims above are written in these terms.
+
+pub spec fn reads_balances_rightly(schema: Schema, request: Request, it: Part) -> Bool {
+  rules.lists_its_totals(rules.goal_of(schema, request), it)
+    and rules.takes_just_what_it_has_to(schema, request, it)
+    and rules.gives_just_the_right_days(schema, request, it)
+}
