@@ -7,6 +7,7 @@ import ./comparisons { Comparisons }
 import ./cover { Goal }
 import ./levels { time_dimension }
 import ./members { Filter }
+import ./question { Question }
 import ./rules
 import ./schema { Balance, Request, Schema, Summary }
 
@@ -77,18 +78,14 @@ pub Step is Shown {
 }
 
 // Returns the reasons why no part of this summary is of any use for the request.
-pub fn obstacles(
-  schema: Schema,
-  summary: Summary,
-  request: Request,
-  compared: Comparisons,
-) -> List<Reason> {
-  proved require comparisons.are_right(schema, summary, request, compared)
+pub fn obstacles(question: Question, summary: Summary) -> List<Reason> {
+  proved require question.summaries.has(summary)
 
-  claim result.is_empty() == rules.suits(schema, summary, request)
-  claim rules.are_true(schema, summary, request, result)
+  claim result.is_empty() == rules.suits(question.schema, summary, question.request)
+  claim rules.are_true(question.schema, summary, question.request, result)
 
-  var reasons = missing_data(schema, summary, request, compared)
+  Question { schema, request, .. } = question
+  var reasons = missing_data(question, summary)
   combined = combined_dimensions(schema, summary, request)
   for at, dimension in combined {
     invariant reasons.is_empty()
@@ -101,17 +98,13 @@ pub fn obstacles(
   reasons
 }
 
-fn missing_data(
-  schema: Schema,
-  summary: Summary,
-  request: Request,
-  compared: Comparisons,
-) -> List<Reason> {
-  proved require comparisons.are_right(schema, summary, request, compared)
+fn missing_data(question: Question, summary: Summary) -> List<Reason> {
+  proved require question.summaries.has(summary)
 
-  claim result.is_empty() == rules.has_the_data(schema, summary, request)
-  claim rules.are_true(schema, summary, request, result)
+  claim result.is_empty() == rules.has_the_data(question.schema, summary, question.request)
+  claim rules.are_true(question.schema, summary, question.request, result)
 
+  Question { schema, request, compared, .. } = question
   measures = request.measures.filter(measure => not summary.measures.has(measure))
   levels = request.levels.filter(level => source_of(schema, summary, level) is none)
   too_narrow = compared.too_narrow(summary)
@@ -129,19 +122,13 @@ fn missing_data(
   reasons
 }
 
-// Returns the reasons why this summary can't be read for the whole of the requested period.
-pub fn time_obstacles(
-  schema: Schema,
-  summary: Summary,
-  request: Request,
-  goal: Goal,
-) -> List<Reason> {
-  proved require rules.is_goal_of(schema, request, goal)
-
+// Returns the reasons why this summary couldn't be read, if the request were for just this period.
+pub fn time_obstacles(question: Question, summary: Summary, period: Period) -> List<Reason> {
   claim result.is_empty()
-    == cover.can_read(summary, goal, goal.period.first_day, goal.period.last_day)
-  claim rules.are_true(schema, summary, request, result)
+    == cover.can_read(summary, Goal { ..question.goal, period }, period.first_day, period.last_day)
+  claim rules.are_true(question.schema, summary, Request { ..question.request, period }, result)
 
+  goal = Goal { ..question.goal, period }
   if goal.need is not :every_day { return balances.obstacles(summary, goal) }
 
   held = summary.period
@@ -160,7 +147,7 @@ pub fn time_obstacles(
   }
 
   if not goal.may_combine and cover.combines_within(summary, goal, wanted) {
-    reasons.append(refusals(schema, request, time_dimension))
+    reasons.append(refusals(question.schema, question.request, time_dimension))
   }
 
   reasons
@@ -181,22 +168,23 @@ fn refusals(schema: Schema, request: Request, dimension: Text) -> List<Reason> {
 }
 
 // The summary must have no obstacles.
-pub fn steps(
-  schema: Schema,
-  summary: Summary,
-  request: Request,
-  compared: Comparisons,
-) -> List<Step> {
-  proved require comparisons.are_right(schema, summary, request, compared)
+pub fn steps(question: Question, summary: Summary) -> List<Step> {
+  proved require question.summaries.has(summary)
 
-  claim rules.applies_filters(schema, summary, request, result)
-  claim rules.reaches_levels(schema, summary, request, result)
+  claim rules.applies_filters(question.schema, summary, question.request, result)
+  claim rules.reaches_levels(question.schema, summary, question.request, result)
   claim every step in result { step is not :take_at(_, _) | :look_up_period(_) }
-  claim every step in result { rules.is_sound(schema, summary, request, step) }
   claim every step in result {
-    if step is :combine(dimension) { rules.is_merged(schema, summary, request, dimension) }
+    rules.is_sound(question.schema, summary, question.request, step)
   }
 
+  claim every step in result {
+    if step is :combine(dimension) {
+      rules.is_merged(question.schema, summary, question.request, dimension)
+    }
+  }
+
+  Question { schema, request, compared, .. } = question
   var found = List<Step>()
   for filter in filters_to_apply(schema, summary, request, compared) {
     stored = source_of(schema, summary, filter.level) else panic("the summary has no obstacles")

@@ -11,14 +11,12 @@ fn ask(measure: Str, take levels: List<Text>, take filters: List<Filter> = []) -
 }
 
 fn expect_steps(summary: Summary, request: Request, expected: [Step]) {
-  compared = comparisons.compare(shop_schema(), [summary], request)
-  expect obstacles(shop_schema(), summary, request, compared) == []
-  expect steps(shop_schema(), summary, request, compared) == expected
+  expect_obstacles(summary, request, [])
+  expect steps(Question(shop_schema(), [summary], request), summary) == expected
 }
 
 fn expect_obstacles(summary: Summary, request: Request, expected: [Reason]) {
-  compared = comparisons.compare(shop_schema(), [summary], request)
-  expect obstacles(shop_schema(), summary, request, compared) == expected
+  expect obstacles(Question(shop_schema(), [summary], request), summary) == expected
 }
 
 test "a summary at the requested levels combines nothing, whatever the measure" {

@@ -7,27 +7,25 @@ import ./answers { Part }
 import ./balances
 import ./batches
 import ./calendar { Period, ends_total, starts_total }
-import ./comparisons { Comparisons }
 import ./cover { Goal, Read }
 import ./fit { Step }
 import ./levels { time_dimension }
 import ./lists { without_repeats }
 import ./members { Fact, Filter, passes }
+import ./question { Question }
 import ./rules
 import ./schema { Balance, Request, Schema, Summary }
 
-pub fn plan_parts(
-  schema: Schema,
-  usable: [Summary],
-  request: Request,
-  compared: Comparisons,
-  goal: Goal,
-  reads: [Read],
-) -> List<Part> {
-  proved require every it in usable { comparisons.are_right(schema, it, request, compared) }
-  proved require rules.is_goal_of(schema, request, goal) and cover.is_cover(usable, goal, reads)
-  proved require every summary in usable { rules.suits(schema, summary, request) }
-  proved require rules.has_valid_batch_size(request)
+pub fn plan_parts(question: Question, usable: [Summary], reads: [Read]) -> List<Part> {
+  spec schema = question.schema
+  spec request = question.request
+  spec goal = question.goal
+
+  proved require every it in usable {
+    question.summaries.has(it) and rules.suits(schema, it, request)
+  }
+
+  proved require cover.is_cover(usable, goal, reads)
 
   claim rules.covers_exactly(result, request.period)
   claim every it in result { usable.has(it.summary) and rules.splits_no_total(it, goal) }
@@ -52,20 +50,15 @@ pub fn plan_parts(
     cover.reads_lie_inside(usable, goal, reads, at)
   }
 
-  reads.map(it => plan_part(schema, usable[it.source], request, compared, goal, it.period))
+  reads.map(it => plan_part(question, usable[it.source], it.period))
 }
 
-fn plan_part(
-  schema: Schema,
-  summary: Summary,
-  request: Request,
-  compared: Comparisons,
-  goal: Goal,
-  period: Period,
-) -> Part {
-  proved require comparisons.are_right(schema, summary, request, compared)
-  proved require rules.is_goal_of(schema, request, goal)
-  proved require rules.suits(schema, summary, request) and rules.has_valid_batch_size(request)
+fn plan_part(question: Question, summary: Summary, period: Period) -> Part {
+  spec schema = question.schema
+  spec request = question.request
+  spec goal = question.goal
+
+  proved require question.summaries.has(summary) and rules.suits(schema, summary, request)
   proved require goal.period.has_day(period.first_day) and goal.period.has_day(period.last_day)
   proved require cover.can_read(summary, goal, period.first_day, period.last_day)
 
@@ -85,33 +78,35 @@ fn plan_part(
     filters_lose_and_add_nothing(schema, request, result)
   }
 
-  totals = if goal.need is :every_day {
+  totals = if question.goal.need is :every_day {
     List<Period>()
   } else {
-    balances.totals(summary, goal, period)
+    balances.totals(summary, question.goal, period)
   }
 
-  var steps = balances.steps(schema, summary, request, goal, period, totals)
-  steps.append(fit.steps(schema, summary, request, compared))
-  if has_shared_total(goal, period) or not calendar.nests_in(goal.grain, summary.grain) {
-    steps.push(:look_up_period(goal.grain))
+  var steps =
+    balances.steps(question.schema, summary, question.request, question.goal, period, totals)
+  steps.append(fit.steps(question, summary))
+  if has_shared_total(question.goal, period)
+      or not calendar.nests_in(question.goal.grain, summary.grain) {
+    steps.push(:look_up_period(question.goal.grain))
   }
 
-  combines = if goal.need is :every_day {
-    cover.combines_within(summary, goal, period)
+  combines = if question.goal.need is :every_day {
+    cover.combines_within(summary, question.goal, period)
   } else {
-    balances.share_a_total(goal, totals)
+    balances.share_a_total(question.goal, totals)
   }
 
   if combines { steps.push(:combine(time_dimension)) }
   Part {
     summary,
     period,
-    need: goal.need,
+    need: question.goal.need,
     totals,
-    batches: batches_of(summary, request, goal, period),
+    batches: batches_of(question, summary, period),
     steps: without_repeats(steps),
-    cost: cover.cost_of(summary, goal, period),
+    cost: cover.cost_of(summary, question.goal, period),
   }
 }
 
@@ -123,11 +118,9 @@ fn has_shared_total(goal: Goal, period: Period) -> Bool {
 }
 
 // For balances alone, a part's totals already say what to fetch.
-fn batches_of(summary: Summary, request: Request, goal: Goal, period: Period) -> List<Period> {
-  proved require rules.has_valid_batch_size(request)
-
-  size = request.batch_days else return []
-  if goal.need is :every_day { batches.cut(period, summary.grain, size) } else { [] }
+fn batches_of(question: Question, summary: Summary, period: Period) -> List<Period> {
+  size = question.request.batch_days else return []
+  if question.goal.need is :every_day { batches.cut(period, summary.grain, size) } else { [] }
 }
 
 // The parts' rows have to be combined if some requested total is shared between two parts.

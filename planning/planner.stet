@@ -4,13 +4,11 @@ part proofs/planner
 
 import time { Date }
 import ./answers { NoAnswer, Part, Plan }
-import ./balances
 import ./calendar { Period, starts_total }
-import ./comparisons { Comparisons }
 import ./cover { Goal, Read }
 import ./fit
-import ./levels { time_dimension }
 import ./parts { final_steps, plan_parts, reads_balances_rightly }
+import ./question { Question }
 import ./rejections { can_answer_alone, cannot_do_better }
 import ./rules
 import ./schema { Request, Schema, Summary }
@@ -61,9 +59,9 @@ pub fn plan(schema: Schema, summaries: [Summary], request: Request) -> Plan fail
     rules.explains_each(schema, summaries, request, rejected)
   }
 
-  goal = goal_of(schema, request)
-  compared = comparisons.compare(schema, summaries, request)
-  usable = suitable(schema, summaries, request, compared)
+  question = Question(schema, summaries, request)
+  goal = question.goal
+  usable = suitable(question)
   prove every other: [Part] {
     if rules.would_answer(schema, summaries, request, other) {
       cover.is_cover(usable, goal, as_reads(usable, other))
@@ -75,7 +73,7 @@ pub fn plan(schema: Schema, summaries: [Summary], request: Request) -> Plan fail
   }
 
   prove every summary in summaries {
-    if can_answer_alone(schema, summary, request, goal) {
+    if can_answer_alone(question, summary, goal.period) {
       cover.is_cover(usable, goal, read_alone(usable, summary, goal))
         and cover.total_price(usable, goal, read_alone(usable, summary, goal))
           == rules.price_alone(summary, goal)
@@ -83,16 +81,17 @@ pub fn plan(schema: Schema, summaries: [Summary], request: Request) -> Plan fail
   }
 
   reads = cover.cheapest(usable, goal) catch e {
-    rejected = rejections.reject(schema, summaries, request, compared, goal)
-    fail NoAnswer { stuck_on: Date.from_day_number(e.day), rejected }
+    fail NoAnswer {
+      stuck_on: Date.from_day_number(e.day),
+      rejected: rejections.reject_all(question),
+    }
   }
 
-  parts = plan_parts(schema, usable, request, compared, goal, reads)
+  parts = plan_parts(question, usable, reads)
   cost = parts.sum(it => it.cost)
-  prove rules.would_answer(schema, summaries, request, parts)
-  prove is_cheapest(schema, summaries, request, parts)
-  prove every summary in summaries { cannot_do_better(schema, summary, request, goal, parts) } by {
-    cheapest_is_not_bettered(schema, summaries, request, goal, parts, summary)
+  prove is_cheapest(question, parts)
+  prove every summary in summaries { cannot_do_better(question, summary, parts) } by {
+    cheapest_is_not_bettered(question, parts, summary)
   }
 
   Plan {
@@ -100,30 +99,17 @@ pub fn plan(schema: Schema, summaries: [Summary], request: Request) -> Plan fail
     final_steps: final_steps(goal, parts),
     measures: request.measures.map(name => schema.measure(name)),
     cost,
-    rejected: rejections.reject_cheaper(schema, summaries, request, compared, goal, parts, cost),
+    rejected: rejections.reject_cheaper(question, parts, cost),
   }
-}
-
-fn goal_of(schema: Schema, request: Request) -> Goal {
-  claim rules.is_goal_of(schema, request, result)
-
-  may_combine = request.measures.all(measure => schema.may_combine(measure, time_dimension))
-  need = balances.need_of(schema, request)
-  Goal { period: request.period, grain: request.grain, may_combine, need }
 }
 
 // Returns the summaries that could answer the request for some days.
-fn suitable(
-  schema: Schema,
-  summaries: [Summary],
-  request: Request,
-  compared: Comparisons,
-) -> List<Summary> {
-  proved require every it in summaries { comparisons.are_right(schema, it, request, compared) }
-
+fn suitable(question: Question) -> List<Summary> {
   claim every summary: Summary {
-    result.has(summary) == (summaries.has(summary) and rules.suits(schema, summary, request))
+    result.has(summary)
+      == (question.summaries.has(summary)
+        and rules.suits(question.schema, summary, question.request))
   }
 
-  summaries.filter(summary => fit.obstacles(schema, summary, request, compared).is_empty())
+  question.summaries.filter(summary => fit.obstacles(question, summary).is_empty())
 }

@@ -2,13 +2,13 @@
 
 import ./answers { Part, Rejection }
 import ./balances
-import ./calendar { Grain }
-import ./comparisons { Comparisons }
+import ./calendar { Grain, Period }
 import ./cover { Goal }
 import ./fit
 import ./lists { without_repeats }
+import ./question { Question }
 import ./rules
-import ./schema { Request, Schema, Summary }
+import ./schema { Request, Summary }
 
 // How many periods a summary of some grain is priced for, over the whole request and for each part.
 type Counts { whole: Int, by_part: List<Int> }
@@ -23,40 +23,23 @@ fn counts_of(grain: Grain, goal: Goal, parts: [Part]) -> Counts {
 }
 
 // Explains the unused summaries that look cheaper than the plan, or than one of its parts.
-pub fn reject_cheaper(
-  schema: Schema,
-  summaries: [Summary],
-  request: Request,
-  compared: Comparisons,
-  goal: Goal,
-  parts: [Part],
-  cost: i128,
-) -> List<Rejection> {
-  proved require every it in summaries { comparisons.are_right(schema, it, request, compared) }
-  proved require rules.is_goal_of(schema, request, goal) and cost == rules.total_price(goal, parts)
-  proved require every it in parts {
-    it.cost == cover.price(it.summary, goal, it.period.first_day, it.period.last_day)
-      and rules.splits_no_total(it, goal)
-  }
+pub fn reject_cheaper(question: Question, parts: [Part], cost: i128) -> List<Rejection> {
+  proved require is_unbeaten(question, parts, cost)
 
-  proved require every summary in summaries {
-    cannot_do_better(schema, summary, request, goal, parts)
-  }
+  claim rules.explains_cheaper(question.schema, question.summaries, question.request, parts, result)
+  claim result.all_distinct(it => it.summary)
 
-  claim rules.explains_cheaper(schema, summaries, request, parts, result)
-  claim if summaries.all_distinct(it => it.name) { result.all_distinct(it => it.summary) }
-
+  Question { schema, summaries, request, goal, .. } = question
   used = Set.of(parts.map(it => it.summary.name))
   var rejected = List<Rejection>(), by_grain = Map<Grain, Counts>()
   for at, summary in summaries {
     invariant every grain, counts in by_grain { counts.are_for(grain, goal, parts) }
     invariant rules.explains_cheaper(schema, summaries[..at], request, parts, rejected)
-    invariant if summaries.all_distinct(it => it.name) { rejected.all_distinct(it => it.summary) }
+    invariant rejected.all_distinct(it => it.summary)
 
     if used.has(summary.name) { continue }
     counts = by_grain.get_or_insert_by(summary.grain, () => counts_of(summary.grain, goal, parts))
-    if reject_if_cheaper(schema, summary, request, compared, goal, parts, cost, counts)
-        is some(rejection) {
+    if reject_if_cheaper(question, summary, parts, cost, counts) is some(rejection) {
       rejected.push(rejection)
     }
   }
@@ -65,34 +48,26 @@ pub fn reject_cheaper(
 }
 
 fn reject_if_cheaper(
-  schema: Schema,
+  question: Question,
   summary: Summary,
-  request: Request,
-  compared: Comparisons,
-  goal: Goal,
   parts: [Part],
   cost: i128,
   counts: Counts,
 ) -> Rejection? {
-  proved require counts.are_for(summary.grain, goal, parts)
-  proved require comparisons.are_right(schema, summary, request, compared)
-  proved require rules.is_goal_of(schema, request, goal) and cost == rules.total_price(goal, parts)
-  proved require every it in parts {
-    it.cost == cover.price(it.summary, goal, it.period.first_day, it.period.last_day)
-      and rules.splits_no_total(it, goal)
-  }
+  proved require is_unbeaten(question, parts, cost)
+    and counts.are_for(summary.grain, question.goal, parts)
+  proved require question.summaries.has(summary) and not rules.is_used(summary, parts)
 
-  proved require not rules.is_used(summary, parts)
-  proved require cannot_do_better(schema, summary, request, goal, parts)
-
-  claim (result is not none) == rules.is_passed_over(summary, goal, parts)
+  claim (result is not none) == rules.is_passed_over(summary, question.goal, parts)
   claim if result is some(it) {
-    it.summary == summary.name and rules.explains_passed_over(schema, summary, request, parts, it)
+    it.summary == summary.name
+      and rules.explains_passed_over(question.schema, summary, question.request, parts, it)
   }
 
+  goal = question.goal
   whole_cost = cover.cost_for(summary, counts.whole)
   if whole_cost < cost {
-    return rejection_of(schema, summary, request, compared, goal, whole_cost)
+    return rejection_of(question, summary, goal.period, whole_cost)
   }
 
   for at, it in parts {
@@ -108,16 +83,7 @@ fn reject_if_cheaper(
       }
     }
 
-    rejection = rejection_of(
-      schema,
-      summary,
-      Request { ..request, period },
-      compared,
-      Goal { ..goal, period },
-      part_cost,
-    )
-
-    return Rejection { ..rejection, is_for_part: true }
+    return Rejection { ..rejection_of(question, summary, period, part_cost), is_for_part: true }
   }
 
   none
@@ -130,46 +96,34 @@ fn undercuts(summary: Summary, it: Part, count: Int) -> Bool {
     and cover.cost_for(summary, count) < it.cost
 }
 
-pub fn reject(
-  schema: Schema,
-  summaries: [Summary],
-  request: Request,
-  compared: Comparisons,
-  goal: Goal,
-) -> List<Rejection> {
-  proved require every it in summaries { comparisons.are_right(schema, it, request, compared) }
-  proved require rules.is_goal_of(schema, request, goal)
-  proved require every summary in summaries { not can_answer_alone(schema, summary, request, goal) }
+// Explains every summary, for a request that has no plan.
+pub fn reject_all(question: Question) -> List<Rejection> {
+  proved require every it in question.summaries {
+    not can_answer_alone(question, it, question.goal.period)
+  }
 
-  claim rules.explains_each(schema, summaries, request, result)
+  claim rules.explains_each(question.schema, question.summaries, question.request, result)
 
+  Question { summaries, goal, .. } = question
   grains = without_repeats(summaries.map(it => it.grain))
   counts = Map.of(grains, grain => (grain, cover.periods_paid_for(grain, goal, goal.period)))
   rejected = summaries.map(it => {
-    rejection_of(schema, it, request, compared, goal, cover.cost_for(it, counts[it.grain]))
+    rejection_of(question, it, goal.period, cover.cost_for(it, counts[it.grain]))
   })
 
   rejected.sorted_by(it => it.cost)
 }
 
-fn rejection_of(
-  schema: Schema,
-  summary: Summary,
-  request: Request,
-  compared: Comparisons,
-  goal: Goal,
-  cost: i128,
-) -> Rejection {
-  proved require cost == rules.price_alone(summary, goal)
-  proved require comparisons.are_right(schema, summary, request, compared)
-  proved require rules.is_goal_of(schema, request, goal)
-  proved require not can_answer_alone(schema, summary, request, goal)
+// Explains the summary as if the request were for just this period.
+fn rejection_of(question: Question, summary: Summary, period: Period, cost: i128) -> Rejection {
+  proved require question.summaries.has(summary) and not can_answer_alone(question, summary, period)
+  proved require cost == rules.price_alone(summary, Goal { ..question.goal, period })
 
-  claim rules.explains(schema, summary, request, result) and not result.is_for_part
+  claim rules.explains(question.schema, summary, Request { ..question.request, period }, result)
+  claim not result.is_for_part
 
-  reasons = fit.obstacles(schema, summary, request, compared)
-    + fit.time_obstacles(schema, summary, request, goal)
-  Rejection { summary: summary.name, period: goal.period, cost, reasons: without_repeats(reasons) }
+  reasons = fit.obstacles(question, summary) + fit.time_obstacles(question, summary, period)
+  Rejection { summary: summary.name, period, cost, reasons: without_repeats(reasons) }
 }
 
 // The claims above are written in these terms.
@@ -182,36 +136,31 @@ spec fn Counts.are_for(self, grain: Grain, goal: Goal, parts: [Part]) -> Bool {
     }
 }
 
-pub spec fn can_answer_alone(
-  schema: Schema,
-  summary: Summary,
-  request: Request,
-  goal: Goal,
-) -> Bool {
-  rules.suits(schema, summary, request)
-    and cover.can_read(summary, goal, goal.period.first_day, goal.period.last_day)
+// The summary could answer by itself, if the request were for just this period.
+pub spec fn can_answer_alone(question: Question, summary: Summary, period: Period) -> Bool {
+  rules.suits(question.schema, summary, question.request)
+    and cover.can_read(summary, Goal { ..question.goal, period }, period.first_day, period.last_day)
 }
 
 // Wherever the summary looks cheaper, for the whole period or for a part, it can't answer.
-pub spec fn cannot_do_better(
-  schema: Schema,
-  summary: Summary,
-  request: Request,
-  goal: Goal,
-  parts: [Part],
-) -> Bool {
+pub spec fn cannot_do_better(question: Question, summary: Summary, parts: [Part]) -> Bool {
   opaque
 
+  goal = question.goal
   (rules.price_alone(summary, goal) >= rules.total_price(goal, parts)
-      or not can_answer_alone(schema, summary, request, goal))
+      or not can_answer_alone(question, summary, goal.period))
     and every it in parts {
-      if rules.undercuts(summary, goal, it) {
-        not can_answer_alone(
-          schema,
-          summary,
-          Request { ..request, period: it.period },
-          Goal { ..goal, period: it.period },
-        )
-      }
+      if rules.undercuts(summary, goal, it) { not can_answer_alone(question, summary, it.period) }
     }
+}
+
+// The parts can be read, their costs are right and add up to `cost`, and no summary can do better.
+spec fn is_unbeaten(question: Question, parts: [Part], cost: i128) -> Bool {
+  goal = question.goal
+  cost == rules.total_price(goal, parts)
+    and (every it in parts {
+      it.cost == cover.price(it.summary, goal, it.period.first_day, it.period.last_day)
+        and rules.splits_no_total(it, goal)
+    })
+    and every summary in question.summaries { cannot_do_better(question, summary, parts) }
 }

@@ -44,78 +44,52 @@ spec fn read_alone(usable: [Summary], summary: Summary, goal: Goal) -> [Read] {
   [Read { source: source_of(usable, summary), period: goal.period }]
 }
 
-spec fn is_cheapest(schema: Schema, summaries: [Summary], request: Request, parts: [Part]) -> Bool {
-  goal = rules.goal_of(schema, request)
-  every other: [Part] {
+// The parts answer the request, and nothing else that would is cheaper.
+spec fn is_cheapest(question: Question, parts: [Part]) -> Bool {
+  Question { schema, summaries, request, goal, .. } = question
+  rules.would_answer(schema, summaries, request, parts) and every other: [Part] {
     if rules.would_answer(schema, summaries, request, other) {
       rules.total_price(goal, parts) <= rules.total_price(goal, other)
     }
   }
 }
 
-// If it could, putting it in the part's place would make a plan that's cheaper than the cheapest.
-proof fn cheapest_is_not_bettered(
-  schema: Schema,
-  summaries: [Summary],
-  request: Request,
-  goal: Goal,
-  parts: [Part],
-  summary: Summary,
-) {
-  require rules.is_goal_of(schema, request, goal) and summaries.has(summary)
-  require rules.would_answer(schema, summaries, request, parts)
-    and is_cheapest(schema, summaries, request, parts)
-  require rules.price_alone(summary, goal) >= rules.total_price(goal, parts)
-    or not can_answer_alone(schema, summary, request, goal)
+// If a summary that looks cheaper for a part could answer for it, putting it in the part's place
+// would make a plan that's cheaper than the cheapest.
+proof fn cheapest_is_not_bettered(question: Question, parts: [Part], summary: Summary) {
+  spec goal = question.goal
 
-  claim cannot_do_better(schema, summary, request, goal, parts)
+  require question.summaries.has(summary) and is_cheapest(question, parts)
+  require rules.price_alone(summary, goal) >= rules.total_price(goal, parts)
+    or not can_answer_alone(question, summary, goal.period)
+
+  claim cannot_do_better(question, summary, parts)
 
   prove every at, it in parts {
-    if can_answer_alone(
-      schema,
-      summary,
-      Request { ..request, period: it.period },
-      Goal { ..goal, period: it.period },
-    ) {
-      not rules.undercuts(summary, goal, it)
-    }
+    if can_answer_alone(question, summary, it.period) { not rules.undercuts(summary, goal, it) }
   } by {
-    can_stand_in(schema, summaries, request, goal, parts, at, summary)
+    can_stand_in(question, parts, at, summary)
   }
 }
 
 // A summary that could answer a request for just a part's days could take that part's place.
-proof fn can_stand_in(
-  schema: Schema,
-  summaries: [Summary],
-  request: Request,
-  goal: Goal,
-  parts: [Part],
-  at: Int,
-  summary: Summary,
-) {
+proof fn can_stand_in(question: Question, parts: [Part], at: Int, summary: Summary) {
   require 0 <= at < parts.size
 
+  spec goal = question.goal
   spec it = parts[at]
   spec swapped = parts.with_item_at(at, Part { ..it, summary })
 
-  require rules.is_goal_of(schema, request, goal) and summaries.has(summary)
-  require rules.would_answer(schema, summaries, request, parts)
-  require can_answer_alone(
-    schema,
-    summary,
-    Request { ..request, period: it.period },
-    Goal { ..goal, period: it.period },
-  )
+  require rules.would_answer(question.schema, question.summaries, question.request, parts)
+  require question.summaries.has(summary) and can_answer_alone(question, summary, it.period)
 
-  claim rules.would_answer(schema, summaries, request, swapped)
+  claim rules.would_answer(question.schema, question.summaries, question.request, swapped)
   claim rules.total_price(goal, swapped)
     == rules.total_price(goal, parts)
       - cover.price(it.summary, goal, it.period.first_day, it.period.last_day)
       + cover.price(summary, goal, it.period.first_day, it.period.last_day)
 
-  parts_lie_inside(parts, request.period, at)
-  prove rules.suits(schema, summary, request)
+  parts_lie_inside(parts, goal.period, at)
 }
 
 proof fn parts_lie_inside(parts: [Part], period: Period, at: Int) {
