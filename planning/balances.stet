@@ -84,7 +84,7 @@ pub fn fetches(grain: Grain, goal: Goal, first: DayNumber, day: DayNumber) -> Bo
 }
 
 // How many of a grain's periods have a needed day of this period.
-pub fn count(grain: Grain, goal: Goal, period: Period) -> Int {
+pub fn count_with_needed_days(grain: Grain, goal: Goal, period: Period) -> Int {
   claim result == rules.periods_needed(grain, goal, period.first_day, period.last_day + 1)
 
   var found = 0

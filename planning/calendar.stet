@@ -126,7 +126,7 @@ fn month_number(day: DayNumber) -> Int {
 }
 
 // How many of a grain's periods this period touches.
-pub fn count(grain: Grain, period: Period) -> Int {
+pub fn count_touched(grain: Grain, period: Period) -> Int {
   ordinal(grain, period.last_day) - ordinal(grain, period.first_day) + 1
 }
 

@@ -60,7 +60,7 @@ test "a period that starts and ends in mid-month has a short total at each end" 
   ends = around.filter(date => ends_total(period, :month, date.day_number()))
   expect "{starts}" == "[2024-01-15, 2024-02-01, 2024-03-01]"
   expect "{ends}" == "[2024-01-31, 2024-02-29, 2024-03-10]"
-  expect count(:month, period) == 3
+  expect count_touched(:month, period) == 3
 }
 
 test "the total that a day is in stops at the ends of the period" {

@@ -10,6 +10,7 @@ part proofs/cover
 import time { DayNumber }
 import ./balances { Need }
 import ./calendar { Grain, Period, ends_total, ordinal, starts_total }
+import ./prices
 import ./rules
 import ./schema { Summary }
 
@@ -21,29 +22,6 @@ pub data Read { source: Size, period: Period }
 
 // No route covers the goal up to this day, or up to any later one.
 pub data Stuck { day: DayNumber }
-
-// Costs are added up in an i128, where even the largest for every day of the calendar will fit.
-pub fn cost_of(summary: Summary, goal: Goal, period: Period) -> i128 {
-  claim result == price(summary, goal, period.first_day, period.last_day)
-
-  cost_for(summary, periods_paid_for(summary.grain, goal, period))
-}
-
-pub fn cost_for(summary: Summary, period_count: Int) -> i128 {
-  summary.overhead + i128(summary.cost) * period_count
-}
-
-// How many periods a summary of this grain is priced for. For balances alone, this goes through
-// every day, so don't ask it again for each summary.
-pub fn periods_paid_for(grain: Grain, goal: Goal, period: Period) -> Int {
-  claim result == periods_priced(grain, goal, period.first_day, period.last_day)
-
-  if goal.need is :every_day {
-    calendar.count(grain, period)
-  } else {
-    balances.count(grain, goal, period)
-  }
-}
 
 // Whether a stored total starts on this day and a requested one doesn't, so that the stored total
 // would have to be combined with the one before it.
@@ -319,18 +297,9 @@ spec fn can_read_until(summary: Summary, goal: Goal, first: DayNumber, end: Int)
     })
 }
 
-pub spec fn price(summary: Summary, goal: Goal, first: DayNumber, last: DayNumber) -> Int {
-  summary.overhead + summary.cost * periods_priced(summary.grain, goal, first, last)
-}
-
-pub spec fn periods_priced(grain: Grain, goal: Goal, first: DayNumber, last: DayNumber) -> Int {
-  if goal.need is not :every_day { return rules.periods_needed(grain, goal, first, last + 1) }
-  ordinal(grain, last) - ordinal(grain, first) + 1
-}
-
 pub spec fn total_price(summaries: [Summary], goal: Goal, reads: [Read]) -> Int {
   reads.sum(it => if it.source < summaries.size {
-    price(summaries[it.source], goal, it.period.first_day, it.period.last_day)
+    prices.price(summaries[it.source], goal, it.period.first_day, it.period.last_day)
   } else {
     0
   })

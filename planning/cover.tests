@@ -78,5 +78,6 @@ test "the largest costs can be read at either end of the calendar" {
   all = Summary { ..held("all", :day, "0000-01-01", "9999-12-31"), cost: most, overhead: most }
   expect reads([all], total("0000-01-01", "0000-01-02")) == ["all 0000-01-01 to 0000-01-02"]
   expect reads([all], total("9999-12-30", "9999-12-31")) == ["all 9999-12-30 to 9999-12-31"]
-  expect cost_of(all, total("0000-01-01", "9999-12-31"), all.period) == i128(most) * 3_652_426
+  expect prices.cost_to_read(all, total("0000-01-01", "9999-12-31"), all.period)
+    == i128(most) * 3_652_426
 }

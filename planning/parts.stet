@@ -12,6 +12,7 @@ import ./fit { Step }
 import ./levels { time_dimension }
 import ./lists { without_repeats }
 import ./members { Fact, Filter, passes }
+import ./prices
 import ./question { Question }
 import ./rules
 import ./schema { Balance, Request, Schema, Summary }
@@ -37,7 +38,7 @@ pub fn plan_parts(question: Question, usable: [Summary], reads: [Read]) -> List<
   claim rules.repeats_no_step(result)
   claim every it in result { rules.part_combines_only_as_allowed(schema, request, it) }
   claim every it in result {
-    it.cost == cover.price(it.summary, goal, it.period.first_day, it.period.last_day)
+    it.cost == prices.price(it.summary, goal, it.period.first_day, it.period.last_day)
   }
 
   claim goal.may_combine
@@ -63,7 +64,7 @@ fn plan_part(question: Question, summary: Summary, period: Period) -> Part {
   proved require cover.can_read(summary, goal, period.first_day, period.last_day)
 
   claim result.summary == summary and result.period == period
-  claim result.cost == cover.price(summary, goal, period.first_day, period.last_day)
+  claim result.cost == prices.price(summary, goal, period.first_day, period.last_day)
   claim rules.part_combines_only_as_allowed(schema, request, result)
   claim rules.part_has_right_steps(schema, request, result)
   claim result.steps.all_distinct(step => step)
@@ -106,7 +107,7 @@ fn plan_part(question: Question, summary: Summary, period: Period) -> Part {
     totals,
     batches: batches_of(question, summary, period),
     steps: without_repeats(steps),
-    cost: cover.cost_of(summary, question.goal, period),
+    cost: prices.cost_to_read(summary, question.goal, period),
   }
 }
 

@@ -8,6 +8,7 @@ import ./calendar { Period, starts_total }
 import ./cover { Goal, Read }
 import ./fit
 import ./parts { final_steps, plan_parts, reads_balances_rightly }
+import ./prices
 import ./question { Question }
 import ./rejections { can_answer_alone, cannot_do_better }
 import ./rules

@@ -6,6 +6,7 @@ import ./calendar { Grain, Period }
 import ./cover { Goal }
 import ./fit
 import ./lists { without_repeats }
+import ./prices
 import ./question { Question }
 import ./rules
 import ./schema { Request, Summary }
@@ -13,13 +14,23 @@ import ./schema { Request, Summary }
 // How many periods a summary of some grain is priced for, over the whole request and for each part.
 type Counts { whole: Int, by_part: List<Int> }
 
-fn counts_of(grain: Grain, goal: Goal, parts: [Part]) -> Counts {
-  claim result.are_for(grain, goal, parts)
-
-  Counts {
-    whole: cover.periods_paid_for(grain, goal, goal.period),
-    by_part: parts.map(it => cover.periods_paid_for(grain, goal, it.period)),
+// Counting can mean going through every day, so it's done once for each grain, and not for each
+// summary.
+fn count_by_grain(take grains: List<Grain>, goal: Goal, parts: [Part]) -> Map<Grain, Counts> {
+  claim every grain in old grains {
+    result.get(grain) is some(it) and it.are_for(grain, goal, parts)
   }
+
+  Map.of(
+    without_repeats(grains),
+    grain => (
+      grain,
+      Counts {
+        whole: prices.count_paid_periods(grain, goal, goal.period),
+        by_part: parts.map(it => prices.count_paid_periods(grain, goal, it.period)),
+      },
+    ),
+  )
 }
 
 // Explains the unused summaries that look cheaper than the plan, or than one of its parts.
@@ -31,15 +42,15 @@ pub fn reject_cheaper(question: Question, parts: [Part], cost: i128) -> List<Rej
 
   Question { schema, summaries, request, goal, .. } = question
   used = Set.of(parts.map(it => it.summary.name))
-  var rejected = List<Rejection>(), by_grain = Map<Grain, Counts>()
+  grains = summaries.filter_map(it => if used.has(it.name) { none } else { it.grain })
+  counts = count_by_grain(grains, goal, parts)
+  var rejected = List<Rejection>()
   for at, summary in summaries {
-    invariant every grain, counts in by_grain { counts.are_for(grain, goal, parts) }
     invariant rules.explains_cheaper(schema, summaries[..at], request, parts, rejected)
     invariant rejected.all_distinct(it => it.summary)
 
     if used.has(summary.name) { continue }
-    counts = by_grain.get_or_insert_by(summary.grain, () => counts_of(summary.grain, goal, parts))
-    if reject_if_cheaper(question, summary, parts, cost, counts) is some(rejection) {
+    if reject_if_cheaper(question, summary, parts, cost, counts[summary.grain]) is some(rejection) {
       rejected.push(rejection)
     }
   }
@@ -65,7 +76,7 @@ fn reject_if_cheaper(
   }
 
   goal = question.goal
-  whole_cost = cover.cost_for(summary, counts.whole)
+  whole_cost = prices.cost_of_count(summary, counts.whole)
   if whole_cost < cost {
     return rejection_of(question, summary, goal.period, whole_cost)
   }
@@ -76,7 +87,7 @@ fn reject_if_cheaper(
     if not undercuts(summary, it, counts.by_part[at]) { continue }
 
     period = it.period
-    part_cost = cover.cost_for(summary, counts.by_part[at])
+    part_cost = prices.cost_of_count(summary, counts.by_part[at])
     prove part_cost == rules.price_alone(summary, Goal { ..goal, period }) by {
       if goal.need is not :every_day {
         balances.run_is_priced_alike(summary.grain, goal, period, period.last_day + 1)
@@ -93,7 +104,7 @@ fn reject_if_cheaper(
 fn undercuts(summary: Summary, it: Part, count: Int) -> Bool {
   summary.period.first_day <= it.period.last_day
     and it.period.first_day <= summary.period.last_day
-    and cover.cost_for(summary, count) < it.cost
+    and prices.cost_of_count(summary, count) < it.cost
 }
 
 // Explains every summary, for a request that has no plan.
@@ -105,10 +116,9 @@ pub fn reject_all(question: Question) -> List<Rejection> {
   claim rules.explains_each(question.schema, question.summaries, question.request, result)
 
   Question { summaries, goal, .. } = question
-  grains = without_repeats(summaries.map(it => it.grain))
-  counts = Map.of(grains, grain => (grain, cover.periods_paid_for(grain, goal, goal.period)))
+  counts = count_by_grain(summaries.map(it => it.grain), goal, [])
   rejected = summaries.map(it => {
-    rejection_of(question, it, goal.period, cover.cost_for(it, counts[it.grain]))
+    rejection_of(question, it, goal.period, prices.cost_of_count(it, counts[it.grain].whole))
   })
 
   rejected.sorted_by(it => it.cost)
@@ -129,10 +139,10 @@ fn rejection_of(question: Question, summary: Summary, period: Period, cost: i128
 // The claims above are written in these terms.
 
 spec fn Counts.are_for(self, grain: Grain, goal: Goal, parts: [Part]) -> Bool {
-  @whole == cover.periods_priced(grain, goal, goal.period.first_day, goal.period.last_day)
+  @whole == prices.periods_priced(grain, goal, goal.period.first_day, goal.period.last_day)
     and @by_part.size == parts.size
     and every at, it in parts {
-      @by_part[at] == cover.periods_priced(grain, goal, it.period.first_day, it.period.last_day)
+      @by_part[at] == prices.periods_priced(grain, goal, it.period.first_day, it.period.last_day)
     }
 }
 
@@ -159,7 +169,7 @@ spec fn is_unbeaten(question: Question, parts: [Part], cost: i128) -> Bool {
   goal = question.goal
   cost == rules.total_price(goal, parts)
     and (every it in parts {
-      it.cost == cover.price(it.summary, goal, it.period.first_day, it.period.last_day)
+      it.cost == prices.price(it.summary, goal, it.period.first_day, it.period.last_day)
         and rules.splits_no_total(it, goal)
     })
     and every summary in question.summaries { cannot_do_better(question, summary, parts) }

@@ -10,6 +10,7 @@ import ./cover { Goal }
 import ./fit { Reason, Step }
 import ./levels { time_dimension }
 import ./members { Fact, Filter, passes }
+import ./prices
 import ./schema { Balance, Request, Schema, Summary }
 
 // The parts are in order, and each begins on the day after the last one ended.
@@ -374,15 +375,15 @@ pub spec fn is_used(summary: Summary, parts: [Part]) -> Bool {
 }
 
 pub spec fn price_alone(summary: Summary, goal: Goal) -> Int {
-  cover.price(summary, goal, goal.period.first_day, goal.period.last_day)
+  prices.price(summary, goal, goal.period.first_day, goal.period.last_day)
 }
 
 // The summary holds a day of the part, and would cost less if it could be read for all of them.
 pub spec fn undercuts(summary: Summary, goal: Goal, it: Part) -> Bool {
   max(summary.period.first_day, it.period.first_day)
       <= min(summary.period.last_day, it.period.last_day)
-    and cover.price(summary, goal, it.period.first_day, it.period.last_day)
-      < cover.price(it.summary, goal, it.period.first_day, it.period.last_day)
+    and prices.price(summary, goal, it.period.first_day, it.period.last_day)
+      < prices.price(it.summary, goal, it.period.first_day, it.period.last_day)
 }
 
 // Each unused summary that's cheaper for the whole period or for a part is rejected, and no other
@@ -523,5 +524,5 @@ pub spec fn is_goal_of(schema: Schema, request: Request, goal: Goal) -> Bool {
 }
 
 pub spec fn total_price(goal: Goal, parts: [Part]) -> Int {
-  parts.sum(it => cover.price(it.summary, goal, it.period.first_day, it.period.last_day))
+  parts.sum(it => prices.price(it.summary, goal, it.period.first_day, it.period.last_day))
 }

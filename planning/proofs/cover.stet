@@ -29,7 +29,7 @@ spec fn is_real(
     and can_read(summaries[route.source], goal, route.from, last)
     and route.score.cost
       == cost_before(goal, routes, route.from)
-        + price(summaries[route.source], goal, route.from, last)
+        + prices.price(summaries[route.source], goal, route.from, last)
 }
 
 spec fn are_real(summaries: [Summary], goal: Goal, routes: [Route?]) -> Bool {
@@ -52,7 +52,8 @@ spec fn is_unbeaten(
   every first: DayNumber {
     if first <= last and is_reached(goal, routes, first) and can_read(summary, goal, first, last) {
       best is some(route)
-        and route.score.cost <= cost_before(goal, routes, first) + price(summary, goal, first, last)
+        and route.score.cost
+          <= cost_before(goal, routes, first) + prices.price(summary, goal, first, last)
     }
   }
 }

@@ -86,8 +86,8 @@ proof fn can_stand_in(question: Question, parts: [Part], at: Int, summary: Summa
   claim rules.would_answer(question.schema, question.summaries, question.request, swapped)
   claim rules.total_price(goal, swapped)
     == rules.total_price(goal, parts)
-      - cover.price(it.summary, goal, it.period.first_day, it.period.last_day)
-      + cover.price(summary, goal, it.period.first_day, it.period.last_day)
+      - prices.price(it.summary, goal, it.period.first_day, it.period.last_day)
+      + prices.price(summary, goal, it.period.first_day, it.period.last_day)
 
   parts_lie_inside(parts, goal.period, at)
 }
