@@ -112,7 +112,7 @@ pub spec fn lists_its_totals(goal: Goal, it: Part) -> Bool {
 }
 
 // Of these stored totals, which are in order, two lie in one period of the grain.
-pub spec fn share_a_period(grain: Grain, totals: [Period]) -> Bool {
+pub spec fn has_two_in_one_period(grain: Grain, totals: [Period]) -> Bool {
   any i in 1..totals.size {
     ordinal(grain, totals[i - 1].last_day) == ordinal(grain, totals[i].first_day)
   }

@@ -9,7 +9,9 @@ part proofs/cover
 
 import time { DayNumber }
 import ./balances { Need }
+import ./balances_alone
 import ./calendar { Grain, Period, ends_total, ordinal, starts_total }
+import ./every_day
 import ./prices
 import ./rules
 import ./schema { Summary }
@@ -22,26 +24,6 @@ pub data Read { source: Size, period: Period }
 
 // No route covers the goal up to this day, or up to any later one.
 pub data Stuck { day: DayNumber }
-
-// Whether a stored total starts on this day and a requested one doesn't, so that the stored total
-// would have to be combined with the one before it.
-pub fn needs_combining(summary: Summary, goal: Goal, day: DayNumber) -> Bool {
-  starts_total(summary.period, summary.grain, day)
-    and not starts_total(goal.period, goal.grain, day)
-}
-
-// Whether reading these days of a summary means combining some of its totals along time.
-pub fn combines_within(summary: Summary, goal: Goal, period: Period) -> Bool {
-  claim result == any day: DayNumber {
-    period.first_day < day <= period.last_day and needs_combining(summary, goal, day)
-  }
-
-  for day in period.first_day + 1..period.last_day + 1 {
-    if needs_combining(summary, goal, day) { return true }
-  }
-
-  false
-}
 
 // Unless totals may be combined, a read that stops inside a requested total leads nowhere.
 fn can_end(summary: Summary, goal: Goal, day: DayNumber) -> Bool {
@@ -177,7 +159,7 @@ fn best_start(
   claim is_best_start(summary, goal, routes, day + 1, result)
 
   if not starts_total(summary.period, summary.grain, day) { return so_far }
-  if not goal.may_combine and needs_combining(summary, goal, day) { return none }
+  if not goal.may_combine and every_day.needs_combining(summary, goal, day) { return none }
 
   route = routes[day - goal.period.first_day] else return so_far
   cost = route.score.cost + summary.overhead - i128(summary.cost) * ordinal(summary.grain, day)
@@ -199,8 +181,8 @@ fn best_start_for_balances(
   claim is_best_start(summary, goal, routes, day + 1, result)
 
   if so_far is none and routes[day - goal.period.first_day] is none { return none }
-  if balances.misses(summary, goal, :opening, day)
-      or balances.misses(summary, goal, :closing, day) {
+  if balances_alone.misses(summary, goal, :opening, day)
+      or balances_alone.misses(summary, goal, :closing, day) {
     return none
   }
 
@@ -214,7 +196,10 @@ fn best_start_for_balances(
   }
 
   var start = try best
-  if balances.fetches(summary.grain, goal, start.day, day) { start.score.cost += summary.cost }
+  if balances_alone.fetches(summary.grain, goal, start.day, day) {
+    start.score.cost += summary.cost
+  }
+
   start
 }
 
@@ -293,7 +278,7 @@ spec fn can_read_until(summary: Summary, goal: Goal, first: DayNumber, end: Int)
 
   starts_total(summary.period, summary.grain, first)
     and (goal.may_combine or every day: DayNumber {
-      if first <= day < end { not needs_combining(summary, goal, day) }
+      if first <= day < end { not every_day.needs_combining(summary, goal, day) }
     })
 }
 

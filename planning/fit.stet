@@ -1,11 +1,11 @@
 // Whether a summary has what a request needs, and what remains to be done to its rows.
 
 import time { Date }
-import ./balances
-import ./calendar { Grain, Period, ends_total, starts_total }
+import ./balances_alone
+import ./calendar { Grain, Period }
 import ./comparisons { Comparisons }
 import ./cover { Goal }
-import ./levels { time_dimension }
+import ./every_day
 import ./members { Filter }
 import ./question { Question }
 import ./rules
@@ -128,33 +128,15 @@ pub fn time_obstacles(question: Question, summary: Summary, period: Period) -> L
     == cover.can_read(summary, Goal { ..question.goal, period }, period.first_day, period.last_day)
   claim rules.are_true(question.schema, summary, Request { ..question.request, period }, result)
 
-  goal = Goal { ..question.goal, period }
-  if goal.need is not :every_day { return balances.obstacles(summary, goal) }
-
-  held = summary.period
-  wanted = goal.period
-  var reasons = List<Reason>()
-  if not held.has_day(wanted.first_day) or not held.has_day(wanted.last_day) {
-    reasons.push(:lacks_days(held))
+  if question.goal.need is :every_day {
+    every_day.obstacles(question, summary, period)
+  } else {
+    balances_alone.obstacles(summary, Goal { ..question.goal, period })
   }
-
-  if held.has_day(wanted.first_day) and not starts_total(held, summary.grain, wanted.first_day) {
-    reasons.push(:cannot_start_on(wanted.first()))
-  }
-
-  if held.has_day(wanted.last_day) and not ends_total(held, summary.grain, wanted.last_day) {
-    reasons.push(:cannot_end_on(wanted.last()))
-  }
-
-  if not goal.may_combine and cover.combines_within(summary, goal, wanted) {
-    reasons.append(refusals(question.schema, question.request, time_dimension))
-  }
-
-  reasons
 }
 
 // Returns a reason for each requested measure that can't be combined along this dimension.
-fn refusals(schema: Schema, request: Request, dimension: Text) -> List<Reason> {
+pub fn refusals(schema: Schema, request: Request, dimension: Text) -> List<Reason> {
   claim result.is_empty() == rules.allows(schema, request, dimension)
   claim every reason in result {
     reason is :cannot_combine(name, along)

@@ -5,9 +5,10 @@ part proofs/parts
 import time { DayNumber }
 import ./answers { Part }
 import ./balances
-import ./batches
+import ./balances_alone
 import ./calendar { Period, ends_total, starts_total }
 import ./cover { Goal, Read }
+import ./every_day
 import ./fit { Step }
 import ./levels { time_dimension }
 import ./lists { without_repeats }
@@ -16,6 +17,16 @@ import ./prices
 import ./question { Question }
 import ./rules
 import ./schema { Balance, Request, Schema, Summary }
+
+// The side of a part that depends on the kind of request.
+pub data Reading {
+  totals: List<Period> = [],
+  batches: List<Period> = [],
+  // The kinds of balance that it reads for a wrong day.
+  to_blank: List<Balance>,
+  // Whether it reads several stored totals for one requested total.
+  combines: Bool,
+}
 
 pub fn plan_parts(question: Question, usable: [Summary], reads: [Read]) -> List<Part> {
   spec schema = question.schema
@@ -79,24 +90,16 @@ fn plan_part(question: Question, summary: Summary, period: Period) -> Part {
     filters_lose_and_add_nothing(schema, request, result)
   }
 
-  totals = if question.goal.need is :every_day {
-    List<Period>()
+  Reading { totals, batches, to_blank, combines } = if question.goal.need is :every_day {
+    every_day.reading(question, summary, period)
   } else {
-    balances.totals(summary, question.goal, period)
+    balances_alone.reading(question, summary, period)
   }
 
-  var steps =
-    balances.steps(question.schema, summary, question.request, question.goal, period, totals)
+  var steps = balances.steps(question.schema, question.request, to_blank)
   steps.append(fit.steps(question, summary))
-  if has_shared_total(question.goal, period)
-      or not calendar.nests_in(question.goal.grain, summary.grain) {
+  if needs_relabeling(summary, question.goal, period) {
     steps.push(:look_up_period(question.goal.grain))
-  }
-
-  combines = if question.goal.need is :every_day {
-    cover.combines_within(summary, question.goal, period)
-  } else {
-    balances.share_a_total(question.goal, totals)
   }
 
   if combines { steps.push(:combine(time_dimension)) }
@@ -105,23 +108,21 @@ fn plan_part(question: Question, summary: Summary, period: Period) -> Part {
     period,
     need: question.goal.need,
     totals,
-    batches: batches_of(question, summary, period),
+    batches,
     steps: without_repeats(steps),
     cost: prices.cost_to_read(summary, question.goal, period),
   }
 }
 
-// Whether a part has only some days of a requested total. Its rows then have to be labeled as that
-// total, whatever their grain, or they wouldn't merge with the other parts'.
-fn has_shared_total(goal: Goal, period: Period) -> Bool {
-  not starts_total(goal.period, goal.grain, period.first_day)
-    or not ends_total(goal.period, goal.grain, period.last_day)
+// Rows of a finer grain have to be labeled as their requested total. So do those of a part that
+// shares one, whatever their grain, or they wouldn't merge with the other parts'.
+fn needs_relabeling(summary: Summary, goal: Goal, period: Period) -> Bool {
+  shares_a_total_with_another_part(goal, period) or not calendar.nests_in(goal.grain, summary.grain)
 }
 
-// For balances alone, a part's totals already say what to fetch.
-fn batches_of(question: Question, summary: Summary, period: Period) -> List<Period> {
-  size = question.request.batch_days else return []
-  if question.goal.need is :every_day { batches.cut(period, summary.grain, size) } else { [] }
+fn shares_a_total_with_another_part(goal: Goal, period: Period) -> Bool {
+  not starts_total(goal.period, goal.grain, period.first_day)
+    or not ends_total(goal.period, goal.grain, period.last_day)
 }
 
 // The parts' rows have to be combined if some requested total is shared between two parts.

@@ -2,7 +2,7 @@
 // of the calendar will fit.
 
 import time { DayNumber }
-import ./balances
+import ./balances_alone
 import ./calendar { Grain, Period, ordinal }
 import ./cover { Goal }
 import ./rules
@@ -27,7 +27,7 @@ pub fn count_paid_periods(grain: Grain, goal: Goal, period: Period) -> Int {
   if goal.need is :every_day {
     calendar.count_touched(grain, period)
   } else {
-    balances.count_with_needed_days(grain, goal, period)
+    balances_alone.count_with_needed_days(grain, goal, period)
   }
 }
 

@@ -1,7 +1,7 @@
 // Picks the summaries that a plan or a refusal has to explain, and prices them.
 
 import ./answers { Part, Rejection }
-import ./balances
+import ./balances_alone
 import ./calendar { Grain, Period }
 import ./cover { Goal }
 import ./fit
@@ -90,7 +90,7 @@ fn reject_if_cheaper(
     part_cost = prices.cost_of_count(summary, counts.by_part[at])
     prove part_cost == rules.price_alone(summary, Goal { ..goal, period }) by {
       if goal.need is not :every_day {
-        balances.run_is_priced_alike(summary.grain, goal, period, period.last_day + 1)
+        balances_alone.run_is_priced_alike(summary.grain, goal, period, period.last_day + 1)
       }
     }
 

@@ -319,7 +319,7 @@ spec fn reads_several_for_one(request: Request, it: Part) -> Bool {
   if it.need is :every_day {
     spans_totals(it.summary, request, it.period)
   } else {
-    share_a_period(request.grain, it.totals)
+    has_two_in_one_period(request.grain, it.totals)
   }
 }
 

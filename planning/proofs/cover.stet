@@ -105,7 +105,7 @@ proof fn every_start_pays_the_same(summary: Summary, goal: Goal, routes: [Route?
           == start_cost(summary, goal, routes, first, day) + if pays { summary.cost } else { 0 }
     }
   } by {
-    balances.earlier_totals_are_apart(summary.grain, goal, first, day)
+    balances_alone.earlier_totals_are_apart(summary.grain, goal, first, day)
   }
 }
 

@@ -47,6 +47,6 @@ proof fn only_the_right_days_are_left(schema: Schema, request: Request, goal: Go
       }
     }
   } by {
-    balances.own_days_are_read(it.summary, goal, it.period, it.totals, balance, day)
+    balances_alone.own_days_are_read(it.summary, goal, it.period, it.totals, balance, day)
   }
 }

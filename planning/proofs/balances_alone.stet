@@ -1,6 +1,6 @@
 // Why no stored total serves two requested ones, and what follows for the days that a part reads.
 
-part of balances
+part of balances_alone
 
 // Days on either side of a requested total's start are in different stored totals.
 proof fn start_divides(
