@@ -7,12 +7,72 @@ part proofs/balances_alone
 import time { Date, DayNumber }
 import ./balances { is_taken_on }
 import ./calendar { Grain, Period, ends_total, ordinal, starts_total, total_with }
-import ./cover { Goal }
+import ./cover { Goal, OpenRead, Route }
 import ./fit { Reason }
 import ./parts { Reading }
 import ./question { Question }
 import ./rules
 import ./schema { Balance, Summary }
+
+// Returns the best route that ends with this day, given the best that end before it.
+pub fn cover_day(
+  summaries: [Summary],
+  goal: Goal,
+  day: DayNumber,
+  routes: [Route?],
+  edit open: List<OpenRead?>,
+) -> Route? {
+  proved require goal.need is not :every_day and cover.is_next_day(goal, routes, day)
+  proved require every it in summaries { calendar.nests_in(it.grain, goal.grain) }
+  proved require cover.are_best_open(summaries, goal, routes, day, open)
+
+  claim cover.are_best_open(summaries, goal, routes, day + 1, open)
+  claim cover.is_best_route(summaries, goal, routes, day, result)
+
+  // No read starts, ends or pays in the middle of a requested total.
+  can_end = ends_total(goal.period, goal.grain, day)
+  if not can_end and not starts_total(goal.period, goal.grain, day) { return none }
+
+  var best: Route? = none
+  for source, summary in summaries {
+    invariant every i in 0..source { cover.is_unbeaten(summaries[i], goal, routes, day, best) }
+
+    open[source] = read_day(summary, goal, day, routes, open[source])
+    if open[source] is some(it) and can_end { best = cover.better_route(best, source, it) }
+  }
+
+  best
+}
+
+// Returns the best read of this summary that includes this day, and has paid for it.
+fn read_day(
+  summary: Summary,
+  goal: Goal,
+  day: DayNumber,
+  routes: [Route?],
+  so_far: OpenRead?,
+) -> OpenRead? {
+  proved require goal.need is not :every_day and cover.is_next_day(goal, routes, day)
+  proved require calendar.nests_in(summary.grain, goal.grain)
+  proved require cover.is_best_open(summary, goal, routes, day, so_far)
+
+  claim cover.is_best_open(summary, goal, routes, day + 1, result)
+
+  before = routes[day - goal.period.first_day]
+  if so_far is none and before is none { return none }
+  if misses(summary, goal, :opening, day) or misses(summary, goal, :closing, day) { return none }
+
+  // No stored total serves two requested ones, so from here on an earlier start would pay the same.
+  proof cover.every_start_pays_the_same(summary, goal, routes, day)
+  var best = try if before is not none and starts_total(goal.period, goal.grain, day) {
+    cover.go_on_or_start(so_far, before, summary, day)
+  } else {
+    so_far
+  }
+
+  if fetches(summary.grain, goal, best.from, day) { best.score.cost += summary.cost }
+  best
+}
 
 // Whether a request for balances alone needs this kind of balance for this day.
 fn needs(goal: Goal, balance: Balance, day: DayNumber) -> Bool {
@@ -30,7 +90,7 @@ fn is_needed(goal: Goal, day: DayNumber) -> Bool {
 }
 
 // Whether this balance is needed for this day, and none of the summary's totals has it.
-pub fn misses(summary: Summary, goal: Goal, balance: Balance, day: DayNumber) -> Bool {
+fn misses(summary: Summary, goal: Goal, balance: Balance, day: DayNumber) -> Bool {
   claim result == rules.lacks_balance(summary, goal, balance, day)
 
   needs(goal, balance, day) and not is_taken_on(summary.period, summary.grain, balance, day)
@@ -38,7 +98,7 @@ pub fn misses(summary: Summary, goal: Goal, balance: Balance, day: DayNumber) ->
 
 // Whether a read that began on `first` has to fetch another of this grain's periods for this day.
 // It only looks back as far as the last needed day, so asking about each day takes linear time.
-pub fn fetches(grain: Grain, goal: Goal, first: DayNumber, day: DayNumber) -> Bool {
+fn fetches(grain: Grain, goal: Goal, first: DayNumber, day: DayNumber) -> Bool {
   claim result == rules.is_first_needed(grain, goal, first, day)
 
   if not is_needed(goal, day) { return false }

@@ -6,13 +6,70 @@ import time { DayNumber }
 import ./balances { is_taken_on }
 import ./batches
 import ./calendar { Period, ends_total, starts_total }
-import ./cover { Goal }
+import ./cover { Goal, OpenRead, Route }
 import ./fit { Reason }
 import ./levels { time_dimension }
 import ./parts { Reading }
 import ./question { Question }
 import ./rules
 import ./schema { Balance, Summary }
+
+// Returns the best route that ends with this day, given the best that end before it.
+pub fn cover_day(
+  summaries: [Summary],
+  goal: Goal,
+  day: DayNumber,
+  routes: [Route?],
+  edit open: List<OpenRead?>,
+) -> Route? {
+  proved require goal.need is :every_day and cover.is_next_day(goal, routes, day)
+  proved require cover.are_best_open(summaries, goal, routes, day, open)
+
+  claim cover.are_best_open(summaries, goal, routes, day + 1, open)
+  claim cover.is_best_route(summaries, goal, routes, day, result)
+
+  var best: Route? = none
+  for source, summary in summaries {
+    invariant every i in 0..source { cover.is_unbeaten(summaries[i], goal, routes, day, best) }
+
+    open[source] = read_day(summary, goal, day, routes, open[source])
+    if open[source] is some(it) and can_end(summary, goal, day) {
+      best = cover.better_route(best, source, it)
+    }
+  }
+
+  best
+}
+
+// Returns the best read of this summary that includes this day, and has paid for it.
+fn read_day(
+  summary: Summary,
+  goal: Goal,
+  day: DayNumber,
+  routes: [Route?],
+  so_far: OpenRead?,
+) -> OpenRead? {
+  proved require goal.need is :every_day and cover.is_next_day(goal, routes, day)
+  proved require cover.is_best_open(summary, goal, routes, day, so_far)
+
+  claim cover.is_best_open(summary, goal, routes, day + 1, result)
+
+  if not summary.period.has_day(day) { return none }
+
+  // A stored total is paid for on its first day.
+  if not starts_total(summary.period, summary.grain, day) { return so_far }
+  if not goal.may_combine and needs_combining(summary, goal, day) { return none }
+
+  var best = try cover.go_on_or_start(so_far, routes[day - goal.period.first_day], summary, day)
+  best.score.cost += summary.cost
+  best
+}
+
+// Unless totals may be combined, a read that stops inside a requested total leads nowhere.
+fn can_end(summary: Summary, goal: Goal, day: DayNumber) -> Bool {
+  ends_total(summary.period, summary.grain, day)
+    and (goal.may_combine or ends_total(goal.period, goal.grain, day))
+}
 
 // Works out what a part reads.
 pub fn reading(question: Question, summary: Summary, period: Period) -> Reading {

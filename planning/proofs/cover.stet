@@ -6,6 +6,11 @@ spec fn cost_at(routes: [Route?], at: Int) -> Int {
   if 0 <= at < routes.size and routes[at] is some(route) { route.score.cost } else { 0 }
 }
 
+// This is the first of the goal's days that the search hasn't been through.
+pub spec fn is_next_day(goal: Goal, routes: [Route?], day: DayNumber) -> Bool {
+  goal.period.has_day(day) and routes.size == day - goal.period.first_day + 1
+}
+
 // Whether some route covers all the days before this one.
 spec fn is_reached(goal: Goal, routes: [Route?], day: Int) -> Bool {
   0 <= day - goal.period.first_day < routes.size and routes[day - goal.period.first_day] is not none
@@ -42,7 +47,7 @@ spec fn are_real(summaries: [Summary], goal: Goal, routes: [Route?]) -> Bool {
 }
 
 // No read of this summary that ends on `last` makes a cheaper route than `best`.
-spec fn is_unbeaten(
+pub spec fn is_unbeaten(
   summary: Summary,
   goal: Goal,
   routes: [Route?],
@@ -58,6 +63,17 @@ spec fn is_unbeaten(
   }
 }
 
+pub spec fn is_best_route(
+  summaries: [Summary],
+  goal: Goal,
+  routes: [Route?],
+  last: DayNumber,
+  best: Route?,
+) -> Bool {
+  (if best is some(route) { is_real(summaries, goal, routes, last, route) } else { true })
+    and every i in 0..summaries.size { is_unbeaten(summaries[i], goal, routes, last, best) }
+}
+
 spec fn are_best(summaries: [Summary], goal: Goal, routes: [Route?]) -> Bool {
   every last: DayNumber {
     at = last - goal.period.first_day + 1
@@ -67,17 +83,21 @@ spec fn are_best(summaries: [Summary], goal: Goal, routes: [Route?]) -> Bool {
   }
 }
 
-spec fn can_start(
+// A read from `first` could go on up to the day before `end`.
+spec fn can_be_open(
   summary: Summary,
   goal: Goal,
   routes: [Route?],
   first: DayNumber,
   end: Int,
 ) -> Bool {
-  first < end and is_reached(goal, routes, first) and can_read_until(summary, goal, first, end)
+  first < end
+    and is_reached(goal, routes, first)
+    and can_read_until(summary, goal, first, end)
+    and (goal.need is not :every_day or end - 1 <= summary.period.last_day)
 }
 
-spec fn start_cost(
+spec fn open_cost(
   summary: Summary,
   goal: Goal,
   routes: [Route?],
@@ -85,15 +105,18 @@ spec fn start_cost(
   end: Int,
 ) -> Int {
   paid = cost_before(goal, routes, first) + summary.overhead
-  if goal.need is :every_day {
-    paid - summary.cost * ordinal(summary.grain, first)
-  } else {
-    paid + summary.cost * rules.periods_needed(summary.grain, goal, first, end)
-  }
+  last = DayNumber.of(end - 1) else return paid
+  if last < first { return paid }
+  paid + summary.cost * prices.periods_priced(summary.grain, goal, first, last)
 }
 
 // For balances alone, what a day adds to a read doesn't depend on where the read started.
-proof fn every_start_pays_the_same(summary: Summary, goal: Goal, routes: [Route?], day: DayNumber) {
+pub proof fn every_start_pays_the_same(
+  summary: Summary,
+  goal: Goal,
+  routes: [Route?],
+  day: DayNumber,
+) {
   require goal.need is not :every_day and calendar.nests_in(summary.grain, goal.grain)
 
   spec pays = rules.is_first_needed(summary.grain, goal, goal.period.first_day, day)
@@ -101,33 +124,44 @@ proof fn every_start_pays_the_same(summary: Summary, goal: Goal, routes: [Route?
   claim every first: DayNumber {
     if first <= day and starts_total(goal.period, goal.grain, first) {
       rules.is_first_needed(summary.grain, goal, first, day) == pays
-        and start_cost(summary, goal, routes, first, day + 1)
-          == start_cost(summary, goal, routes, first, day) + if pays { summary.cost } else { 0 }
+        and open_cost(summary, goal, routes, first, day + 1)
+          == open_cost(summary, goal, routes, first, day) + if pays { summary.cost } else { 0 }
     }
   } by {
     balances_alone.earlier_totals_are_apart(summary.grain, goal, first, day)
   }
 }
 
-// Of the reads of this summary that can go on until `end`, this is the one that started best.
-spec fn is_best_start(
+// Of the reads of this summary that can go on until `end`, this is the cheapest.
+pub spec fn is_best_open(
   summary: Summary,
   goal: Goal,
   routes: [Route?],
   end: Int,
-  best: Start?,
+  best: OpenRead?,
 ) -> Bool {
-  (if best is some(start) {
-    can_start(summary, goal, routes, start.day, end)
-      and start.score.cost == start_cost(summary, goal, routes, start.day, end)
+  (if best is some(it) {
+    can_be_open(summary, goal, routes, it.from, end)
+      and it.score.cost == open_cost(summary, goal, routes, it.from, end)
   } else {
     true
   })
     and every first: DayNumber {
-      if can_start(summary, goal, routes, first, end) {
-        best is some(start) and start.score.cost <= start_cost(summary, goal, routes, first, end)
+      if can_be_open(summary, goal, routes, first, end) {
+        best is some(it) and it.score.cost <= open_cost(summary, goal, routes, first, end)
       }
     }
+}
+
+pub spec fn are_best_open(
+  summaries: [Summary],
+  goal: Goal,
+  routes: [Route?],
+  end: Int,
+  open: [OpenRead?],
+) -> Bool {
+  open.size == summaries.size
+    and every i in 0..summaries.size { is_best_open(summaries[i], goal, routes, end, open[i]) }
 }
 
 // By induction on the reads: the route to where each one ends is no dearer than the reads so far.
