@@ -5,12 +5,9 @@ import ./members { Filter, Findings }
 import ./rules
 import ./schema { Request, Schema, Summary }
 
-type Comparison {
-  // For each of the summary's filters, whether it lets through all that's requested.
-  is_wide_enough: List<Bool>,
-  // For each of the request's filters, whether all of the summary's data passes it already.
-  is_applied: List<Bool>,
-}
+// The filters are borrowed, since one may have thousands of members, and every summary has an
+// entry.
+type Comparison { too_narrow: List<read Filter>, unapplied: List<read Filter> }
 
 // A summary has no entry if it or the request has no filters, since there's nothing to compare.
 pub type Comparisons { by_summary: Map<Text, Comparison> }
@@ -27,62 +24,49 @@ pub fn compare(schema: Schema, summaries: [Summary], request: Request) -> Compar
 
     if it.filters.is_empty() or request.filters.is_empty() { continue }
     compared.by_summary[it.name] = Comparison {
-      is_wide_enough: which_are_implied(schema, it.filters, request.filters, edit findings),
-      is_applied: which_are_implied(schema, request.filters, it.filters, edit findings),
+      too_narrow: not_implied(schema, it.filters, request.filters, edit findings),
+      unapplied: not_implied(schema, request.filters, it.filters, edit findings),
     }
   }
 
   compared
 }
 
-// For each filter, whether all data that passes the `others` is known to pass it too.
-fn which_are_implied(
+// Returns the filters that some data may fail, even though it passes the `others`.
+fn not_implied(
   schema: Schema,
   filters: [Filter],
   others: [Filter],
   edit findings: Findings,
-) -> List<Bool> {
+) -> List<read Filter> {
+  from filters
   proved require findings.are_true(schema.members)
 
-  claim findings.are_true(schema.members) and tell_implied(schema, filters, others, result)
+  claim findings.are_true(schema.members) and are_not_implied(schema, filters, others, result)
 
-  var answers = List<Bool>()
+  var found = List<read Filter>()
   for at, filter in filters {
     invariant findings.are_true(schema.members)
-    invariant tell_implied(schema, filters[..at], others, answers)
+    invariant are_not_implied(schema, filters[..at], others, found)
 
-    answers.push(others.any(other => schema.members.includes(filter, other, edit findings)))
+    if not others.any(other => schema.members.includes(filter, other, edit findings)) {
+      found.push(filter)
+    }
   }
 
-  answers
+  found
 }
 
 // Returns the summary's filters that may have left out data that the request wants.
 pub fn Comparisons.too_narrow(self, summary: Summary) -> List<Filter> {
   it = @by_summary.get(summary.name) else return summary.filters
-  unless(summary.filters, it.is_wide_enough)
+  it.too_narrow.map(filter => copy filter)
 }
 
 // Returns the request's filters that some of the summary's data may not pass.
 pub fn Comparisons.unapplied(self, summary: Summary, request: Request) -> List<Filter> {
   it = @by_summary.get(summary.name) else return request.filters
-  unless(request.filters, it.is_applied)
-}
-
-// Returns the filters whose answer is false.
-fn unless(filters: [Filter], answers: [Bool]) -> List<Filter> {
-  require answers.size == filters.size
-
-  claim every filter: Filter {
-    result.has(filter) == any at, it in filters { it == filter and not answers[at] }
-  }
-
-  var left = List<Filter>()
-  for at, filter in filters {
-    if not answers[at] { left.push(filter) }
-  }
-
-  left
+  it.unapplied.map(filter => copy filter)
 }
 
 // The claims above are written in these terms.
@@ -98,11 +82,19 @@ pub spec fn are_right(
   it = compared.by_summary.get(summary.name)
     else return summary.filters.size == 0 or request.filters.size == 0
 
-  tell_implied(schema, summary.filters, request.filters, it.is_wide_enough)
-    and tell_implied(schema, request.filters, summary.filters, it.is_applied)
+  are_not_implied(schema, summary.filters, request.filters, it.too_narrow)
+    and are_not_implied(schema, request.filters, summary.filters, it.unapplied)
 }
 
-spec fn tell_implied(schema: Schema, filters: [Filter], others: [Filter], answers: [Bool]) -> Bool {
-  answers.size == filters.size
-    and every at, filter in filters { answers[at] == rules.is_implied(schema, filter, others) }
+// `found` has just those filters that the others don't imply.
+spec fn are_not_implied(
+  schema: Schema,
+  filters: [Filter],
+  others: [Filter],
+  found: [read Filter],
+) -> Bool {
+  (every it in found { filters.has(it) and not rules.is_implied(schema, it, others) })
+    and every filter in filters {
+      rules.is_implied(schema, filter, others) or any it in found { it == filter }
+    }
 }

@@ -3,7 +3,6 @@
 import time { Date }
 import ./balances_alone
 import ./calendar { Grain, Period }
-import ./comparisons { Comparisons }
 import ./cover { Goal }
 import ./every_day
 import ./members { Filter }
@@ -108,7 +107,7 @@ fn missing_data(question: Question, summary: Summary) -> List<Reason> {
   measures = request.measures.filter(measure => not summary.measures.has(measure))
   levels = request.levels.filter(level => source_of(schema, summary, level) is none)
   too_narrow = compared.too_narrow(summary)
-  unapplied = filters_to_apply(schema, summary, request, compared)
+  unapplied = compared.unapplied(summary, request)
     .filter(filter => source_of(schema, summary, filter.level) is none)
 
   var reasons = measures.map(measure => Reason.lacks_measure(measure))
@@ -168,7 +167,7 @@ pub fn steps(question: Question, summary: Summary) -> List<Step> {
 
   Question { schema, request, compared, .. } = question
   var found = List<Step>()
-  for filter in filters_to_apply(schema, summary, request, compared) {
+  for filter in compared.unapplied(summary, request) {
     stored = source_of(schema, summary, filter.level) else panic("the summary has no obstacles")
     found.push(:keep(filter, stored))
   }
@@ -201,22 +200,6 @@ fn source_of(schema: Schema, summary: Summary, level: Text) -> Text? {
 
   if summary.levels.has(level) { return level }
   summary.levels.first_where(stored => schema.levels.nests_in(stored, level))
-}
-
-fn filters_to_apply(
-  schema: Schema,
-  summary: Summary,
-  request: Request,
-  compared: Comparisons,
-) -> List<Filter> {
-  proved require comparisons.are_right(schema, summary, request, compared)
-
-  claim every filter: Filter {
-    result.has(filter)
-      == (request.filters.has(filter) and not rules.is_implied(schema, filter, summary.filters))
-  }
-
-  compared.unapplied(summary, request)
 }
 
 // Returns the dimensions along which several stored rows could fall into one row of the answer.
