@@ -18,16 +18,7 @@ pub spec fn has_right_batches(request: Request, it: Part) -> Bool {
 }
 
 pub spec fn are_batches(period: Period, grain: Grain, size: Int, batches: [Period]) -> Bool {
-  follow_on(batches)
-    and batches[0].first_day == period.first_day
-    and batches[batches.size - 1].last_day == period.last_day
-    and every batch in batches { is_batch(period, grain, size, batch) }
-}
-
-// There's at least one, and each other starts on the day after the one before it ends.
-pub spec fn follow_on(periods: [Period]) -> Bool {
-  periods.size > 0
-    and every i in 1..periods.size { periods[i - 1].last_day + 1 == periods[i].first_day }
+  chains.covers(batches, period) and every batch in batches { is_batch(period, grain, size, batch) }
 }
 
 // The batch is whole stored totals. It's no longer than the size unless it's just one, and no
@@ -67,20 +58,7 @@ pub proof fn each_day_is_fetched_once(request: Request, it: Part, day: DayNumber
   claim it.batches.count(batch => batch.first_day <= day <= batch.last_day)
     == if it.period.first_day <= day <= it.period.last_day { 1 } else { 0 }
 
-  chain_has_each_day_once(it.batches, day)
-}
-
-proof fn chain_has_each_day_once(periods: [Period], day: DayNumber) {
-  require follow_on(periods)
-
-  spec first = periods[0].first_day
-  spec last = periods[periods.size - 1].last_day
-
-  claim first <= last
-  claim periods.count(it => it.first_day <= day <= it.last_day)
-    == if first <= day <= last { 1 } else { 0 }
-
-  if periods.size > 1 { chain_has_each_day_once(periods[..periods.size - 1], day) }
+  chains.has_each_day_once(it.batches, it.period.first_day, it.period.last_day + 1, day)
 }
 
 // Nor is any stored total, since a batch that has one of its days has all of them.

@@ -2,6 +2,7 @@
 
 import time { DayNumber }
 import ./calendar { Grain, Period }
+import ./chains
 import ./rules
 
 // Returns batches of `size` days, in order, for a period that's stored by this grain. A stored
@@ -16,13 +17,7 @@ pub fn cut(period: Period, grain: Grain, size: Int) -> List<Period> {
   var found = List<Period>(), first: Int = period.first_day
   while first <= period.last_day {
     invariant every it in found { rules.is_batch(period, grain, size, it) }
-    invariant if found.is_empty() {
-      first == period.first_day
-    } else {
-      rules.follow_on(found)
-        and found[0].first_day == period.first_day
-        and found[found.size - 1].last_day + 1 == first
-    }
+    invariant chains.is_chain(found, period.first_day, first)
 
     batch = batch_from(period, grain, size, first)
     found.push(batch)

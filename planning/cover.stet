@@ -11,6 +11,7 @@ import time { DayNumber }
 import ./balances { Need }
 import ./balances_alone
 import ./calendar { Grain, Period, ends_total, starts_total }
+import ./chains
 import ./every_day
 import ./prices
 import ./rules
@@ -77,7 +78,7 @@ pub fn cheapest(summaries: [Summary], goal: Goal) -> List<Read> fails Stuck {
         and route.score.cost <= total_price(summaries, goal, other)
     }
   } by {
-    no_reads_beat_routes(summaries, goal, routes, other)
+    no_reads_beat_routes(summaries, goal, routes, other, goal.period.last_day + 1)
   }
 
   covered = routes.find_last_where(route => route is not none) else panic("routes[0] is there")
@@ -117,17 +118,7 @@ fn trace_back(summaries: [Summary], goal: Goal, routes: [Route?]) -> List<Read> 
   var reads = List<Read>(), end = goal.period.last_day + 1
   while end > first_day {
     invariant are_readable(summaries, goal, reads)
-    invariant every i in 1..reads.size {
-      reads[i].period.last_day + 1 == reads[i - 1].period.first_day
-    }
-
-    invariant if reads.is_empty() {
-      end == goal.period.last_day + 1
-    } else {
-      reads[0].period.last_day == goal.period.last_day
-        and reads[reads.size - 1].period.first_day == end
-    }
-
+    invariant chains.is_chain(periods_of(reads).reversed(), end, goal.period.last_day + 1)
     invariant total_price(summaries, goal, reads) + cost_at(routes, end - first_day)
       == cost_at(routes, routes.size - 1)
 
@@ -141,19 +132,11 @@ fn trace_back(summaries: [Summary], goal: Goal, routes: [Route?]) -> List<Read> 
 
 // The claims above are written in these terms.
 
-// The reads follow one another with no gap or overlap, from the goal's first day to its last.
 pub spec fn is_cover(summaries: [Summary], goal: Goal, reads: [Read]) -> Bool {
-  is_chain(summaries, goal, reads) and reads[reads.size - 1].period.last_day == goal.period.last_day
+  chains.covers(periods_of(reads), goal.period) and are_readable(summaries, goal, reads)
 }
 
-spec fn is_chain(summaries: [Summary], goal: Goal, reads: [Read]) -> Bool {
-  reads.size > 0
-    and reads[0].period.first_day == goal.period.first_day
-    and (every i in 1..reads.size {
-      reads[i - 1].period.last_day + 1 == reads[i].period.first_day
-    })
-    and are_readable(summaries, goal, reads)
-}
+pub spec fn periods_of(reads: [Read]) -> [Period] { reads.map(it => it.period) }
 
 spec fn are_readable(summaries: [Summary], goal: Goal, reads: [Read]) -> Bool {
   every it in reads {

@@ -7,6 +7,7 @@ import ./answers { Part }
 import ./balances
 import ./balances_alone
 import ./calendar { Period, ends_total, starts_total }
+import ./chains
 import ./cover { Goal, Read }
 import ./every_day
 import ./fit { Step }
@@ -59,7 +60,7 @@ pub fn plan_parts(question: Question, usable: [Summary], reads: [Read]) -> List<
   prove every at, it in reads {
     goal.period.has_day(it.period.first_day) and goal.period.has_day(it.period.last_day)
   } by {
-    cover.reads_lie_inside(usable, goal, reads, at)
+    chains.lies_inside(cover.periods_of(reads), goal.period, at)
   }
 
   reads.map(it => plan_part(question, usable[it.source], it.period))

@@ -4,7 +4,8 @@ part proofs/planner
 
 import time { Date }
 import ./answers { NoAnswer, Part, Plan }
-import ./calendar { Period, starts_total }
+import ./calendar { starts_total }
+import ./chains
 import ./cover { Goal, Read }
 import ./fit
 import ./parts { final_steps, plan_parts, reads_balances_rightly }

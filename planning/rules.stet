@@ -6,6 +6,7 @@ import time { DayNumber }
 import ./answers { Part, Plan, Rejection }
 import ./balances { Need }
 import ./calendar { Grain, Period, ends_total, ordinal, starts_total }
+import ./chains
 import ./cover { Goal }
 import ./fit { Reason, Step }
 import ./levels { time_dimension }
@@ -13,15 +14,11 @@ import ./members { Fact, Filter, passes }
 import ./prices
 import ./schema { Balance, Request, Schema, Summary }
 
-// The parts are in order, and each begins on the day after the last one ended.
 pub spec fn covers_exactly(parts: [Part], period: Period) -> Bool {
-  parts.size > 0
-    and parts[0].period.first_day == period.first_day
-    and parts[parts.size - 1].period.last_day == period.last_day
-    and every i in 1..parts.size {
-      parts[i - 1].period.last_day + 1 == parts[i].period.first_day
-    }
+  chains.covers(periods_of(parts), period)
 }
+
+pub spec fn periods_of(parts: [Part]) -> [Period] { parts.map(it => it.period) }
 
 // The same thing, as its user would feel it: no day is lost, added or counted twice.
 pub proof fn each_day_is_read_once(parts: [Part], period: Period, day: DayNumber) {
@@ -30,23 +27,7 @@ pub proof fn each_day_is_read_once(parts: [Part], period: Period, day: DayNumber
   claim parts.count(it => it.period.first_day <= day <= it.period.last_day)
     == if period.first_day <= day <= period.last_day { 1 } else { 0 }
 
-  chain_reads_each_day_once(parts, day)
-}
-
-proof fn chain_reads_each_day_once(parts: [Part], day: DayNumber) {
-  require parts.size > 0
-  require every i in 1..parts.size {
-    parts[i - 1].period.last_day + 1 == parts[i].period.first_day
-  }
-
-  spec first = parts[0].period.first_day
-  spec last = parts[parts.size - 1].period.last_day
-
-  claim first <= last
-  claim parts.count(it => it.period.first_day <= day <= it.period.last_day)
-    == if first <= day <= last { 1 } else { 0 }
-
-  if parts.size > 1 { chain_reads_each_day_once(parts[..parts.size - 1], day) }
+  chains.has_each_day_once(periods_of(parts), period.first_day, period.last_day + 1, day)
 }
 
 // The part reads whole totals that its summary holds, each of which lies in one requested total.

@@ -165,23 +165,21 @@ pub spec fn are_best_open(
 }
 
 // By induction on the reads: the route to where each one ends is no dearer than the reads so far.
-proof fn no_reads_beat_routes(summaries: [Summary], goal: Goal, routes: [Route?], reads: [Read]) {
+proof fn no_reads_beat_routes(
+  summaries: [Summary],
+  goal: Goal,
+  routes: [Route?],
+  reads: [Read],
+  end: Int,
+) {
   require are_real(summaries, goal, routes), are_best(summaries, goal, routes)
-  require is_chain(summaries, goal, reads)
-  require reads[reads.size - 1].period.last_day + 1 - goal.period.first_day < routes.size
+  require chains.is_chain(periods_of(reads), goal.period.first_day, end)
+  require are_readable(summaries, goal, reads) and end - goal.period.first_day < routes.size
 
-  claim is_reached(goal, routes, reads[reads.size - 1].period.last_day + 1)
-  claim cost_before(goal, routes, reads[reads.size - 1].period.last_day + 1)
-    <= total_price(summaries, goal, reads)
+  claim is_reached(goal, routes, end)
+  claim cost_before(goal, routes, end) <= total_price(summaries, goal, reads)
 
-  if reads.size > 1 {
-    no_reads_beat_routes(summaries, goal, routes, reads[..reads.size - 1])
+  if reads.last() is some(last) {
+    no_reads_beat_routes(summaries, goal, routes, reads[..reads.size - 1], last.period.first_day)
   }
-}
-
-pub proof fn reads_lie_inside(summaries: [Summary], goal: Goal, reads: [Read], at: Int) {
-  require is_cover(summaries, goal, reads) and 0 <= at < reads.size
-
-  claim goal.period.first_day <= reads[at].period.first_day
-  claim reads[at].period.last_day <= goal.period.last_day
 }

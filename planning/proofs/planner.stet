@@ -89,12 +89,5 @@ proof fn can_stand_in(question: Question, parts: [Part], at: Int, summary: Summa
       - prices.price(it.summary, goal, it.period.first_day, it.period.last_day)
       + prices.price(summary, goal, it.period.first_day, it.period.last_day)
 
-  parts_lie_inside(parts, goal.period, at)
-}
-
-proof fn parts_lie_inside(parts: [Part], period: Period, at: Int) {
-  require rules.covers_exactly(parts, period) and 0 <= at < parts.size
-
-  claim period.first_day <= parts[at].period.first_day
-    and parts[at].period.last_day <= period.last_day
+  chains.lies_inside(rules.periods_of(parts), goal.period, at)
 }
