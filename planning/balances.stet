@@ -22,7 +22,7 @@ pub fn need_of(schema: Schema, request: Request) -> Need {
   }
 }
 
-fn has_balance(schema: Schema, request: Request, balance: Balance) -> Bool {
+pub fn has_balance(schema: Schema, request: Request, balance: Balance) -> Bool {
   request.measures.any(name => schema.balance_of(name) == balance)
 }
 
@@ -32,11 +32,6 @@ pub fn is_taken_on(period: Period, grain: Grain, balance: Balance, day: DayNumbe
     :opening => starts_total(period, grain, day)
     :closing => ends_total(period, grain, day)
   }
-}
-
-// Returns the kinds of balance that the request has.
-pub fn kinds_in(schema: Schema, request: Request) -> List<Balance> {
-  Balance.all.filter(balance => has_balance(schema, request, balance))
 }
 
 // Returns a step for each requested balance of these kinds, in the request's order.

@@ -140,7 +140,10 @@ pub fn reading(question: Question, summary: Summary, period: Period) -> Reading 
 
   Question { schema, request, goal, .. } = question
   totals = needed_totals(summary, goal, period)
-  to_blank = balances.kinds_in(schema, request).filter(it => reads_a_wrong_day(goal, totals, it))
+  to_blank = Balance.all.filter(balance => {
+    balances.has_balance(schema, request, balance) and reads_a_wrong_day(goal, totals, balance)
+  })
+
   combines = combines_within(goal, totals)
   Reading { totals, to_blank, combines }
 }

@@ -76,12 +76,12 @@ pub fn reading(question: Question, summary: Summary, period: Period) -> Reading 
   proved require question.goal.need is :every_day
 
   Question { schema, request, goal, .. } = question
-  var reading = Reading {
-    to_blank: balances.kinds_in(schema, request)
-      .filter(it => reads_a_wrong_day(summary, goal, period, it)),
-    combines: combines_within(summary, goal, period),
-  }
+  to_blank = Balance.all.filter(balance => {
+    balances.has_balance(schema, request, balance)
+      and reads_a_wrong_day(summary, goal, period, balance)
+  })
 
+  var reading = Reading { to_blank, combines: combines_within(summary, goal, period) }
   if request.batch_days is some(size) { reading.batches = batches.cut(period, summary.grain, size) }
   reading
 }

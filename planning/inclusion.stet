@@ -121,22 +121,20 @@ fn Search.visit(edit self, members: Members, member: Member) -> Bool {
   claim @is_right(members) and @continues(old self)
   claim @shows(members, member, result)
 
-  if members.find_owner(member, @level) is some(name) { return @look_for(name) }
+  if members.find_owner(member, @level) is some(name) {
+    is_named = @names.has(name)
+    edit noted = if is_named { @met } else { @missed }
+
+    // Thousands of stores in a row may have one owner, and this saves copying its name for each.
+    // Any other repeat is harmless, and is dropped when the list becomes a set.
+    if noted.last() != name { noted.push(name) }
+    return is_named
+  }
+
   if @visited.get(member) is some(answer) { return answer }
   answer = @visit_divisions(members, member)
   @visited[member] = answer
   answer
-}
-
-// Whether the filter has this name, which is noted for the finding.
-fn Search.look_for(edit self, name: Text) -> Bool {
-  is_named = @names.has(name)
-  edit noted = if is_named { @met } else { @missed }
-
-  // Thousands of stores in a row may have one owner, and this saves copying its name for each. Any
-  // other repeat is harmless, and is dropped when the list becomes a set.
-  if noted.last() != name { noted.push(name) }
-  is_named
 }
 
 // The claims above are written in these terms.

@@ -14,23 +14,17 @@ import ./schema { Request, Summary }
 // How many periods a summary of some grain is priced for, over the whole request and for each part.
 type Counts { whole: Int, by_part: List<Int> }
 
-// Counting can mean going through every day, so it's done once for each grain, and not for each
-// summary.
-fn count_by_grain(take grains: List<Grain>, goal: Goal, parts: [Part]) -> Map<Grain, Counts> {
-  claim every grain in old grains {
-    result.get(grain) is some(it) and it.are_for(grain, goal, parts)
-  }
-
-  Map.of(
-    without_repeats(grains),
-    grain => (
-      grain,
-      Counts {
-        whole: prices.count_paid_periods(grain, goal, goal.period),
-        by_part: parts.map(it => prices.count_paid_periods(grain, goal, it.period)),
-      },
-    ),
-  )
+// Counting can mean going through every day, so it's done once for each grain, and kept in `known`.
+fn counts_for(
+  edit known: Map<Grain, Counts>,
+  grain: Grain,
+  goal: Goal,
+  parts: [Part],
+) -> edit Counts {
+  known.get_or_insert_by(grain, () => Counts {
+    whole: prices.count_paid_periods(grain, goal, goal.period),
+    by_part: parts.map(it => prices.count_paid_periods(grain, goal, it.period)),
+  })
 }
 
 // Explains the unused summaries that look cheaper than the plan, or than one of its parts.
@@ -42,15 +36,15 @@ pub fn reject_cheaper(question: Question, parts: [Part], cost: i128) -> List<Rej
 
   Question { schema, summaries, request, goal, .. } = question
   used = Set.of(parts.map(it => it.summary.name))
-  grains = summaries.filter_map(it => if used.has(it.name) { none } else { it.grain })
-  counts = count_by_grain(grains, goal, parts)
-  var rejected = List<Rejection>()
+  var rejected = List<Rejection>(), known = Map<Grain, Counts>()
   for at, summary in summaries {
+    invariant are_counted(known, goal, parts)
     invariant rules.explains_cheaper(schema, summaries[..at], request, parts, rejected)
     invariant rejected.all_distinct(it => it.summary)
 
     if used.has(summary.name) { continue }
-    if reject_if_cheaper(question, summary, parts, cost, counts[summary.grain]) is some(rejection) {
+    counts = counts_for(edit known, summary.grain, goal, parts)
+    if reject_if_cheaper(question, summary, parts, cost, counts) is some(rejection) {
       rejected.push(rejection)
     }
   }
@@ -116,9 +110,12 @@ pub fn reject_all(question: Question) -> List<Rejection> {
   claim rules.explains_each(question.schema, question.summaries, question.request, result)
 
   Question { summaries, goal, .. } = question
-  counts = count_by_grain(summaries.map(it => it.grain), goal, [])
+  var known = Map<Grain, Counts>()
   rejected = summaries.map(it => {
-    rejection_of(question, it, goal.period, prices.cost_of_count(it, counts[it.grain].whole))
+    invariant are_counted(known, goal, [])
+
+    counts = counts_for(edit known, it.grain, goal, [])
+    rejection_of(question, it, goal.period, prices.cost_of_count(it, counts.whole))
   })
 
   rejected.sorted_by(it => it.cost)
@@ -144,6 +141,10 @@ spec fn Counts.are_for(self, grain: Grain, goal: Goal, parts: [Part]) -> Bool {
     and every at, it in parts {
       @by_part[at] == prices.periods_priced(grain, goal, it.period.first_day, it.period.last_day)
     }
+}
+
+spec fn are_counted(known: Map<Grain, Counts>, goal: Goal, parts: [Part]) -> Bool {
+  every grain, counts in known { counts.are_for(grain, goal, parts) }
 }
 
 // The summary could answer by itself, if the request were for just this period.
