@@ -138,11 +138,19 @@ pub fn reading(question: Question, summary: Summary, period: Period) -> Reading 
   proved require question.goal.need is not :every_day
   proved require rules.can_give(summary, question.goal, period)
 
+  claim result.is_right(question, summary, period)
+
   Question { schema, request, goal, .. } = question
   totals = needed_totals(summary, goal, period)
   to_blank = Balance.all.filter(balance => {
     balances.has_balance(schema, request, balance) and reads_a_wrong_day(goal, totals, balance)
   })
+
+  prove every balance: Balance {
+    to_blank.has(balance)
+      == (balances.has_balance(schema, request, balance)
+        and rules.has_to_blank(summary, goal, period, totals, balance))
+  }
 
   combines = combines_within(goal, totals)
   Reading { totals, to_blank, combines }

@@ -75,11 +75,16 @@ fn can_end(summary: Summary, goal: Goal, day: DayNumber) -> Bool {
 pub fn reading(question: Question, summary: Summary, period: Period) -> Reading {
   proved require question.goal.need is :every_day
 
+  claim result.is_right(question, summary, period)
+
   Question { schema, request, goal, .. } = question
-  to_blank = Balance.all.filter(balance => {
-    balances.has_balance(schema, request, balance)
-      and reads_a_wrong_day(summary, goal, period, balance)
-  })
+  var to_blank = List<Balance>()
+  for balance in Balance.all {
+    if balances.has_balance(schema, request, balance)
+        and reads_a_wrong_day(summary, goal, period, balance) {
+      to_blank.push(balance)
+    }
+  }
 
   var reading = Reading { to_blank, combines: combines_within(summary, goal, period) }
   if request.batch_days is some(size) { reading.batches = batches.cut(period, summary.grain, size) }

@@ -81,7 +81,7 @@ pub fn obstacles(question: Question, summary: Summary) -> List<Reason> {
   proved require question.summaries.has(summary)
 
   claim result.is_empty() == rules.suits(question.schema, summary, question.request)
-  claim rules.are_true(question.schema, summary, question.request, result)
+  claim are_always_true(question, summary, result)
 
   Question { schema, request, .. } = question
   var reasons = missing_data(question, summary)
@@ -101,7 +101,7 @@ fn missing_data(question: Question, summary: Summary) -> List<Reason> {
   proved require question.summaries.has(summary)
 
   claim result.is_empty() == rules.has_the_data(question.schema, summary, question.request)
-  claim rules.are_true(question.schema, summary, question.request, result)
+  claim are_always_true(question, summary, result)
 
   Question { schema, request, compared, .. } = question
   measures = request.measures.filter(measure => not summary.measures.has(measure))
@@ -227,4 +227,13 @@ fn is_fixed(schema: Schema, request: Request, level: Text) -> Bool {
       schema.levels.nests_in(filter.level, level)
         and filter.members.all(member => member == filter.members[0])
     })
+}
+
+// The claims above are written in these terms.
+
+// The reasons would be true whatever period was requested.
+pub spec fn are_always_true(question: Question, summary: Summary, reasons: [Reason]) -> Bool {
+  every period: Period {
+    rules.are_true(question.schema, summary, Request { ..question.request, period }, reasons)
+  }
 }

@@ -139,3 +139,26 @@ pub spec fn reads_balances_rightly(schema: Schema, request: Request, it: Part) -
     and rules.takes_just_what_it_has_to(schema, request, it)
     and rules.gives_just_the_right_days(schema, request, it)
 }
+
+// The reading has the right totals and batches for a part, and says what its steps have to do.
+pub spec fn Reading.is_right(self, question: Question, summary: Summary, period: Period) -> Bool {
+  Question { schema, request, goal, .. } = question
+  it = Part {
+    summary,
+    period,
+    need: goal.need,
+    totals: @totals,
+    batches: @batches,
+    steps: [],
+    cost: 0,
+  }
+
+  rules.lists_its_totals(goal, it)
+    and rules.has_right_batches(request, it)
+    and @combines == rules.reads_several_for_one(request, it)
+    and every balance: Balance {
+      if balances.has_balance(schema, request, balance) {
+        @to_blank.has(balance) == rules.has_to_blank(summary, goal, period, @totals, balance)
+      }
+    }
+}

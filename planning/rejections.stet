@@ -40,6 +40,10 @@ pub fn reject_cheaper(question: Question, parts: [Part], cost: i128) -> List<Rej
   for at, summary in summaries {
     invariant are_counted(known, goal, parts)
     invariant rules.explains_cheaper(schema, summaries[..at], request, parts, rejected)
+    invariant every it in rejected {
+      any earlier in 0..at { summaries[earlier].name == it.summary }
+    }
+
     invariant rejected.all_distinct(it => it.summary)
 
     if used.has(summary.name) { continue }

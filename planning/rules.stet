@@ -296,7 +296,7 @@ pub proof fn shared_totals_are_merged(
   }
 }
 
-spec fn reads_several_for_one(request: Request, it: Part) -> Bool {
+pub spec fn reads_several_for_one(request: Request, it: Part) -> Bool {
   if it.need is :every_day {
     spans_totals(it.summary, request, it.period)
   } else {
