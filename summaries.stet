@@ -73,21 +73,31 @@ pub fn Catalog.new(
 pub fn Catalog.plan(self, request: Request) -> Plan fails Invalid | NoAnswer {
   spec goal = rules.goal_of(@schema, request)
 
+  // The parts cover the requested period, with no gap or overlap.
   claim if succeeds { rules.covers_exactly(result.parts, request.period) }
+
+  // Each part has every requested measure, for just the data that passes the request's filters.
   claim if succeeds {
     every it in result.parts { rules.has_just_the_requested_data(@schema, request, it) }
   }
 
+  // The steps lead to the requested levels and grain, and no part has one twice.
   claim if succeeds { rules.has_right_steps(@schema, request, result) }
   claim if succeeds { rules.repeats_no_step(result.parts) }
+
+  // The measures come as they were declared, and none is combined along a dimension that forbids
+  // it.
   claim if succeeds { rules.gives_measures(@schema, request, result) }
   claim if succeeds { rules.combines_only_as_allowed(@schema, request, result) }
+
+  // No stored total is split, and weeks are never used for months.
   claim if succeeds {
     every it in result.parts {
       @summaries.has(it.summary) and rules.splits_no_total(it, goal)
     }
   }
 
+  // A balance comes from just the last day of each requested total, or the first.
   claim if succeeds {
     every it in result.parts {
       rules.lists_its_totals(goal, it)
@@ -96,20 +106,16 @@ pub fn Catalog.plan(self, request: Request) -> Plan fails Invalid | NoAnswer {
     }
   }
 
+  // Batches have each of a part's days once, and split no stored total.
   claim if succeeds {
     every it in result.parts { rules.has_right_batches(request, it) }
   }
 
-  // Nothing is read for nothing.
-  claim if succeeds {
-    every it in result.parts {
-      any name in request.measures { it.summary.measures.has(name) }
-    }
-  }
+  // Only a mistake in the request makes it invalid, and every mistake does.
+  claim (fails Invalid) == not rules.is_valid(@schema, request)
 
   // The plan answers the request, and nothing else that would is cheaper. If anything would, a
   // valid request gets a plan.
-  claim (fails Invalid) == not rules.is_valid(@schema, request)
   claim if succeeds {
     rules.would_answer(@schema, @summaries, request, result.parts)
   }
@@ -122,11 +128,14 @@ pub fn Catalog.plan(self, request: Request) -> Plan fails Invalid | NoAnswer {
     }
   }
 
+  // Each unused summary that looks cheaper is rejected once, for true reasons.
   claim if succeeds {
     rules.explains_cheaper(@schema, @summaries, request, result.parts, result.rejected)
   }
 
   claim if succeeds { result.rejected.all_distinct(it => it.summary) }
+
+  // A refusal gives true reasons for every summary.
   claim if fails NoAnswer { rejected, .. } {
     rules.explains_each(@schema, @summaries, request, rejected)
   }
