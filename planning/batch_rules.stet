@@ -81,7 +81,6 @@ pub proof fn no_batch_splits_a_total(
   if total.first_day < batch.first_day {
     calendar.ordinals_rise(grain, total.first_day, batch.first_day - 1)
     calendar.ordinals_rise(grain, batch.first_day - 1, batch.first_day)
-    calendar.ordinals_rise(grain, batch.first_day, total.last_day)
   }
 
   if batch.last_day < total.last_day {

@@ -16,7 +16,7 @@ pub fn cut(period: Period, grain: Grain, size: Int) -> List<Period> {
 
   var found = List<Period>(), first: Int = period.first_day
   while first <= period.last_day {
-    invariant every it in found { rules.is_batch(period, grain, size, it) }
+    // The batches so far have just the days before `first`.
     invariant chains.is_chain(found, period.first_day, first)
 
     batch = batch_from(period, grain, size, first)

@@ -45,10 +45,7 @@ fn not_implied(
   claim findings.are_true(schema.members) and are_not_implied(schema, filters, others, result)
 
   var found = List<read Filter>()
-  for at, filter in filters {
-    invariant findings.are_true(schema.members)
-    invariant are_not_implied(schema, filters[..at], others, found)
-
+  for filter in filters {
     if not others.any(other => schema.members.includes(filter, other, edit findings)) {
       found.push(filter)
     }

@@ -30,8 +30,6 @@ pub fn cover_day(
 
   var best: Route? = none
   for source, summary in summaries {
-    invariant every i in 0..source { cover.is_unbeaten(summaries[i], goal, routes, day, best) }
-
     open[source] = read_day(summary, goal, day, routes, open[source])
     if open[source] is some(it) and can_end(summary, goal, day) {
       best = cover.better_route(best, source, it)

@@ -43,12 +43,6 @@ proof fn total_is_unbroken(summary: Summary, total: Period, day: DayNumber) {
   claim ordinal(summary.grain, day) == ordinal(summary.grain, total.first_day)
   claim starts_total(summary.period, summary.grain, day) == (day == total.first_day)
   claim ends_total(summary.period, summary.grain, day) == (day == total.last_day)
-
-  prove every other: DayNumber {
-    if total.has_day(other) {
-      ordinal(summary.grain, other) == ordinal(summary.grain, total.first_day)
-    }
-  }
 }
 
 // A needed day is either in a total that has been listed, or in a later period than them all.

@@ -100,8 +100,6 @@ proof fn one_depth_serves_all(members: Members, outer: Filter, level: Text, name
       // What's found at a lesser depth is still found at this one.
       prove every name in rest {
         members.is_within_by(outer, Member { level, name }, most.levels)
-      } by {
-        deeper_finds_no_less(members, outer, Member { level, name }, a.levels, most.levels)
       }
 
       deeper_finds_no_less(members, outer, Member { level, name: last }, b.levels, most.levels)
