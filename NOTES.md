@@ -18,36 +18,27 @@ None.
 12. Repeating a member in a group's list never changes whether a catalog is accepted, or any answer.
 
 ## Other rules
-- Several summaries are used whenever they cost less together, even if one would do.
-- The summaries that are cheaper for the whole period are listed first, cheapest first. Then come those that are only cheaper for a part, each for the earliest such part: by part, then cheapest first. Ties go in the catalog's order.
-- A summary is priced for all of a part's needed days, overhead included, even if it holds only some. A tie with the part isn't cheaper. Its reasons are those that it would get if the request asked for just those days.
-- Every rejection gives the period that it was priced for, but prints it only if that's a part's.
-- Of two plans with the same cost, the one with fewer parts wins. Of two summaries that are alike, the one that was listed first does.
-- A summary may be read more than once in a plan, and its overhead is paid each time.
-- A part that's stored at the requested grain turns its dates into that grain, or drops them, just when it shares a requested total with another part.
-- Every part has all of the requested measures. Summaries are never joined to get different measures or different regions from each.
-- A request for balances alone needs just the last day of each requested total, or the first, or both. A request with any other measure needs every day.
-- A part that's read for both kinds of balance prints "at opening and closing", whichever the request names first. Both days of a requested total come from one summary.
-- For balances alone, a summary is rejected for a part if it's cheaper and holds any of the part's days, even one that isn't needed.
-- A batch stops at the last whole stored total that fits, and a total that's longer than the size is a batch of its own.
+### Answers
+- Rejections for the whole period come cheapest first. Those for parts come by part, and then cheapest first. Ties go in the catalog's order.
+- A summary is rejected for a part if it's cheaper and holds any of the part's days, even one that isn't needed. It's priced for all of the part's needed days, overhead included, and a tie isn't cheaper. Its reasons are those that it would get if the request asked for just that part.
 - A batch's days are counted from its own first day, so one that stops early moves those after it. A `:whole` summary's part is never cut.
-- A batch size below 1 is invalid even if no summary could answer. If the request also has a wrong name or an empty filter, that's the mistake that's named.
-- A request with no measures is invalid even if no summary could answer. If it has any other mistake, that's the one that's named.
-- A measure that can't be combined along time is only a balance if it's declared as one.
-- The calendar decides how time nests, and has no hours or 4-4-5 retail periods. A user's own dimension is believed, and isn't treated as time even if its levels are named "week" and "month".
+- A part that's read for both kinds of balance prints "at opening and closing", whichever the request names first.
+- A measure that a request names twice is in `plan.measures` twice. Two filters that list their members differently count as different, so each gets its own step or reason.
+- If a request has several mistakes, a wrong name or an empty filter is named first, then a batch size below 1, and then a lack of measures.
+
+### Which summaries are suitable
+"Suitable" in rule 5 goes by these cautious rules.
 - Nesting in time goes by the grains, and not by the dates. Weeks aren't used for a monthly request even if a month is exactly four weeks, and a `:whole` summary only answers a `:whole` request. Weeks can be part of one total over a period.
-- Nothing is combined along a dimension if the request groups by the stored level or a finer one, or filters one of those down to a single member. A city that has only one store still counts as combining stores.
+- A user's own dimension is believed, and isn't treated as time even if its levels are named "week" and "month".
 - A stored total is trusted to be right at its own grain and levels, even for a measure that can't be combined.
-- "Suitable" in rule 5 goes by the cautious rules below about levels and filters. They turn down some summaries that could answer, so a request may get a dearer plan or none.
-- A level is never assumed to have only the members that are listed. So a summary that's filtered to every known region doesn't answer a request with no filter.
-- Each of a summary's filters has to include one of the request's filters by itself. Two filters aren't intersected to show that.
+- Nothing is combined along a dimension if the request groups by the stored level or a finer one, or filters one of those down to a single member. A city that has only one store still counts as combining stores.
+- A level that the request groups by needs a stored level that nests in it, even if the summary is filtered to one member. So does the level of a request's filter, unless one of the summary's own filters lies inside that filter. A filter isn't rewritten to a coarser level, even if its cities make up a whole region.
+- Each of a summary's filters has to include one of the request's filters by itself. Two filters aren't intersected to show that, and a level is never assumed to have only the members that are listed.
 - A filter includes a member if it names it, if the member is listed under one that it names, or if the member is a group that has some list of members that are all included. Nothing more is worked out. So a filter with all of the North's stores doesn't include a city in the North whose own stores aren't listed.
-- A request's filter needs a stored level that nests in its level, unless one of the summary's own filters lies inside it. It isn't rewritten to a coarser level, even if its cities make up a whole region.
-- A level that the request groups by needs a stored level that nests in it, even if the summary is filtered to one member.
-- Names are compared exactly. A filter or a group with no members is refused.
-- A measure that a request names twice is in `plan.measures` twice. A step or a reason that would be repeated is given once, where it first comes. Two filters that list their members differently count as different.
-- A city that nests in regions lies in the region of any of its stores, and so do its other stores. The same goes for other levels. This is used to refuse a description, and not to compare filters.
-- A description is refused if that, or any route through the groups, puts a member in two groups of one level, or in a group that doesn't list it.
-- A description is refused if a store lies in a region, and each city that the region lists either has a list without the store, or lies in one group while the store lies in another of that level. The same goes for other levels. A city whose stores aren't listed may have none.
-- Not every contradiction is refused. A store with no listed city is accepted even if each city that's open to it lies in some further group whose list leaves the store out.
-- A group's list is otherwise trusted to be complete.
+
+### Descriptions
+- Names are compared exactly.
+- A description is refused for any of the following. What's said of stores, cities and regions goes for other levels too.
+  - A filter or a group has no members.
+  - A member lies in two groups of one level, or in a group that doesn't list it, by any route through the groups. For this alone, and not to compare filters, a city that nests in regions lies in the region of any of its stores, and so do its other stores.
+  - A store lies in a region, and each city that the region lists either has a list without the store, or lies in one group while the store lies in another of that level. A city whose stores aren't listed may have none.
